@@ -1,0 +1,12 @@
+fn age_after(minutes: u8) -> Age { age_at(years_at(Int(minutes) * 60_000)) }
+
+test "half an hour in the dark passes through every age" {
+  expect age_after(0) == :goats and age_after(1) == :goats
+  expect age_after(2) == :deer and age_after(6) == :deer
+  expect age_after(7) == :horses and age_after(12) == :horses
+  expect age_after(13) == :bison and age_after(18) == :bison
+  expect age_after(19) == :mammoths and age_after(26) == :mammoths
+  expect age_after(27) == :hands and age_after(30) == :hands
+}
+
+expect years_at(10_000) == 2700
