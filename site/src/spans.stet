@@ -1,0 +1,74 @@
+// When a mark can be seen. Marks never move: each one surfaces as the eye looks further back, and
+// later dissolves into glare. Shaders call these functions, so the numbers have 32 bits.
+
+// In years before the present. It reaches past both ends of what the eye can see.
+pub type Date = i32 where -100_000 <= it <= 100_000
+
+pub const full = 1000
+
+pub type Strength = i32 where 0 <= it <= full
+
+pub data Ramp { from: Date, to: Date }
+
+fn ramp_to(end: Int, length: Int) -> Ramp { Ramp { from: i32(end - length), to: i32(end) } }
+
+pub fn Ramp.progress(self, date: Date) -> Strength {
+  if date >= @to { return full }
+  if date <= @from { return 0 }
+  (date - @from) * full / (@to - @from)
+}
+
+pub data Span { surfaces: Ramp, dissolves: Ramp }
+
+// A span that's at full strength from `first` to `last`, and takes `fade` years to come and to go.
+pub fn Span.new(first: Int, last: Int, fade: Int) -> Span {
+  Span { surfaces: ramp_to(first, fade), dissolves: ramp_to(last + fade, fade) }
+}
+
+pub const always = Span(0, 50_000, 0)
+
+pub fn Span.strength(self, date: Date) -> Strength {
+  max(@surfaces.progress(date) - @dissolves.progress(date), 0)
+}
+
+pub fn Span.middle(self) -> F32 { F32(@surfaces.to + @dissolves.from) / 2 }
+
+// A mark never flickers. If it shows at two dates, it shows at all of those between.
+pub proof fn a_mark_shows_once(span: Span, newer: Date, between: Date, older: Date) {
+  require span.surfaces.to <= span.dissolves.from and newer <= between <= older
+  claim span.strength(between) >= min(span.strength(newer), span.strength(older))
+
+  progress_rises(span.surfaces, newer, between)
+  progress_rises(span.dissolves, between, older)
+}
+
+proof fn progress_rises(ramp: Ramp, newer: Date, older: Date) {
+  require newer <= older
+  claim ramp.progress(newer) <= ramp.progress(older)
+}
+
+// The spans of something that was painted afresh every `period` years, from `first` to `last`.
+// Each painting hands over to the one under it in the course of `fade` years.
+pub fn succession(first: u16, last: u16, period: u16, fade: u16) -> List<Span> {
+  require first <= last and fade < period
+
+  // There's always exactly one painting's worth to see, so it's never missing and never doubled.
+  claim every date: Date {
+    if first <= date <= last { result.sum(span => Int(span.strength(date))) == full }
+  }
+
+  var spans = List<Span>(), next = Int(first)
+  while next - fade <= last {
+    // The paintings so far leave just enough room for the next one to surface.
+    invariant every date: Date {
+      if first <= date {
+        spans.sum(span => Int(span.strength(date))) == full - ramp_to(next, fade).progress(date)
+      }
+    }
+
+    spans.push(Span(next, next + period - fade, fade))
+    next += period
+  }
+
+  spans
+}
