@@ -1,0 +1,54 @@
+import shading { Vec2, vec2 }
+import test_tabs { BrowserTab, TestColor, css, open_blank_tab, open_tab, wait }
+
+with test_tabs
+
+fn enter_cave() -> BrowserTab {
+  tab = open_blank_tab()
+  tab.add_gpu()
+  tab.resize(640, 380)
+  tab.set_frame_rate(4)
+  tab.visit("/")
+  wait(500ms)
+  tab
+}
+
+// A hidden tab has no frames to draw, so minutes pass at once.
+fn linger(tab: BrowserTab, time: Duration) {
+  tab.hide()
+  wait(time - 500ms)
+  tab.show()
+  wait(500ms)
+}
+
+// The color at a place on the wall.
+fn color_at(tab: BrowserTab, at: Vec2) -> TestColor {
+  tab.color_at(css("canvas"), 320.0 + F64(at.x) * 190.0, 190.0 + F64(at.y) * 190.0)
+}
+
+fn brightness(color: TestColor) -> Int { (color.r + color.g + color.b) / 3 }
+
+// The colors at even steps along a line.
+fn colors_along(tab: BrowserTab, from: Vec2, to: Vec2) -> List<TestColor> {
+  List.filled_by(12, k => color_at(tab, from.mix(to, F32(k) / 11)))
+}
+
+test "the iris is amber and green, has fibers, and draws back in the dark" {
+  set_time_limit(120s)
+  tab = enter_cave()
+  inner = colors_along(tab, vec2(0.8, -0.3), vec2(0.8, -0.1))
+  expect inner.all(color => color.r > color.b + 20)
+  outer = colors_along(tab, vec2(1.25, -0.2), vec2(1.25, 0.2))
+  expect outer.all(color => color.g > color.r)
+  levels = outer.map(brightness).sorted()
+  expect levels[11] > levels[0] + 20
+
+  tab.click("Put out the lamp")
+  linger(tab, 22m)
+  expect colors_along(tab, vec2(0.8, -0.3), vec2(0.8, -0.1)).count(color => color.b > 110) >= 9
+}
+
+test "a browser without WebGPU is told so" {
+  tab = open_tab("/")
+  expect tab.is_visible("This page needs a browser that has WebGPU.")
+}

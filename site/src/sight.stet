@@ -1,0 +1,52 @@
+// What the shaders know about one moment. Places are measured from the middle of the opening, with
+// y running down, and the window's shorter side is 2.0 long.
+import shading { Rgb, Vec2, exp, noise, rgb, smoothstep, vec2 }
+import ./ages { Age, Years }
+import ./pupil { Width }
+import ./visit { Visit }
+
+// `flame` is the lamp's flickering strength, and `gloom` is the light that the eye finds without
+// it.
+pub data Sight { time: F32, radius: F32, flame: F32, lamp_at: Vec2, gloom: Rgb, pixel: F32 }
+
+pub const lamplight = rgb(1, 0.62, 0.28)
+
+// `pixel` is the size of one of the screen's pixels.
+pub fn Sight.new(visit: Visit, pixel: F32) -> Sight {
+  time = F32(visit.seconds)
+  flicker = 0.88 + noise(vec2(time * 2.3, 0)) * 0.16 + noise(vec2(time * 7, 5)) * 0.07
+  adjusted = 1 - exp(F32(visit.pupil.width) / -5000) * 0.93
+  Sight {
+    time,
+    radius: radius_at(visit.pupil.width),
+    flame: visit.flame * flicker,
+    lamp_at: visit.lamp_at,
+    gloom: gloom_at(visit.years()) * adjusted,
+    pixel,
+  }
+}
+
+// Like a real pupil, the opening grows quickly at first, and then very slowly.
+pub fn radius_at(width: Width) -> F32 {
+  early = 1 - exp(F32(width) / -7000)
+  late = (F32(width) / F32(pupil.widest)).pow(0.7)
+  0.68 + early * 0.17 + late * 0.23
+}
+
+table gloom_of(age: Age) -> Rgb {
+  :goats    => rgb(0.86, 0.8, 0.76)
+  :deer     => rgb(0.68, 0.8, 0.68)
+  :horses   => rgb(0.86, 0.72, 0.56)
+  :bison    => rgb(0.56, 0.56, 0.7)
+  :mammoths => rgb(0.3, 0.47, 0.82)
+  :hands    => rgb(0.1, 0.13, 0.3)
+}
+
+fn gloom_at(years: Years) -> Rgb {
+  var gloom = gloom_of(:goats)
+  for age in Age.all {
+    gloom = gloom.mix(gloom_of(age), smoothstep(-5000, -1000, F32(years - age.years)))
+  }
+
+  gloom
+}

@@ -1,0 +1,45 @@
+// One person's stay in the cave: their lamp and their eye. None of it is kept on the GPU, so the
+// wait isn't lost if the browser takes the GPU away.
+import shading { Vec2, exp, mix, vec2 }
+import ./ages { Years }
+import ./pupil { Pupil, Width }
+
+pub type Lamp = lit | out
+
+// The width that the pupil settles at by this light.
+fn Lamp.goal(self) -> Width {
+  match self {
+    :lit => pupil.narrowest
+    :out => pupil.widest
+  }
+}
+
+// `flame` follows the lamp smoothly, from 0.0 when it's out to 1.0 when it's lit.
+pub type Visit {
+  pub readonly pupil: Pupil = Pupil(),
+  pub readonly lamp: Lamp = :lit,
+  pub readonly flame: F32 = 1,
+  pub readonly lamp_at: Vec2 = vec2(-0.06, 0.46),
+  pub readonly seconds: F64 = 0.0,
+}
+
+pub fn Visit.new() -> Visit { Visit {} }
+
+pub fn Visit.years(self) -> Years { ages.years_at(@pupil.width) }
+
+pub fn Visit.toggle_lamp(edit self) {
+  @lamp = if @lamp == :lit { :out } else { :lit }
+}
+
+pub fn Visit.pass(edit self, milliseconds: u32) {
+  claim if @lamp == :out {
+    @pupil.width >= min(old @pupil.width + milliseconds, pupil.widest)
+  }
+
+  claim if @lamp == :lit { @pupil.width <= max(old @pupil.width - 10 * milliseconds, 0) }
+
+  @pupil.adjust(@lamp.goal(), milliseconds)
+  seconds = F32(milliseconds) / 1000
+  @seconds += seconds
+  @flame = mix(if @lamp == :lit { 1 } else { 0 }, @flame, exp(seconds * -3))
+}
