@@ -36,7 +36,7 @@ task draw {
   run while @has_gpu == true and @screen is some(canvas)
 
   graphics.resize_to_display(canvas)
-  var scene = Scene(canvas)
+  var scene = Scene(canvas, 1)
   loop {
     _ = await Window.next_frame()
     graphics.resize_to_display(canvas)

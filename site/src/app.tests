@@ -1,5 +1,6 @@
 import shading { Vec2, vec2 }
 import test_tabs { BrowserTab, TestColor, css, open_blank_tab, open_tab, wait }
+import ./valley { Valley }
 
 with test_tabs
 
@@ -51,4 +52,16 @@ test "the iris is amber and green, has fibers, and draws back in the dark" {
 test "a browser without WebGPU is told so" {
   tab = open_tab("/")
   expect tab.is_visible("This page needs a browser that has WebGPU.")
+}
+
+test "the peak stands in the same place in the first picture and the last" {
+  set_time_limit(120s)
+  (tab, summit) = (enter_cave(), Valley(1).summit)
+  slope = colors_along(tab, summit + vec2(-0.06, 0.2), summit + vec2(0.06, 0.2))
+  expect slope.count(color => color.r > color.g * 3 / 2) >= 9
+
+  tab.click("Put out the lamp")
+  linger(tab, 30m)
+  expect colors_along(tab, summit - vec2(0, 0.04), summit).any(color => brightness(color) > 150)
+  expect brightness(color_at(tab, summit + vec2(0, 0.08))) < 100
 }

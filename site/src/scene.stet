@@ -2,16 +2,18 @@
 import browser
 import gpu
 import graphics { Frame, Texture }
-import shading { Camera2d, Rgb, Vec2, black, exp, smoothstep, vec2 }
+import shading { Camera2d, Rgb, Vec2, black, exp, gray, log2, rgb, smoothstep, vec2 }
 import ./iris { Fiber }
+import ./paintings
+import ./picture { Picture }
 import ./rock
 import ./sight { Sight }
 import ./visit { Visit }
 
-pub type Scene { relief: Texture, fibers: gpu.Buffer<Fiber> }
+pub type Scene { picture: Picture, fibers: gpu.Buffer<Fiber> }
 
-pub fn Scene.new(canvas: HTMLCanvasElement) -> Scene {
-  Scene { relief: rock.carve(detail_for(canvas)), fibers: iris.grow() }
+pub fn Scene.new(canvas: HTMLCanvasElement, seed: u32) -> Scene {
+  Scene { picture: Picture(paintings.paint(seed), detail_for(canvas)), fibers: iris.grow() }
 }
 
 // How many pixels wide the wall's textures are. It goes in steps, so that they're seldom remade.
@@ -20,8 +22,9 @@ fn detail_for(canvas: HTMLCanvasElement) -> graphics.Extent {
 }
 
 pub fn Scene.draw(edit self, canvas: HTMLCanvasElement, visit: Visit) {
-  detail = detail_for(canvas)
-  if detail != @relief.width { @relief = rock.carve(detail) }
+  @picture.resize(detail_for(canvas))
+  @picture.show(i32(visit.years()))
+  (relief, paint, glare) = (@picture.relief, @picture.paint, @picture.glare)
 
   frame = Frame.new(canvas)
   sight = Sight(visit, 2 / F32(min(frame.width, frame.height)))
@@ -32,18 +35,32 @@ pub fn Scene.draw(edit self, canvas: HTMLCanvasElement, visit: Visit) {
       at = pixel.position_2d()
       backing = iris.backing(at, sight)
       if backing.a >= 1 { return backing.rgb() }
-      wall_color(@relief, at, sight).mix(backing.rgb(), backing.a)
+      wall_color(relief, paint, glare, at, sight).mix(backing.rgb(), backing.a)
     })
 
     iris.draw(edit pass, @fibers, sight)
   })
 }
 
-fn wall_color(relief: Texture, at: Vec2, sight: Sight) -> Rgb {
+fn wall_color(relief: Texture, paint: Texture, glare: Texture, at: Vec2, sight: Sight) -> Rgb {
   stone = rock.stone_at(relief, at)
-  lit = stone.color() * (stone.lamplight(at, sight) + sight.gloom * stone.exposure())
+  pigment = paint.sample(rock.uv_of(at))
+  lamplight = stone.lamplight(at, sight)
+
+  // The eye makes more of the pigments than of the stone, so they keep their colors as it darkens.
+  bare = stone.color() * (lamplight + sight.gloom * stone.exposure())
+  painted =
+    pigment.rgb() * (lamplight + sight.gloom.mix(gray(sight.adjusted), 0.7) * stone.exposure())
+  lit = bare * (1 - pigment.a).powi(2) + painted + glow_at(glare, at)
   shadow = smoothstep(-0.32, 0.04, at.length() - sight.radius).powi(2)
   (lit * (1 - shadow * 0.85)).map(film_curve)
+}
+
+// Blurred copies of the glare make a halo, which is the same size however fine the texture is.
+fn glow_at(glare: Texture, at: Vec2) -> Rgb {
+  (uv, blur) = (rock.uv_of(at), log2(F32(glare.width) / 256))
+  rgb(1, 0.95, 0.85)
+    * (glare.sample(uv, mip_level: blur).r * 0.6 + glare.sample(uv, mip_level: blur + 2).r)
 }
 
 // Deepens the shadows, and lets bright colors fade gently to white.

@@ -6,8 +6,16 @@ import ./pupil { Width }
 import ./visit { Visit }
 
 // `flame` is the lamp's flickering strength, and `gloom` is the light that the eye finds without
-// it.
-pub data Sight { time: F32, radius: F32, flame: F32, lamp_at: Vec2, gloom: Rgb, pixel: F32 }
+// it. `adjusted` rises to 1.0 in the first seconds of darkness.
+pub data Sight {
+  time: F32,
+  radius: F32,
+  flame: F32,
+  lamp_at: Vec2,
+  gloom: Rgb,
+  adjusted: F32,
+  pixel: F32,
+}
 
 pub const lamplight = rgb(1, 0.62, 0.28)
 
@@ -22,6 +30,7 @@ pub fn Sight.new(visit: Visit, pixel: F32) -> Sight {
     flame: visit.flame * flicker,
     lamp_at: visit.lamp_at,
     gloom: gloom_at(visit.years()) * adjusted,
+    adjusted,
     pixel,
   }
 }

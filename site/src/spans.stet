@@ -1,6 +1,8 @@
 // When a mark can be seen. Marks never move: each one surfaces as the eye looks further back, and
 // later dissolves into glare. Shaders call these functions, so the numbers have 32 bits.
 
+import ./ages { Years }
+
 // In years before the present. It reaches past both ends of what the eye can see.
 pub type Date = i32 where -100_000 <= it <= 100_000
 
@@ -26,6 +28,8 @@ pub fn Span.new(first: Int, last: Int, fade: Int) -> Span {
 }
 
 pub const always = Span(0, 50_000, 0)
+
+claim every years: Years { always.strength(i32(years)) == full }
 
 pub fn Span.strength(self, date: Date) -> Strength {
   max(@surfaces.progress(date) - @dissolves.progress(date), 0)

@@ -1,0 +1,26 @@
+import shading { Vec2 }
+import ./ages { Age }
+import ./wall { Mark }
+
+fn passes_near(wall: Wall, mark: Mark, at: Vec2, reach: F32) -> Bool {
+  wall.corners[mark.first..mark.end].any(corner => (corner.at - at).length() < reach)
+}
+
+test "the summit is the highest point, and is inside the narrowest opening" (seed: u32) {
+  valley = Valley(seed)
+  expect valley.skyline(valley.summit.x).is_near(valley.summit.y, 0.0001)
+  expect valley.ridge().all(at => at.y >= valley.summit.y - 0.0001)
+  expect valley.summit.length() < 0.6
+}
+
+test "a seed always gives the same wall, and another seed gives another" {
+  expect paint(1) == paint(1) and paint(1) != paint(2)
+}
+
+test "one line over the summit is at full strength in every age" {
+  seed = u32(each(1..4))
+  (wall, summit) = (paint(seed), Valley(seed).summit)
+  lasting =
+    wall.marks.filter(mark => Age.all.all(age => mark.brush.span.strength(i32(age.years)) == 1000))
+  expect lasting.size == 1 and passes_near(wall, lasting[0], summit, 0.03)
+}

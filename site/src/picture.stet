@@ -1,0 +1,123 @@
+// The picture that the wall's marks make at one date. It's given no clock and no lamp, so nothing
+// but the date can change it.
+import gpu
+import graphics { Extent, Output, PipelineOptions, Sampler, Texture }
+import shading { Rgb, Vec2, gray, mix, noise, saturate, smoothstep, transparent, white }
+import ./rock
+import ./spans { Date, Strength }
+import ./wall { Corner, Mark, Wall }
+
+// `paint` is the pigment, scaled by its alpha, and `glare` is the light of what's dissolving.
+// `date` is the one that they were last drawn for.
+pub type Picture {
+  wall: Wall,
+  marks: gpu.Buffer<Mark>,
+  corners: gpu.Buffer<Corner>,
+  pub readonly relief: Texture,
+  pub readonly paint: Texture,
+  pub readonly glare: Texture,
+  date: Date? = none,
+}
+
+pub fn Picture.new(take wall: Wall, size: Extent) -> Picture {
+  Picture {
+    marks: gpu.Buffer.of(wall.marks),
+    corners: gpu.Buffer.of(wall.corners),
+    wall,
+    relief: rock.carve(size),
+    paint: blank_layer(size, :rgba16_float),
+    glare: blank_layer(size, :r16_float),
+  }
+}
+
+fn blank_layer(size: Extent, format: graphics.Format) -> Texture {
+  sampler = Sampler { repeats: false, most_mipmaps: 6 }
+  graphics.create_texture_by_drawing(
+    size,
+    size,
+    transparent,
+    (edit _) => {},
+    format: format,
+    sampler: sampler,
+  )
+}
+
+pub fn Picture.resize(edit self, size: Extent) {
+  if size != @paint.width { self = Picture(@wall, size) }
+}
+
+pub fn Picture.show(edit self, date: Date) {
+  if @date == date { return }
+  @date = date
+  options = PipelineOptions {
+    blend: :premultiplied,
+    depth: :ignore,
+    cull: :neither,
+    smooth_edges: false,
+  }
+
+  indices = gpu.Buffer.of(triangles_of(@wall.showing(date)))
+  graphics.redraw_textures([@paint, @glare], transparent, (edit pass) => {
+    pass.draw_indexed(
+      indices,
+      1,
+      options,
+      (index, _) => {
+        corner = @corners.items()[index]
+        (rock.wall.project(corner.at), Smear(corner, @marks.items()[corner.mark], date))
+      },
+      (_, smear, _) => smear.on_stone(rock.stone_at(@relief, smear.at).grain),
+    )
+  })
+}
+
+fn triangles_of(marks: [Mark]) -> List<u32> {
+  var indices = List<u32>()
+  for mark in marks {
+    for corner in mark.first..mark.end - 2 { indices.extend([corner, corner + 1, corner + 2]) }
+  }
+
+  indices
+}
+
+// One mark's pigment at one point.
+data Smear {
+  at: Vec2,
+  offset: Vec2,
+  color: Rgb,
+  opacity: F32,
+  softness: F32,
+  surfaced: F32,
+  dissolved: F32,
+}
+
+fn Smear.new(corner: Corner, mark: Mark, date: Date) -> Smear {
+  brush = mark.brush
+  Smear {
+    at: corner.at,
+    offset: corner.offset,
+    color: brush.pigment.color,
+    opacity: brush.opacity * (1 - brush.thinning * (corner.offset.y + 1) / 2),
+    softness: brush.softness,
+    surfaced: fraction(brush.span.surfaces.progress(date)),
+    dissolved: fraction(brush.span.dissolves.progress(date)),
+  }
+}
+
+fn fraction(strength: Strength) -> F32 { F32(strength) / F32(spans.full) }
+
+// Pigment lies thickest in the rock's pits, so that's where it shows first and lasts longest.
+fn Smear.on_stone(self, grain: F32) -> Output {
+  ragged = @offset.length() + smoothstep(0.3, 0.8, grain) * min(@softness, 0.4)
+  wear = mix(1, 0.35, smoothstep(0.42, 0.8, grain * 0.75 + noise(@at * 11) * 0.25))
+  cover = smoothstep(1, 1 - @softness, ragged) * wear * saturate(@opacity)
+
+  risen = smoothstep(0, 1, @surfaced * 1.6 - grain * 0.6)
+  faded = smoothstep(0, 1, @dissolved * 1.6 - (1 - grain) * 0.6)
+  bleached = smoothstep(0, 0.6, faded)
+  alpha = cover * risen * (1 - faded)
+  Output {
+    color: @color.mix(gray(1.1), bleached).opaque() * alpha,
+    second: (white * bleached).opaque() * alpha,
+  }
+}
