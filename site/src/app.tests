@@ -65,3 +65,24 @@ test "the peak stands in the same place in the first picture and the last" {
   expect colors_along(tab, summit - vec2(0, 0.04), summit).any(color => brightness(color) > 150)
   expect brightness(color_at(tab, summit + vec2(0, 0.08))) < 100
 }
+
+fn is_blue(color: TestColor) -> Bool { color.b > color.r + 20 }
+
+test "the river moves, and its bed fills with ice" {
+  set_time_limit(120s)
+  (tab, valley) = (enter_cave(), Valley(1))
+  newer = List.filled_by(12, k => valley.river(0.2 + F32(k) * 0.03, 3000))
+  older = List.filled_by(12, k => valley.river(0.2 + F32(k) * 0.03, 9000))
+  tab.click("Put out the lamp")
+  linger(tab, 20s)
+  expect newer.count(at => is_blue(color_at(tab, at))) >= 10
+  expect older.count(at => is_blue(color_at(tab, at))) <= 6
+
+  linger(tab, 190s)
+  expect newer.count(at => is_blue(color_at(tab, at))) <= 6
+  expect older.count(at => is_blue(color_at(tab, at))) >= 10
+  expect older.count(at => brightness(color_at(tab, at)) > 165) <= 3
+
+  linger(tab, 1110s)
+  expect older.count(at => brightness(color_at(tab, at)) > 165) >= 8
+}

@@ -60,8 +60,7 @@ fn color_at(at: Vec2, sight: Sight) -> Rgb {
   amber = rgb(0.4, 0.1, 0.015).mix(rgb(0.95, 0.5, 0.1), smoothstep(0, 0.11, out))
   green =
     rgb(0.16, 0.4, 0.27).mix(rgb(0.05, 0.26, 0.42), saturate(noise(around * 3 + 4) + out - 0.3))
-  light = rgb(1, 0.85, 0.7) * sight.flame
-    + (sight.gloom * 0.26 + rgb(0.02, 0.06, 0.14)) * saturate(1 - sight.flame)
+  light = (sight.gloom * 0.07 + rgb(0.13, 0.11, 0.3)).mix(rgb(1, 0.85, 0.7), sight.flame)
   furrows = 0.85 + sin(out * 42 + noise(around * 4) * 5) * 0.15
   amber.mix(green, smoothstep(-0.07, 0.09, out - collar)) * light
     * (furrows * smoothstep(0.95, 0.05, out).powi(2))

@@ -1,6 +1,8 @@
 // Paints the whole wall, once, from a seed. Later marks cover earlier ones.
+import ./ice
 import ./luck { Luck }
 import ./peak
+import ./river
 import ./valley { Valley }
 import ./wall { Wall }
 
@@ -8,5 +10,9 @@ pub fn paint(seed: u32) -> Wall {
   var wall = Wall(), luck = Luck(seed)
   valley = Valley(seed)
   peak.paint(edit wall, valley, edit luck)
+  ice.paint_drifts(edit wall, edit luck)
+  river.paint(edit wall, valley, edit luck)
+  ice.paint_glacier(edit wall, valley, edit luck)
+  ice.paint_snowfall(edit wall, edit luck)
   wall
 }

@@ -24,3 +24,10 @@ test "one line over the summit is at full strength in every age" {
     wall.marks.filter(mark => Age.all.all(age => mark.brush.span.strength(i32(age.years)) == 1000))
   expect lasting.size == 1 and passes_near(wall, lasting[0], summit, 0.03)
 }
+
+test "the river wanders, but never far between one painting and the next" (seed: u32, place: u8) {
+  (valley, along) = (Valley(seed), 0.3 + F32(place) / 255 * 0.7)
+  courses = List.filled_by(83, k => valley.river(along, 2400 + F32(k) * 360).x)
+  for k in 1..courses.size { expect courses[k].is_near(courses[k - 1], 0.05) }
+  expect courses.sorted()[82] - courses.sorted()[0] > 0.1
+}

@@ -112,9 +112,10 @@ fn Smear.on_stone(self, grain: F32) -> Output {
   wear = mix(1, 0.35, smoothstep(0.42, 0.8, grain * 0.75 + noise(@at * 11) * 0.25))
   cover = smoothstep(1, 1 - @softness, ragged) * wear * saturate(@opacity)
 
-  risen = smoothstep(0, 1, @surfaced * 1.6 - grain * 0.6)
-  faded = smoothstep(0, 1, @dissolved * 1.6 - (1 - grain) * 0.6)
-  bleached = smoothstep(0, 0.6, faded)
+  // A mark rises early in its ramp and fades late, so a figure stays solid as it's handed over.
+  risen = smoothstep(0, 0.5, @surfaced - grain * 0.25)
+  faded = smoothstep(0.25, 0.75, @dissolved - (1 - grain) * 0.25)
+  bleached = smoothstep(0.1, 0.8, faded)
   alpha = cover * risen * (1 - faded)
   Output {
     color: @color.mix(gray(1.1), bleached).opaque() * alpha,

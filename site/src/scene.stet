@@ -50,8 +50,8 @@ fn wall_color(relief: Texture, paint: Texture, glare: Texture, at: Vec2, sight: 
   // The eye makes more of the pigments than of the stone, so they keep their colors as it darkens.
   bare = stone.color() * (lamplight + sight.gloom * stone.exposure())
   painted =
-    pigment.rgb() * (lamplight + sight.gloom.mix(gray(sight.adjusted), 0.7) * stone.exposure())
-  lit = bare * (1 - pigment.a).powi(2) + painted + glow_at(glare, at)
+    pigment.rgb() * (lamplight + sight.gloom.mix(gray(sight.adjusted), 0.6) * stone.exposure())
+  lit = bare * max(1 - pigment.a, 0).pow(1.6) + painted + glow_at(glare, at)
   shadow = smoothstep(-0.32, 0.04, at.length() - sight.radius).powi(2)
   (lit * (1 - shadow * 0.85)).map(film_curve)
 }

@@ -1,5 +1,5 @@
 // The lie of the land, which a seed fixes and every age shares.
-import shading { Vec2, abs, mix, noise, sin, smoothstep, vec2 }
+import shading { Vec2, abs, mix, noise, sin, smoothstep, sqrt, vec2 }
 import ./curves
 import ./luck { Luck }
 
@@ -41,3 +41,17 @@ pub fn Valley.ridge(self) -> List<Vec2> {
     vec2(x, @skyline(x))
   })
 }
+
+// The middle of the river, from its source under the peak, where `along` is 0.0, to the bottom of
+// the wall. Its bends creep downstream over the centuries, as real ones do.
+pub fn Valley.river(self, along: F32, years: F32) -> Vec2 {
+  bend = sin(sqrt(along + 0.03) * 15 + years / 1500 + @terrain)
+  swing =
+    (0.05 + noise(vec2(along * 3 + @terrain, years / 5000)) * 0.13) * smoothstep(-0.12, 0.35, along)
+  vec2(@summit.x * (1 - along) + bend * swing, mix(horizon - 0.05, 1.15, along))
+}
+
+pub fn river_radius(along: F32) -> F32 { 0.005 + along * 0.085 }
+
+// How far along the river's bed the glacier reaches.
+pub fn ice_reach(years: F32) -> F32 { 0.02 + smoothstep(16_000, 28_000, years) * 0.56 }

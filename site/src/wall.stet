@@ -12,7 +12,7 @@ pub table Pigment | color: Rgb {
   green_earth     | rgb(0.19, 0.3, 0.06)
   malachite       | rgb(0.025, 0.15, 0.085)
   azurite         | rgb(0.03, 0.15, 0.36)
-  kaolin          | rgb(1.15, 1.12, 1.04)
+  kaolin          | rgb(1.4, 1.42, 1.4)
 }
 
 // `softness` is the share of a mark's width over which its edge fades, as blown pigment does, and
