@@ -1,5 +1,6 @@
 import shading { Vec2, vec2 }
 import test_tabs { BrowserTab, TestColor, css, open_blank_tab, open_tab, wait }
+import ./herds
 import ./valley { Valley }
 
 with test_tabs
@@ -85,4 +86,34 @@ test "the river moves, and its bed fills with ice" {
 
   linger(tab, 1110s)
   expect older.count(at => brightness(color_at(tab, at)) > 165) >= 8
+}
+
+// How many animals have this color on their flank. It's tried at three heights, since one point may
+// fall on a white spot or the pale belly.
+fn count_coats(tab: BrowserTab, is_coat: fn(TestColor) -> Bool) -> Int {
+  herds.haunts.count(
+    haunt => [48, 52, 56].any(
+      height => is_coat(color_at(tab, haunt.feet - vec2(0, haunt.scale * F32(height))))
+    )
+  )
+}
+
+fn is_red(color: TestColor) -> Bool { color.r > 120 and color.r > color.g * 17 / 10 }
+fn is_yellow(color: TestColor) -> Bool { color.g > 90 and color.g > color.b * 17 / 10 }
+fn is_brown(color: TestColor) -> Bool { color.b < color.r <= 120 }
+
+test "goats turn into deer, horses, bison and mammoths" {
+  set_time_limit(120s)
+  tab = enter_cave()
+  tab.click("Put out the lamp")
+  linger(tab, 20s)
+  expect count_coats(tab, is_brown) == 6
+  linger(tab, 190s)
+  expect count_coats(tab, is_red) >= 7
+  linger(tab, 330s)
+  expect count_coats(tab, is_yellow) >= 7
+  linger(tab, 390s)
+  expect count_coats(tab, is_red) >= 7
+  linger(tab, 390s)
+  expect count_coats(tab, is_brown) >= 7
 }

@@ -1,4 +1,5 @@
 // Paints the whole wall, once, from a seed. Later marks cover earlier ones.
+import ./herds
 import ./ice
 import ./luck { Luck }
 import ./peak
@@ -13,6 +14,7 @@ pub fn paint(seed: u32) -> Wall {
   ice.paint_drifts(edit wall, edit luck)
   river.paint(edit wall, valley, edit luck)
   ice.paint_glacier(edit wall, valley, edit luck)
+  herds.paint(edit wall, seed)
   ice.paint_snowfall(edit wall, edit luck)
   wall
 }

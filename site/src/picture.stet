@@ -110,7 +110,7 @@ fn fraction(strength: Strength) -> F32 { F32(strength) / F32(spans.full) }
 fn Smear.on_stone(self, grain: F32) -> Output {
   ragged = @offset.length() + smoothstep(0.3, 0.8, grain) * min(@softness, 0.4)
   wear = mix(1, 0.35, smoothstep(0.42, 0.8, grain * 0.75 + noise(@at * 11) * 0.25))
-  cover = smoothstep(1, 1 - @softness, ragged) * wear * saturate(@opacity)
+  cover = smoothstep(1, 1 - @softness, ragged) * saturate(wear * @opacity)
 
   // A mark rises early in its ramp and fades late, so a figure stays solid as it's handed over.
   risen = smoothstep(0, 0.5, @surfaced - grain * 0.25)

@@ -19,7 +19,7 @@ pub fn paint(edit wall: Wall, valley: Valley, edit luck: Luck) {
 
 fn paint_course(edit wall: Wall, valley: Valley, span: Span) {
   years = span.middle()
-  water = Brush(:azurite, span, opacity: 0.8, softness: 0.6)
+  water = Brush(:azurite, span, opacity: 1.2, softness: 0.7)
   wall.wash(water, current(valley, years, -1.6), current(valley, years, 1.6))
 
   // Three fingers were drawn down the wall together.

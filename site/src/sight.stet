@@ -45,7 +45,7 @@ pub fn radius_at(width: Width) -> F32 {
 table gloom_of(age: Age) -> Rgb {
   :goats    => rgb(0.8, 0.7, 0.62)
   :deer     => rgb(0.62, 0.68, 0.5)
-  :horses   => rgb(0.82, 0.62, 0.42)
+  :horses   => rgb(0.86, 0.72, 0.54)
   :bison    => rgb(0.56, 0.56, 0.7)
   :mammoths => rgb(0.17, 0.32, 0.72)
   :hands    => rgb(0.1, 0.13, 0.3)

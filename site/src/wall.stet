@@ -8,15 +8,16 @@ pub table Pigment | color: Rgb {
   charcoal        | rgb(0.014, 0.011, 0.011)
   umber           | rgb(0.11, 0.04, 0.018)
   red_ochre       | rgb(0.46, 0.06, 0.022)
-  yellow_ochre    | rgb(0.8, 0.33, 0.035)
+  yellow_ochre    | rgb(0.62, 0.23, 0.022)
   green_earth     | rgb(0.19, 0.3, 0.06)
   malachite       | rgb(0.025, 0.15, 0.085)
-  azurite         | rgb(0.03, 0.15, 0.36)
+  azurite         | rgb(0.025, 0.13, 0.27)
   kaolin          | rgb(1.4, 1.42, 1.4)
 }
 
 // `softness` is the share of a mark's width over which its edge fades, as blown pigment does, and
-// `thinning` is how much of its opacity it loses from one side to the other.
+// `thinning` is how much of its opacity it loses from one side to the other. An opacity above 1.0
+// is a thick coat, which covers the rock's worn places too.
 pub data Brush { pigment: Pigment, span: Span, opacity: F32, softness: F32, thinning: F32 }
 
 pub fn Brush.new(
