@@ -69,6 +69,11 @@ test "the peak stands in the same place in the first picture and the last" {
 
 fn is_blue(color: TestColor) -> Bool { color.b > color.r + 20 }
 
+// A white ripple may lie on the point itself, so this looks just to each side too.
+fn is_water(tab: BrowserTab, at: Vec2) -> Bool {
+  [0, -1, 1].any(side => is_blue(color_at(tab, at + vec2(F32(side) * 0.012, 0))))
+}
+
 test "the river moves, and its bed fills with ice" {
   set_time_limit(120s)
   (tab, valley) = (enter_cave(), Valley(1))
@@ -76,12 +81,12 @@ test "the river moves, and its bed fills with ice" {
   older = List.filled_by(12, k => valley.river(0.2 + F32(k) * 0.03, 9000))
   tab.click("Put out the lamp")
   linger(tab, 20s)
-  expect newer.count(at => is_blue(color_at(tab, at))) >= 10
-  expect older.count(at => is_blue(color_at(tab, at))) <= 6
+  expect newer.count(at => is_water(tab, at)) >= 10
+  expect older.count(at => is_water(tab, at)) <= 6
 
   linger(tab, 190s)
-  expect newer.count(at => is_blue(color_at(tab, at))) <= 6
-  expect older.count(at => is_blue(color_at(tab, at))) >= 10
+  expect newer.count(at => is_water(tab, at)) <= 6
+  expect older.count(at => is_water(tab, at)) >= 10
   expect older.count(at => brightness(color_at(tab, at)) > 165) <= 3
 
   linger(tab, 1110s)
@@ -116,4 +121,26 @@ test "goats turn into deer, horses, bison and mammoths" {
   expect count_coats(tab, is_red) >= 7
   linger(tab, 390s)
   expect count_coats(tab, is_brown) >= 7
+}
+
+// How many of 48 points, spread over a rectangle, have a kind of color.
+fn count_in(tab: BrowserTab, from: Vec2, to: Vec2, is_wanted: fn(TestColor) -> Bool) -> Int {
+  points = List.filled_by(48, k => from + (to - from) * vec2(F32(k) / 47, F32(k * 11 % 48) / 47))
+  points.count(at => is_wanted(color_at(tab, at)))
+}
+
+fn is_leafy(color: TestColor) -> Bool { color.g > max(color.r + 15, color.b) }
+fn is_dark(color: TestColor) -> Bool { brightness(color) < 115 }
+
+test "a forest grows over the pasture, and gives way to grass" {
+  set_time_limit(120s)
+  (tab, from, to) = (enter_cave(), vec2(0.1, -0.05), vec2(0.65, 0.5))
+  tab.click("Put out the lamp")
+  linger(tab, 20s)
+  expect count_in(tab, from, to, is_leafy) <= 1
+  linger(tab, 190s)
+  expect count_in(tab, from, to, is_leafy) >= 5
+  linger(tab, 330s)
+  expect count_in(tab, from, to, is_leafy) <= 1
+  expect count_in(tab, vec2(-0.2, -0.09), vec2(-0.1, 0.1), is_dark) >= 3
 }

@@ -3,6 +3,7 @@ import ./herds
 import ./ice
 import ./luck { Luck }
 import ./peak
+import ./plants
 import ./river
 import ./valley { Valley }
 import ./wall { Wall }
@@ -10,10 +11,13 @@ import ./wall { Wall }
 pub fn paint(seed: u32) -> Wall {
   var wall = Wall(), luck = Luck(seed)
   valley = Valley(seed)
+  plants.paint_ground(edit wall, edit luck)
   peak.paint(edit wall, valley, edit luck)
+  plants.paint_grass(edit wall, valley, edit luck)
   ice.paint_drifts(edit wall, edit luck)
   river.paint(edit wall, valley, edit luck)
   ice.paint_glacier(edit wall, valley, edit luck)
+  plants.paint_forest(edit wall, valley, edit luck)
   herds.paint(edit wall, seed)
   ice.paint_snowfall(edit wall, edit luck)
   wall

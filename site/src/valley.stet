@@ -6,6 +6,9 @@ import ./luck { Luck }
 // Where the valley's floor meets the hills.
 pub const horizon: F32 = -0.1
 
+const source_y = horizon - 0.05
+const mouth_y: F32 = 1.15
+
 // The peak's height at even steps across it. It has a long shoulder, a horn, a notch and a lesser
 // horn, so that it's easy to know again.
 const profile: [F32; _] = [
@@ -48,7 +51,13 @@ pub fn Valley.river(self, along: F32, years: F32) -> Vec2 {
   bend = sin(sqrt(along + 0.03) * 15 + years / 1500 + @terrain)
   swing =
     (0.05 + noise(vec2(along * 3 + @terrain, years / 5000)) * 0.13) * smoothstep(-0.12, 0.35, along)
-  vec2(@summit.x * (1 - along) + bend * swing, mix(horizon - 0.05, 1.15, along))
+  vec2(@summit.x * (1 - along) + bend * swing, mix(source_y, mouth_y, along))
+}
+
+// How far a point is from the nearer bank, measured across the wall. It's negative in the water.
+pub fn Valley.distance_to_river(self, at: Vec2, years: F32) -> F32 {
+  along = ((at.y - source_y) / (mouth_y - source_y)).clamp(0, 1)
+  abs(at.x - @river(along, years).x) - river_radius(along)
 }
 
 pub fn river_radius(along: F32) -> F32 { 0.005 + along * 0.085 }

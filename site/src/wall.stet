@@ -9,8 +9,8 @@ pub table Pigment | color: Rgb {
   umber           | rgb(0.11, 0.04, 0.018)
   red_ochre       | rgb(0.46, 0.06, 0.022)
   yellow_ochre    | rgb(0.62, 0.23, 0.022)
-  green_earth     | rgb(0.19, 0.3, 0.06)
-  malachite       | rgb(0.025, 0.15, 0.085)
+  green_earth     | rgb(0.12, 0.21, 0.055)
+  malachite       | rgb(0.018, 0.11, 0.065)
   azurite         | rgb(0.025, 0.13, 0.27)
   kaolin          | rgb(1.4, 1.42, 1.4)
 }
