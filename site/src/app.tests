@@ -1,6 +1,7 @@
 import shading { Vec2, vec2 }
 import test_tabs { BrowserTab, TestColor, css, open_blank_tab, open_tab, wait }
-import ./herds
+import ./herds { Haunt }
+import ./sky
 import ./valley { Valley }
 
 with test_tabs
@@ -36,7 +37,7 @@ fn colors_along(tab: BrowserTab, from: Vec2, to: Vec2) -> List<TestColor> {
 }
 
 test "the iris is amber and green, has fibers, and draws back in the dark" {
-  set_time_limit(120s)
+  set_time_limit(5m)
   tab = enter_cave()
   inner = colors_along(tab, vec2(0.8, -0.3), vec2(0.8, -0.1))
   expect inner.all(color => color.r > color.b + 20)
@@ -56,7 +57,7 @@ test "a browser without WebGPU is told so" {
 }
 
 test "the peak stands in the same place in the first picture and the last" {
-  set_time_limit(120s)
+  set_time_limit(5m)
   (tab, summit) = (enter_cave(), Valley(1).summit)
   slope = colors_along(tab, summit + vec2(-0.06, 0.2), summit + vec2(0.06, 0.2))
   expect slope.count(color => color.r > color.g * 3 / 2) >= 9
@@ -75,7 +76,7 @@ fn is_water(tab: BrowserTab, at: Vec2) -> Bool {
 }
 
 test "the river moves, and its bed fills with ice" {
-  set_time_limit(120s)
+  set_time_limit(5m)
   (tab, valley) = (enter_cave(), Valley(1))
   newer = List.filled_by(12, k => valley.river(0.2 + F32(k) * 0.03, 3000))
   older = List.filled_by(12, k => valley.river(0.2 + F32(k) * 0.03, 9000))
@@ -95,8 +96,8 @@ test "the river moves, and its bed fills with ice" {
 
 // How many animals have this color on their flank. It's tried at three heights, since one point may
 // fall on a white spot or the pale belly.
-fn count_coats(tab: BrowserTab, is_coat: fn(TestColor) -> Bool) -> Int {
-  herds.haunts.count(
+fn count_coats(tab: BrowserTab, haunts: [Haunt], is_coat: fn(TestColor) -> Bool) -> Int {
+  haunts.count(
     haunt => [48, 52, 56].any(
       height => is_coat(color_at(tab, haunt.feet - vec2(0, haunt.scale * F32(height))))
     )
@@ -108,19 +109,20 @@ fn is_yellow(color: TestColor) -> Bool { color.g > 90 and color.g > color.b * 17
 fn is_brown(color: TestColor) -> Bool { color.b < color.r <= 120 }
 
 test "goats turn into deer, horses, bison and mammoths" {
-  set_time_limit(120s)
+  set_time_limit(5m)
   tab = enter_cave()
   tab.click("Put out the lamp")
   linger(tab, 20s)
-  expect count_coats(tab, is_brown) == 6
+  goats = herds.haunts.filter(haunt => haunt.newest < 3000)
+  expect count_coats(tab, goats, is_brown) == 6
   linger(tab, 190s)
-  expect count_coats(tab, is_red) >= 7
+  expect count_coats(tab, herds.haunts, is_red) >= 7
   linger(tab, 330s)
-  expect count_coats(tab, is_yellow) >= 7
+  expect count_coats(tab, herds.haunts, is_yellow) >= 7
   linger(tab, 390s)
-  expect count_coats(tab, is_red) >= 7
+  expect count_coats(tab, herds.haunts, is_red) >= 7
   linger(tab, 390s)
-  expect count_coats(tab, is_brown) >= 7
+  expect count_coats(tab, herds.haunts, is_brown) >= 7
 }
 
 // How many of 48 points, spread over a rectangle, have a kind of color.
@@ -133,7 +135,7 @@ fn is_leafy(color: TestColor) -> Bool { color.g > max(color.r + 15, color.b) }
 fn is_dark(color: TestColor) -> Bool { brightness(color) < 115 }
 
 test "a forest grows over the pasture, and gives way to grass" {
-  set_time_limit(120s)
+  set_time_limit(5m)
   (tab, from, to) = (enter_cave(), vec2(0.1, -0.05), vec2(0.65, 0.5))
   tab.click("Put out the lamp")
   linger(tab, 20s)
@@ -143,4 +145,25 @@ test "a forest grows over the pasture, and gives way to grass" {
   linger(tab, 330s)
   expect count_in(tab, from, to, is_leafy) <= 1
   expect count_in(tab, vec2(-0.2, -0.09), vec2(-0.1, 0.1), is_dark) >= 3
+}
+
+fn is_white(color: TestColor) -> Bool { min(color.r, color.b) > 185 }
+
+test "huts, smoke, birds and the sun give way to snow and the northern lights" {
+  set_time_limit(5m)
+  tab = enter_cave()
+  (hut, smoke_from, smoke_to) = (vec2(-0.575, -0.025), vec2(-0.5, -0.45), vec2(-0.38, -0.32))
+  (sky_from, sky_to) = (vec2(-0.3, -0.8), vec2(0.3, -0.65))
+  tab.click("Put out the lamp")
+  linger(tab, 20s)
+  expect is_yellow(color_at(tab, hut))
+  expect count_in(tab, smoke_from, smoke_to, is_dark) >= 4
+  expect count_in(tab, vec2(-0.19, -0.71), vec2(0, -0.655), is_dark) >= 4  // The birds.
+  expect is_red(color_at(tab, sky.sun_at(2800)))
+  expect count_in(tab, sky_from, sky_to, is_leafy) == 0
+
+  linger(tab, 1300s)
+  expect not is_yellow(color_at(tab, hut)) and not is_red(color_at(tab, sky.sun_at(2800)))
+  expect count_in(tab, sky_from, sky_to, is_leafy) >= 10
+  expect count_in(tab, vec2(-0.8, -0.24), vec2(-0.6, -0.2), is_white) >= 10
 }

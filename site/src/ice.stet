@@ -1,5 +1,5 @@
 // The glacier, which creeps down the river's bed as the eye looks back, and the snow around it.
-import shading { Vec2, mix, noise, sin, smoothstep, vec2 }
+import shading { Vec2, fract, mix, noise, sin, smoothstep, vec2 }
 import ./luck { Luck }
 import ./spans { Span }
 import ./valley { Valley, horizon, ice_reach }
@@ -24,7 +24,7 @@ pub fn paint_glacier(edit wall: Wall, valley: Valley, edit luck: Luck) {
 // `down` runs from 0.0 under the peak to 1.0 at the snout, and `side` from -1.0 to 1.0 across.
 fn Glacier.point(self, down: F32, side: F32) -> Vec2 {
   years = @span.middle()
-  lobes = 1 - side * side * 0.08 - noise(vec2(side * 5, @valley.terrain)) * 0.07
+  lobes = 1 - side * side * 0.1 - noise(vec2(side * 5, @valley.terrain)) * 0.1
   along = down * lobes * ice_reach(years)
   radius = 0.012 + down * 0.05 + along * 0.5 + along.powi(3) * 5
 
@@ -50,7 +50,7 @@ fn Glacier.paint_flow(self, edit wall: Wall) {
 fn Glacier.paint_cliff(self, edit wall: Wall, edit luck: Luck) {
   height = 0.025 + ice_reach(@span.middle()) * 0.17
   for k in 0..130 {
-    top = @point(0.99, luck.between(-1, 1.05))
+    top = @point(luck.between(0.96, 1), fract(F32(k) * 0.618) * 2.05 - 1)
     brush = Brush(if k < 90 { :azurite } else { :kaolin }, @span)
     bottom = top + vec2(0, height * luck.between(0.5, 1))
     wall.stroke(brush, [top, bottom], [height * (if k < 90 { 0.22 } else { 0.1 }), 0.002])

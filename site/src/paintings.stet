@@ -5,12 +5,15 @@ import ./luck { Luck }
 import ./peak
 import ./plants
 import ./river
+import ./sky
 import ./valley { Valley }
+import ./village
 import ./wall { Wall }
 
 pub fn paint(seed: u32) -> Wall {
   var wall = Wall(), luck = Luck(seed)
   valley = Valley(seed)
+  sky.paint(edit wall, seed)
   plants.paint_ground(edit wall, edit luck)
   peak.paint(edit wall, valley, edit luck)
   plants.paint_grass(edit wall, valley, edit luck)
@@ -18,6 +21,7 @@ pub fn paint(seed: u32) -> Wall {
   river.paint(edit wall, valley, edit luck)
   ice.paint_glacier(edit wall, valley, edit luck)
   plants.paint_forest(edit wall, valley, edit luck)
+  village.paint(edit wall, seed)
   herds.paint(edit wall, seed)
   ice.paint_snowfall(edit wall, edit luck)
   wall

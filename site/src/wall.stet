@@ -11,6 +11,7 @@ pub table Pigment | color: Rgb {
   yellow_ochre    | rgb(0.62, 0.23, 0.022)
   green_earth     | rgb(0.12, 0.21, 0.055)
   malachite       | rgb(0.018, 0.11, 0.065)
+  chrysocolla     | rgb(0.1, 0.9, 0.5)
   azurite         | rgb(0.025, 0.13, 0.27)
   kaolin          | rgb(1.4, 1.42, 1.4)
 }

@@ -1,0 +1,85 @@
+// The last painters' own home: three huts, a herder, and the smoke of their fire.
+import shading { Vec2, sin, vec2 }
+import ./ages
+import ./luck { Luck }
+import ./spans { Span }
+import ./wall { Brush, Wall }
+
+const hearth = vec2(-0.4, 0.02)
+
+pub fn paint(edit wall: Wall, seed: u32) {
+  var luck = Luck(seed)
+  paint_hut(edit wall, vec2(-0.54, 0), 0.14, Span(2400, 5000, 250))
+  paint_hut(edit wall, vec2(-0.28, -0.04), 0.11, Span(2600, 4600, 250))
+  paint_hut(edit wall, vec2(-0.69, 0.1), 0.16, Span(2850, 4200, 250))
+  paint_herder(edit wall, vec2(-0.2, 0.14), Span(2700, 4400, 250))
+  for span in spans.succession(ages.newest, 5000, 45, 40) {
+    paint_smoke(edit wall, span)
+    paint_fire(edit wall, span, edit luck)
+  }
+}
+
+fn paint_hut(edit wall: Wall, door: Vec2, height: F32, span: Span) {
+  (top, eaves) = (door - vec2(0, height), door - vec2(0, height * 0.38))
+  half = vec2(height * 0.42, 0)
+  wall.wash(
+    Brush(:yellow_ochre, span, opacity: 1.3, softness: 0.1),
+    [eaves - half, door - half],
+    [eaves + half, door + half],
+  )
+  wall.stroke(
+    Brush(:charcoal, span),
+    [door.mix(eaves, 0.25), door.mix(eaves, 0.6)],
+    [height * 0.13, height * 0.13],
+  )
+  for k in -6..=6 {
+    spread = F32(k) / 6
+    straw = [top - half * (spread * 0.2), eaves + half * (spread * 1.35)]
+    wall.stroke(Brush(if k % 2 == 0 { :charcoal } else { :yellow_ochre }, span), straw, [
+      0.003, 0.008,
+    ])
+  }
+}
+
+fn paint_herder(edit wall: Wall, feet: Vec2, span: Span) {
+  brush = Brush(:charcoal, span, opacity: 1.2)
+  (hips, neck) = (feet - vec2(0, 0.065), feet + vec2(0.004, -0.115))
+  hand = neck + vec2(0.045, 0.012)
+  wall.dot(brush, neck - vec2(0, 0.022), 0.014)
+  wall.stroke(brush, [neck, hips], [0.014, 0.007])
+  wall.line(brush, [hips, hips + vec2(0.016, 0.03), feet + vec2(0.016, 0)], 0.007)
+  wall.line(brush, [hips, hips + vec2(-0.007, 0.034), feet - vec2(0.026, 0)], 0.007)
+  wall.line(brush, [neck + vec2(-0.028, 0.04), neck, neck + vec2(0.024, 0.02), hand], 0.006)
+  wall.line(
+    brush,
+    [feet + vec2(0.046, 0), hand, hand - vec2(0, 0.055), hand + vec2(0.016, -0.05)],
+    0.0045,
+  )
+}
+
+// Each painting has the coils a little lower, so in the dark the smoke sinks back into its fire.
+fn paint_smoke(edit wall: Wall, span: Span) {
+  for strand in 0..3 {
+    coil = List.filled_by(14, k => {
+      up = F32(k) / 13
+      sway = sin(up * 11 + span.middle() / 70 + F32(strand) * 0.9) * 0.045 + F32(strand - 2) * 0.04
+      hearth + vec2(sway * up, -0.05 - up * (0.44 + F32(strand) * 0.04))
+    })
+
+    brush = Brush(if strand == 1 { :kaolin } else { :charcoal }, span, opacity: 0.65, softness: 0.8)
+    wall.stroke(brush, coil, [0.006, 0.014, 0.02, 0.022, 0.004])
+  }
+}
+
+fn paint_fire(edit wall: Wall, span: Span, edit luck: Luck) {
+  for k in -2..=2 {
+    root = hearth + vec2(F32(k) * 0.009, 0)
+    tip = root + vec2(0, F32(k * k) * 0.007 - 0.065) + luck.within(0.01)
+    wall.dab(
+      Brush(if k % 2 == 0 { :red_ochre } else { :yellow_ochre }, span, opacity: 1.4),
+      root,
+      tip,
+      0.009,
+    )
+  }
+}
