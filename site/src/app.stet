@@ -2,12 +2,26 @@
 import browser
 import gpu
 import graphics
+import shading { Vec2, vec2 }
 import ./scene { Scene }
 import ./visit { Visit }
 
 var screen: HTMLCanvasElement? = none
 var has_gpu: Bool? = none
 var visit = Visit()
+var pressed_at: Vec2? = none
+
+fn place_of(event: PointerEvent) -> Vec2 {
+  unit = max(min(event.width, event.height), 1.0) / 2.0
+  vec2(F32((event.x - event.width / 2.0) / unit), F32((event.y - event.height / 2.0) / unit))
+}
+
+// A finger has to be dragged to carry the lamp, so only a press that stays put is a tap.
+fn move_pointer(event: PointerEvent) {
+  at = place_of(event)
+  @visit.point(at)
+  if @pressed_at is some(start) and (at - start).length() > 0.05 { @pressed_at = none }
+}
 
 // A browser may take its GPU away, as after a long sleep, and then have none for a while.
 task find_gpu {
@@ -50,6 +64,10 @@ view Page() {
       role="img"
       aria-label="A cave wall, seen through the pupil of an eye."
       on.mount={@screen = element}
+      on.pointerdown={if event.button == 0 { @pressed_at = place_of(event) }}
+      on.pointermove={move_pointer(event)}
+      on.pointerup={if @pressed_at.take() is not none { @visit.toggle_lamp() }}
+      on.pointerleave={@visit.point(none)}
     ></canvas>
     if @has_gpu == false {
       <p class="caption">"This page needs a browser that has WebGPU."</p>

@@ -1,5 +1,6 @@
 import shading { Vec2, vec2 }
 import test_tabs { BrowserTab, TestColor, css, open_blank_tab, open_tab, wait }
+import ./first_painter
 import ./herds { Haunt }
 import ./sky
 import ./valley { Valley }
@@ -166,4 +167,43 @@ test "huts, smoke, birds and the sun give way to snow and the northern lights" {
   expect not is_yellow(color_at(tab, hut)) and not is_red(color_at(tab, sky.sun_at(2800)))
   expect count_in(tab, sky_from, sky_to, is_leafy) >= 10
   expect count_in(tab, vec2(-0.8, -0.24), vec2(-0.6, -0.2), is_white) >= 10
+}
+
+test "after half an hour, only the first painter's stars and hands are left" {
+  set_time_limit(5m)
+  tab = enter_cave()
+  tab.click("Put out the lamp")
+  linger(tab, 30m)
+  expect is_white(color_at(tab, Valley(1).summit - vec2(0, 0.15)))
+  expect count_in(tab, vec2(-0.5, -0.8), vec2(0.5, -0.6), color => not is_dark(color)) >= 2
+  for hand in [first_painter.parent, first_painter.child] {
+    expect is_blue(color_at(tab, hand.palm))
+    expect is_red(color_at(tab, hand.palm - vec2(hand.thumb * hand.size * 0.62, 0)))
+  }
+}
+
+fn point_at(tab: BrowserTab, at: Vec2) {
+  tab.point_at(css("canvas"), 320.0 + F64(at.x) * 190.0, 190.0 + F64(at.y) * 190.0)
+}
+
+fn is_flame(color: TestColor) -> Bool { color.r == 255 and color.g > 245 }
+
+test "a drag carries the lamp and its light, and a tap puts it out" {
+  set_time_limit(5m)
+  (tab, far_rock) = (enter_cave(), vec2(-0.28, -0.47))
+  expect is_flame(color_at(tab, vec2(0.2, 0.45)))
+  unlit = brightness(color_at(tab, far_rock))
+
+  point_at(tab, vec2(0.2, 0.5))
+  tab.pointer_down()
+  point_at(tab, vec2(-0.1, -0.1))
+  tab.pointer_up()
+  linger(tab, 2s)
+  expect is_flame(color_at(tab, vec2(-0.1, -0.15))) and not is_flame(color_at(tab, vec2(0.2, 0.45)))
+  expect brightness(color_at(tab, far_rock)) > unlit + 30
+
+  tab.pointer_down()
+  tab.pointer_up()
+  linger(tab, 2s)
+  expect tab.is_visible("Light the lamp") and not is_flame(color_at(tab, vec2(-0.1, -0.15)))
 }

@@ -1,4 +1,5 @@
 // Paints the whole wall, once, from a seed. Later marks cover earlier ones.
+import ./first_painter
 import ./herds
 import ./ice
 import ./luck { Luck }
@@ -13,6 +14,7 @@ import ./wall { Wall }
 pub fn paint(seed: u32) -> Wall {
   var wall = Wall(), luck = Luck(seed)
   valley = Valley(seed)
+  first_painter.paint(edit wall, valley, seed)
   sky.paint(edit wall, seed)
   plants.paint_ground(edit wall, edit luck)
   peak.paint(edit wall, valley, edit luck)

@@ -31,3 +31,17 @@ test "the river wanders, but never far between one painting and the next" (seed:
   for k in 1..courses.size { expect courses[k].is_near(courses[k - 1], 0.05) }
   expect courses.sorted()[82] - courses.sorted()[0] > 0.1
 }
+
+test "every mark surfaces before it dissolves, and lies at a real place" {
+  wall = paint(u32(each(1, 2, 4_000_000_000)))
+  expect wall.marks.all(mark => mark.brush.span.surfaces.to <= mark.brush.span.dissolves.from)
+  expect wall.corners.all(corner => corner.at.length() < 2)
+}
+
+test "the wall is never bare, and something changes in every two centuries" {
+  wall = paint(1)
+  for years in 2400..35_800 by 200 {
+    showing = wall.showing(i32(years))
+    expect showing.size > 200 and showing != wall.showing(i32(years + 200))
+  }
+}

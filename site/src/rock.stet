@@ -1,7 +1,8 @@
 // The limestone wall. Its relief is worked out once, and lit afresh in each frame.
 import graphics { Extent, Sampler, Texture }
 import shading {
-  Camera2d, Rgb, Rgba, Vec2, Vec3, abs, noise, rgb, rgba, saturate, smoothstep, transparent, vec2,
+  Camera2d, Rgb, Rgba, Vec2, Vec3, abs, floor, sin, noise, rgb, rgba, saturate, smoothstep,
+  transparent, vec2,
 }
 import ./sight { Sight, lamplight }
 
@@ -81,3 +82,17 @@ pub fn Stone.lamplight(self, at: Vec2, sight: Sight) -> Rgb {
 
 // How much of the gloom this part of the wall catches.
 pub fn Stone.exposure(self) -> F32 { saturate(0.82 + @slope.dot(vec2(0.35, 0.6))) }
+
+// Crystals of calcite, which twinkle in the lamplight, and wherever the viewer points.
+pub fn glitter(at: Vec2, sight: Sight) -> Rgb {
+  spacing: F32 = 0.03
+  cell = (at / spacing).map(floor)
+  (luck, shift) = (noise(cell), vec2(noise(cell + 71), noise(cell - 53)))
+  offset = (at / spacing - cell - 0.3 - shift * 0.4).abs()
+  star = smoothstep(0.3, 0, offset.length() + min(offset.x, offset.y) * 2)
+  twinkle =
+    saturate(sin(sight.time * (0.6 + luck) + luck * 200 + sight.lamp_at.dot(shift) * 20)).powi(6)
+  by_lamp = lamplight * (sight.flame * smoothstep(0.85, 1, luck))
+  by_pointer = rgb(0.7, 0.9, 1.2) * smoothstep(0.26, 0.03, (at - sight.pointer).length())
+  (by_lamp + by_pointer) * (star * twinkle * 6)
+}

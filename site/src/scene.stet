@@ -4,6 +4,7 @@ import gpu
 import graphics { Frame, Texture }
 import shading { Camera2d, Rgb, Vec2, black, exp, gray, log2, rgb, smoothstep, vec2 }
 import ./iris { Fiber }
+import ./lamp
 import ./paintings
 import ./picture { Picture }
 import ./rock
@@ -39,6 +40,7 @@ pub fn Scene.draw(edit self, canvas: HTMLCanvasElement, visit: Visit) {
     })
 
     iris.draw(edit pass, @fibers, sight)
+    lamp.draw(edit pass, sight)
   })
 }
 
@@ -51,7 +53,10 @@ fn wall_color(relief: Texture, paint: Texture, glare: Texture, at: Vec2, sight: 
   bare = stone.color() * (lamplight + sight.gloom * stone.exposure())
   painted =
     pigment.rgb() * (lamplight + sight.gloom.mix(gray(sight.adjusted), 0.6) * stone.exposure())
-  lit = bare * max(1 - pigment.a, 0).pow(1.6) + painted + glow_at(glare, at)
+  lit = bare * max(1 - pigment.a, 0).pow(1.6)
+    + painted
+    + glow_at(glare, at)
+    + rock.glitter(at, sight)
   shadow = smoothstep(-0.32, 0.04, at.length() - sight.radius).powi(2)
   (lit * (1 - shadow * 0.85)).map(film_curve)
 }

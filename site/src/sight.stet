@@ -12,11 +12,13 @@ pub data Sight {
   radius: F32,
   flame: F32,
   lamp_at: Vec2,
+  pointer: Vec2,
   gloom: Rgb,
   adjusted: F32,
   pixel: F32,
 }
 
+const out_of_sight = vec2(0, 99)
 pub const lamplight = rgb(1, 0.62, 0.28)
 
 // `pixel` is the size of one of the screen's pixels.
@@ -29,6 +31,7 @@ pub fn Sight.new(visit: Visit, pixel: F32) -> Sight {
     radius: radius_at(visit.pupil.width),
     flame: visit.flame * flicker,
     lamp_at: visit.lamp_at,
+    pointer: visit.pointer else out_of_sight,
     gloom: gloom_at(visit.years()) * adjusted,
     adjusted,
     pixel,
@@ -48,7 +51,7 @@ table gloom_of(age: Age) -> Rgb {
   :horses   => rgb(0.86, 0.72, 0.54)
   :bison    => rgb(0.56, 0.56, 0.7)
   :mammoths => rgb(0.17, 0.32, 0.72)
-  :hands    => rgb(0.1, 0.13, 0.3)
+  :hands    => rgb(0.035, 0.06, 0.22)
 }
 
 fn gloom_at(years: Years) -> Rgb {

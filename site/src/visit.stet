@@ -3,6 +3,11 @@
 import shading { Vec2, exp, mix, vec2 }
 import ./ages { Years }
 import ./pupil { Pupil, Width }
+import ./sight { radius_at }
+
+// Where the lamp stands when nobody is carrying it, and how far from the middle it can be carried.
+const ledge = vec2(0.2, 0.5)
+const reach: F32 = 0.56
 
 pub type Lamp = lit | out
 
@@ -19,7 +24,8 @@ pub type Visit {
   pub readonly pupil: Pupil = Pupil(),
   pub readonly lamp: Lamp = :lit,
   pub readonly flame: F32 = 1,
-  pub readonly lamp_at: Vec2 = vec2(-0.06, 0.46),
+  pub readonly lamp_at: Vec2 = ledge,
+  pub readonly pointer: Vec2? = none,
   pub readonly seconds: F64 = 0.0,
 }
 
@@ -29,6 +35,15 @@ pub fn Visit.years(self) -> Years { ages.years_at(@pupil.width) }
 
 pub fn Visit.toggle_lamp(edit self) {
   @lamp = if @lamp == :lit { :out } else { :lit }
+}
+
+// `at` is a place on the wall. A pointer that's outside the opening touches nothing.
+pub fn Visit.point(edit self, at: Vec2?) {
+  @pointer = if at is some(place) and place.length() < radius_at(@pupil.width) {
+    place
+  } else {
+    none
+  }
 }
 
 pub fn Visit.pass(edit self, milliseconds: u32) {
@@ -42,4 +57,6 @@ pub fn Visit.pass(edit self, milliseconds: u32) {
   seconds = F32(milliseconds) / 1000
   @seconds += seconds
   @flame = mix(if @lamp == :lit { 1 } else { 0 }, @flame, exp(seconds * -3))
+  hand = @pointer else ledge
+  @lamp_at = (hand * (reach / max(hand.length(), reach))).mix(@lamp_at, exp(seconds * -5))
 }

@@ -1,0 +1,19 @@
+import ./visit { Visit }
+
+fn glitter_around(center: Vec2, sight: Sight) -> F32 {
+  var sum: F32 = 0
+  for k in 0..1600 {
+    sum += glitter(center + vec2(F32(k % 40 - 20), F32(k / 40 - 20)) * 0.004, sight).b
+  }
+
+  sum
+}
+
+test "in the dark, the rock glitters under the pointer and nowhere else" {
+  var visit = Visit()
+  visit.toggle_lamp()
+  visit.pass(60_000)
+  visit.point(vec2(0.3, 0.2))
+  expect glitter_around(vec2(0.3, 0.2), Sight(visit, 0.002)) > 10
+  expect glitter_around(vec2(-0.3, 0.2), Sight(visit, 0.002)) == 0
+}
