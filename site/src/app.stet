@@ -3,6 +3,8 @@ import browser
 import gpu
 import graphics
 import shading { Vec2, vec2 }
+import ./ages { Age }
+import ./captions { caption_for }
 import ./scene { Scene }
 import ./visit { Visit }
 
@@ -10,6 +12,7 @@ var screen: HTMLCanvasElement? = none
 var has_gpu: Bool? = none
 var visit = Visit()
 var pressed_at: Vec2? = none
+live caption = caption_for(@visit)
 
 fn place_of(event: PointerEvent) -> Vec2 {
   unit = max(min(event.width, event.height), 1.0) / 2.0
@@ -46,23 +49,26 @@ task keep_time {
   }
 }
 
-task draw {
-  run while @has_gpu == true and @screen is some(canvas)
+// Each number in an address such as /?valley=7 is another valley.
+view Page(valley: u32 = 1) at "/" {
+  task draw {
+    run while @has_gpu == true and @screen is some(canvas)
+    restart on valley
 
-  graphics.resize_to_display(canvas)
-  var scene = Scene(canvas, 1)
-  loop {
-    _ = await Window.next_frame()
     graphics.resize_to_display(canvas)
-    scene.draw(canvas, @visit)
+    var scene = Scene(canvas, valley)
+    loop {
+      _ = await Window.next_frame()
+      graphics.resize_to_display(canvas)
+      scene.draw(canvas, @visit)
+    }
   }
-}
 
-view Page() {
+  <title>"What the Dark Remembers"</title>
   <main>
     <canvas
       role="img"
-      aria-label="A cave wall, seen through the pupil of an eye."
+      aria-label="A valley that's painted on a cave wall, seen through the pupil of an eye."
       on.mount={@screen = element}
       on.pointerdown={if event.button == 0 { @pressed_at = place_of(event) }}
       on.pointermove={move_pointer(event)}
@@ -72,11 +78,48 @@ view Page() {
     if @has_gpu == false {
       <p class="caption">"This page needs a browser that has WebGPU."</p>
     } else {
-      <div class="controls">
-        <button on.click={@visit.toggle_lamp()}>
-          if @visit.lamp == :lit { "Put out the lamp" } else { "Light the lamp" }
-        </button>
-      </div>
+      <header class="caption">
+        <h1 aria-live="polite">{@caption.title}</h1>
+        <p class="date">{@caption.date}</p>
+        <p class="line">{@caption.line}</p>
+      </header>
+      <Ages/>
+      <Controls/>
     }
   </main>
+}
+
+view Controls() {
+  <div class="controls">
+    if @visit.lamp != :lit {
+      <button on.click={@visit.toggle_ember()}>
+        if @visit.lamp == :out { "Stay here" } else { "Go deeper" }
+      </button>
+    }
+    <button on.click={@visit.toggle_lamp()}>
+      if @visit.lamp == :lit { "Put out the lamp" } else { "Light the lamp" }
+    </button>
+  </div>
+}
+
+// An age is only named once the eye has reached it.
+view Ages() {
+  live current = ages.age_at(@visit.years())
+  live seen = Age.all.count(age => @visit.has_seen(age))
+
+  <nav class="ages" aria-label="Ages to return to">
+    for k, age in Age.all key k {
+      if k < @seen {
+        <button
+          class.current={age == @current}
+          aria-label="Return to {age.title}"
+          on.click={@visit.return_to(age)}
+        >
+          <span>{age.title}</span>
+        </button>
+      } else {
+        <div class="unseen"></div>
+      }
+    }
+  </nav>
 }

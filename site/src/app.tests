@@ -7,12 +7,12 @@ import ./valley { Valley }
 
 with test_tabs
 
-fn enter_cave() -> BrowserTab {
+fn enter_cave(address: Str = "/") -> BrowserTab {
   tab = open_blank_tab()
   tab.add_gpu()
   tab.resize(640, 380)
   tab.set_frame_rate(4)
-  tab.visit("/")
+  tab.visit(address)
   wait(500ms)
   tab
 }
@@ -206,4 +206,67 @@ test "a drag carries the lamp and its light, and a tap puts it out" {
   tab.pointer_up()
   linger(tab, 2s)
   expect tab.is_visible("Light the lamp") and not is_flame(color_at(tab, vec2(-0.1, -0.15)))
+}
+
+fn heading(tab: BrowserTab) -> List<Text> { tab.texts(css("h1")) + tab.texts(css(".date")) }
+
+fn glimpse(tab: BrowserTab) -> List<TestColor> {
+  colors_along(tab, vec2(-0.6, -0.5), vec2(0.5, 0.6))
+    + colors_along(tab, vec2(-0.7, 0.2), vec2(0.7, 0.1))
+}
+
+test "the same width shows the same picture, after the lamp is relit and after the GPU is lost" {
+  set_time_limit(5m)
+  tab = enter_cave()
+  tab.click("Put out the lamp")
+  linger(tab, 210s)
+  first_look = glimpse(tab)
+
+  tab.click("Light the lamp")
+  linger(tab, 15s)
+  expect glimpse(tab) != first_look
+  tab.click("Return to The deer forest")
+  linger(tab, 2m)
+  expect glimpse(tab) == first_look
+
+  tab.lose_gpu(missing_for: 1s)
+  wait(2500ms)
+  expect glimpse(tab) == first_look
+}
+
+test "the caption follows the years, which can be held, and only ages that were seen are offered" {
+  set_time_limit(5m)
+  tab = enter_cave()
+  tab.set_gpu_drawing(false)
+  expect heading(tab) == ["What the Dark Remembers", "By lamplight"]
+  expect tab.is_visible("Put out the lamp, and wait. Eyes take half an hour to open.")
+  tab.click("Put out the lamp")
+  linger(tab, 9m)
+  expect heading(tab) == ["The sea of grass", "15,000 years ago"]
+  expect tab.is_visible("Before the trees, there was only wind and grass.")
+  expect tab.texts(css(".ages button"))
+    == ["Goats and smoke", "The deer forest", "The sea of grass"]
+
+  tab.click("Stay here")
+  linger(tab, 10m)
+  expect heading(tab) == ["The sea of grass", "15,000 years ago"]
+  tab.click("Go deeper")
+  linger(tab, 21m)
+  expect heading(tab) == ["The first painter", "36,000 years ago"]
+
+  tab.click("Light the lamp")
+  linger(tab, 3s)
+  expect heading(tab) == ["The long winter", "25,100 years ago"]
+  linger(tab, 10s)
+  expect tab.is_visible("Put it out again. Your eyes will soon find their way back.")
+}
+
+test "the address chooses the valley" {
+  set_time_limit(5m)
+  tab = enter_cave("/?valley=2")
+  tab.click("Put out the lamp")
+  linger(tab, 30m)
+  expect Valley(2).ridge()[33..53].count(at => not is_dark(color_at(tab, at - vec2(0, 0.018))))
+    >= 16
+  expect Valley(1).ridge()[33..53].count(at => not is_dark(color_at(tab, at - vec2(0, 0.018)))) <= 8
 }

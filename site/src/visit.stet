@@ -1,7 +1,7 @@
 // One person's stay in the cave: their lamp and their eye. None of it is kept on the GPU, so the
 // wait isn't lost if the browser takes the GPU away.
 import shading { Vec2, exp, mix, vec2 }
-import ./ages { Years }
+import ./ages { Age, Years }
 import ./pupil { Pupil, Width }
 import ./sight { radius_at }
 
@@ -9,12 +9,14 @@ import ./sight { radius_at }
 const ledge = vec2(0.2, 0.5)
 const reach: F32 = 0.56
 
-pub type Lamp = lit | out
+// An ember gives just enough light to hold the pupil at one width.
+pub type Lamp = lit | ember(Width) | out
 
 // The width that the pupil settles at by this light.
 fn Lamp.goal(self) -> Width {
   match self {
     :lit => pupil.narrowest
+    :ember(width) => width
     :out => pupil.widest
   }
 }
@@ -37,6 +39,14 @@ pub fn Visit.toggle_lamp(edit self) {
   @lamp = if @lamp == :lit { :out } else { :lit }
 }
 
+pub fn Visit.toggle_ember(edit self) {
+  @lamp = if @lamp is :ember(_) { :out } else { :ember(@pupil.width) }
+}
+
+pub fn Visit.has_seen(self, age: Age) -> Bool { age.width() <= @pupil.remembered }
+
+pub fn Visit.return_to(edit self, age: Age) { @lamp = :ember(age.width()) }
+
 // `at` is a place on the wall. A pointer that's outside the opening touches nothing.
 pub fn Visit.point(edit self, at: Vec2?) {
   @pointer = if at is some(place) and place.length() < radius_at(@pupil.width) {
@@ -52,6 +62,7 @@ pub fn Visit.pass(edit self, milliseconds: u32) {
   }
 
   claim if @lamp == :lit { @pupil.width <= max(old @pupil.width - 10 * milliseconds, 0) }
+  claim if @lamp == :ember(old @pupil.width) { @pupil.width == old @pupil.width }
 
   @pupil.adjust(@lamp.goal(), milliseconds)
   seconds = F32(milliseconds) / 1000
