@@ -42,7 +42,12 @@ fn paint_snow(edit wall: Wall, valley: Valley, coloring: Coloring, edit luck: Lu
     top = vec2(x, valley.skyline(x))
     depth = (valley.summit.y + coloring.snow + 0.06 - top.y) * luck.between(0.35, 0.8)
     if depth < 0.02 { continue }
-    wall.dab(Brush(:kaolin, coloring.span), top, top + downhill(valley, x) * depth, 0.011)
+    wall.dab(
+      Brush(:kaolin, coloring.span, opacity: 1.4),
+      top,
+      top + downhill(valley, x) * depth,
+      0.011,
+    )
   }
 }
 

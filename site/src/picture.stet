@@ -1,8 +1,9 @@
 // The picture that the wall's marks make at one date. It's given no clock and no lamp, so nothing
 // but the date can change it.
 import gpu
-import graphics { Extent, Output, PipelineOptions, Sampler, Texture }
+import graphics { Extent, Output, PipelineOptions, RenderPass, Sampler, Texture }
 import shading { Rgb, Vec2, gray, mix, noise, saturate, smoothstep, transparent, white }
+import ./ages { Age }
 import ./rock
 import ./spans { Date, Strength }
 import ./wall { Corner, Mark, Wall }
@@ -49,26 +50,44 @@ pub fn Picture.resize(edit self, size: Extent) {
 pub fn Picture.show(edit self, date: Date) {
   if @date == date { return }
   @date = date
-  options = PipelineOptions {
-    blend: :premultiplied,
-    depth: :ignore,
-    cull: :neither,
-    smooth_edges: false,
+  graphics.redraw_textures([@paint, @glare], transparent, (edit pass) => {
+    for layer in layers_at(date) { @draw_layer(edit pass, layer) }
+  })
+}
+
+data Layer { date: Date, opacity: F32 }
+
+// The painting of the next age shows faintly under this one, until the eye has nearly reached it.
+fn layers_at(date: Date) -> List<Layer> {
+  var layers = List<Layer>()
+  for age in Age.all {
+    years_to_go = F32(age.years - date)
+    opacity = smoothstep(6000, 5000, years_to_go) * smoothstep(1500, 3500, years_to_go) * 0.15
+    if opacity > 0 { layers.push(Layer { date: i32(age.years), opacity }) }
   }
 
-  indices = gpu.Buffer.of(triangles_of(@wall.showing(date)))
-  graphics.redraw_textures([@paint, @glare], transparent, (edit pass) => {
-    pass.draw_indexed(
-      indices,
-      1,
-      options,
-      (index, _) => {
-        corner = @corners.items()[index]
-        (rock.wall.project(corner.at), Smear(corner, @marks.items()[corner.mark], date))
-      },
-      (_, smear, _) => smear.on_stone(rock.stone_at(@relief, smear.at).grain),
-    )
-  })
+  layers + [Layer { date, opacity: 1 }]
+}
+
+const layering = PipelineOptions {
+  blend: :premultiplied,
+  depth: :ignore,
+  cull: :neither,
+  smooth_edges: false,
+}
+
+fn Picture.draw_layer(self, edit pass: RenderPass, layer: Layer) {
+  indices = gpu.Buffer.of(triangles_of(@wall.showing(layer.date)))
+  pass.draw_indexed(
+    indices,
+    1,
+    layering,
+    (index, _) => {
+      corner = @corners.items()[index]
+      (rock.wall.project(corner.at), Smear(corner, @marks.items()[corner.mark], layer))
+    },
+    (_, smear, _) => smear.on_stone(rock.stone_at(@relief, smear.at).grain),
+  )
 }
 
 fn triangles_of(marks: [Mark]) -> List<u32> {
@@ -87,20 +106,22 @@ data Smear {
   color: Rgb,
   opacity: F32,
   softness: F32,
+  weathering: F32,
   surfaced: F32,
   dissolved: F32,
 }
 
-fn Smear.new(corner: Corner, mark: Mark, date: Date) -> Smear {
+fn Smear.new(corner: Corner, mark: Mark, layer: Layer) -> Smear {
   brush = mark.brush
   Smear {
     at: corner.at,
     offset: corner.offset,
     color: brush.pigment.color,
-    opacity: brush.opacity * (1 - brush.thinning * (corner.offset.y + 1) / 2),
+    opacity: layer.opacity * brush.opacity * (1 - brush.thinning * (corner.offset.y + 1) / 2),
     softness: brush.softness,
-    surfaced: fraction(brush.span.surfaces.progress(date)),
-    dissolved: fraction(brush.span.dissolves.progress(date)),
+    weathering: saturate(brush.span.middle() / F32(ages.oldest)),
+    surfaced: fraction(brush.span.surfaces.progress(layer.date)),
+    dissolved: fraction(brush.span.dissolves.progress(layer.date)),
   }
 }
 
@@ -109,7 +130,8 @@ fn fraction(strength: Strength) -> F32 { F32(strength) / F32(spans.full) }
 // Pigment lies thickest in the rock's pits, so that's where it shows first and lasts longest.
 fn Smear.on_stone(self, grain: F32) -> Output {
   ragged = @offset.length() + smoothstep(0.3, 0.8, grain) * min(@softness, 0.4)
-  wear = mix(1, 0.35, smoothstep(0.42, 0.8, grain * 0.75 + noise(@at * 11) * 0.25))
+  exposed = grain * 0.75 + noise(@at * 11) * 0.25 + @weathering * 0.09
+  wear = mix(1, 0.35, smoothstep(0.45, 0.83, exposed))
   cover = smoothstep(1, 1 - @softness, ragged) * saturate(wear * @opacity)
 
   // A mark rises early in its ramp and fades late, so a figure stays solid as it's handed over.
