@@ -3,7 +3,7 @@
 A cave wall, seen through the pupil of an eye. Put out the lamp and wait. Over half an hour the pupil widens, the newer paintings dissolve into glare, and older ones of the same valley surface: goats and smoke, a forest of deer, horses in the grass, bison at the edge of the ice, and mammoths on it. Under them all, the first painter left the line of the peak, the stars that wheel around it, and two hands.
 
 - **Tap the wall,** or press the button, to put out the lamp or light it. Lighting it brings the years rushing back.
-- **The dark remembers** how far you got. Put the lamp out again, and you're back there in two minutes at most. Anything older has to be waited for. The wait goes on in a hidden tab, and a reload starts it afresh.
+- **The dark remembers** how far you got. Put the lamp out again, and you're back there within a minute. Anything older has to be waited for. The wait goes on in a hidden tab, and a reload starts it afresh.
 - **Move the pointer,** or drag a finger, to carry the lamp across the rock. In the dark, calcite glitters where you point.
 - **Stay here** holds the picture still, and the list of ages takes you back to any that you've seen.
 - Add `?valley=7`, or another number, to the address for another valley.

@@ -32,3 +32,11 @@ test "a steady glow holds the pupil still" {
   spend(edit pupil, 5000, 60)
   expect pupil.width == 5000 and pupil.remembered == 5000
 }
+
+test "the way back to the oldest painting takes under a minute" {
+  var pupil = Pupil()
+  spend(edit pupil, widest, 1800)
+  spend(edit pupil, narrowest, 12)
+  spend(edit pupil, widest, 59)
+  expect pupil.width == widest
+}

@@ -43,7 +43,9 @@ pub fn Visit.toggle_ember(edit self) {
   @lamp = if @lamp is :ember(_) { :out } else { :ember(@pupil.width) }
 }
 
-pub fn Visit.has_seen(self, age: Age) -> Bool { age.width() <= @pupil.remembered }
+pub fn Visit.has_seen(self, age: Age) -> Bool {
+  Int(age) <= Int(ages.age_at(ages.years_at(@pupil.remembered)))
+}
 
 pub fn Visit.return_to(edit self, age: Age) { @lamp = :ember(age.width()) }
 
