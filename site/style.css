@@ -20,7 +20,7 @@ canvas { position: fixed; inset: 0; width: 100%; height: 100%; touch-action: non
 
 .caption h1 { margin: 0; font-size: 1.45rem; font-weight: normal; }
 .caption .date { margin: 0; color: #f3c06b; letter-spacing: 0.06em; font-variant-numeric: tabular-nums; }
-.caption .line { margin: 0.5rem 0 0; max-width: 14rem; font-style: italic; opacity: 0.8; }
+.caption .line { margin: 0.5rem 0 0; max-width: 14rem; font-style: italic; opacity: 0.8; text-wrap: balance; }
 
 .controls { position: fixed; right: 1.5rem; bottom: 1.5rem; display: grid; gap: 0.5rem; }
 

@@ -16,6 +16,7 @@ pub data Anatomy {
   tines: F32 = 0,
   mane: F32 = 0,
   shag: F32 = 0,
+  cape: F32 = 0,
   beard: F32 = 0,
   spots: F32 = 0,
   tusks: F32 = 0,
@@ -87,6 +88,7 @@ pub const bison = Anatomy {
   horn_radius: 3.6,
   mane: 7,
   shag: 8,
+  cape: 1,
   beard: 14,
 }
 
@@ -125,6 +127,7 @@ pub fn Anatomy.mix(self, other: Anatomy, t: F32) -> Anatomy {
     tines: mix(@tines, other.tines, t),
     mane: mix(@mane, other.mane, t),
     shag: mix(@shag, other.shag, t),
+    cape: mix(@cape, other.cape, t),
     beard: mix(@beard, other.beard, t),
     spots: mix(@spots, other.spots, t),
     tusks: mix(@tusks, other.tusks, t),

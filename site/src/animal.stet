@@ -91,8 +91,15 @@ fn Animal.paint_coat(self, edit wall: Wall, back: [Vec2], belly: [Vec2]) {
     top,
     mix_paths(top, bottom, 0.45),
   )
+  if @body.cape > 0 { @paint_cape(edit wall, top, bottom) }
   @stroke(edit wall, :charcoal, back, [1.2, 2.6, 1.5, 2.8, 1.8, 1.6])
   @stroke(edit wall, :charcoal, belly[haunch + 1..], [0.8, 2, 0.8, 2, 1.2, 1.4])
+}
+
+// A bison's forequarters are darkened with thin coats, each of which starts nearer to the head.
+fn Animal.paint_cape(self, edit wall: Wall, top: [Vec2], bottom: [Vec2]) {
+  brush = Brush(:charcoal, @span, opacity: @body.cape * 0.45, softness: 0.1)
+  for start in shoulder - 1..=shoulder + 1 { wall.wash(brush, top[start..], bottom[start + 1..]) }
 }
 
 fn Animal.paint_hair(self, edit wall: Wall, back: [Vec2], belly: [Vec2], edit luck: Luck) {

@@ -42,7 +42,10 @@ fn animal_at(haunt: Haunt, temper: F32, span: Span) -> Animal {
   body = body_at(years + sin(temper) * 600)
   mood = noise(vec2(years / 800, temper))
   lightness = smoothstep(1.5, 1.15, body.leg)
-  heading = noise(vec2(years / 5000, temper + 9)) - 0.5 - haunt.feet.x * 0.25
+
+  // While the opening is narrow they all face inward, so that the iris hides no heads.
+  whim = (noise(vec2(years / 5000, temper + 9)) - 0.5) * smoothstep(3000, 6000, years)
+  heading = whim - haunt.feet.x * 0.25
   Animal {
     span,
     feet: haunt.feet

@@ -5,6 +5,7 @@ import ./herds
 import ./luck { Luck }
 import ./spans { Span }
 import ./valley { Valley, horizon }
+import ./village
 import ./wall { Brush, Pigment, Wall }
 
 data Tree { foot: Vec2, height: F32, is_pine: Bool, span: Span }
@@ -37,7 +38,8 @@ fn plant_forest(valley: Valley, edit luck: Luck) -> List<Tree> {
     // Pines stand the cold, so they're there long before the oaks. The herders spared a few.
     is_pine = luck.chance(if foot.y < 0 { 0.85 } else { 0.25 })
     is_spared = foot.y < horizon and foot.x > 0 and luck.chance(0.7)
-    newest = if is_spared { luck.whole(2000, 3000) } else { luck.whole(3500, 7500) }
+    felled = if (foot - village.hearth).length() < 0.36 { 5200 } else { 3500 }
+    newest = if is_spared { luck.whole(2000, 3000) } else { luck.whole(felled, 7500) }
     oldest = if is_pine { luck.whole(11_000, 14_000) } else { luck.whole(10_000, 12_000) }
     trees.push(Tree { foot, height, is_pine, span: Span(newest, oldest, 350) })
   }

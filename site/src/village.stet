@@ -5,7 +5,7 @@ import ./luck { Luck }
 import ./spans { Span }
 import ./wall { Brush, Wall }
 
-const hearth = vec2(-0.4, 0.02)
+pub const hearth = vec2(-0.4, 0.02)
 
 pub fn paint(edit wall: Wall, seed: u32) {
   var luck = Luck(seed)
