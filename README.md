@@ -37,7 +37,7 @@ The page has only a caption and plain buttons over a canvas, so it uses none of 
 - When a thing is painted over and over in a succession, as the river and each animal are, the strengths of its paintings add up to exactly one painting's, at every date from its first to its last.
 - The span that's given to the first painter's line of the peak is at full strength at every date that the eye can see.
 
-Those proofs are about widths, dates and strengths. They say nothing about where a mark lies, which span it's given, or how a shader draws it.
+Those proofs are about widths, dates and strengths. They say nothing about where a mark lies, which span it's given, how a shader draws it, or how the page reads the clock.
 
 **Only tested**
 - The same width shows the same picture, after the lamp is relit and after the GPU is lost. The lamp's light, the glitter and the sway of the iris lie over the picture, and do change.

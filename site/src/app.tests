@@ -270,3 +270,22 @@ test "the address chooses the valley" {
     >= 16
   expect Valley(1).ridge()[33..53].count(at => not is_dark(color_at(tab, at - vec2(0, 0.018)))) <= 8
 }
+
+test "the peak's last coat dissolves into glare, and the picture follows the window's size" {
+  set_time_limit(5m)
+  (tab, from, to) = (enter_cave(), vec2(0.03, -0.36), vec2(0.08, -0.3))
+  tab.click("Put out the lamp")
+  linger(tab, 24m)
+  expect count_in(tab, from, to, is_blue) >= 24
+
+  // The coat is now half gone, so the rock shows between its grains.
+  linger(tab, 150s)
+  expect count_in(tab, from, to, is_white) >= 20 and count_in(tab, from, to, is_dark) == 0
+  linger(tab, 210s)
+  expect count_in(tab, from, to, is_dark) == 48
+
+  tab.resize(400, 500)
+  wait(500ms)
+  pole_star = (Valley(1).summit - vec2(0, 0.15)) * 200 + vec2(200, 250)
+  expect is_white(tab.color_at(css("canvas"), F64(pole_star.x), F64(pole_star.y)))
+}

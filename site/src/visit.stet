@@ -65,6 +65,7 @@ pub fn Visit.pass(edit self, milliseconds: u32) {
 
   claim if @lamp == :lit { @pupil.width <= max(old @pupil.width - 10 * milliseconds, 0) }
   claim if @lamp == :ember(old @pupil.width) { @pupil.width == old @pupil.width }
+  claim old @pupil.remembered <= @pupil.remembered <= old @pupil.remembered + milliseconds
 
   @pupil.adjust(@lamp.goal(), milliseconds)
   seconds = F32(milliseconds) / 1000
