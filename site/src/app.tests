@@ -225,6 +225,11 @@ test "the same width shows the same picture, after the lamp is relit and after t
   tab.click("Light the lamp")
   linger(tab, 15s)
   expect glimpse(tab) != first_look
+
+  // The last painters' red sun is back, though it's dim this far from the lamp.
+  sun = color_at(tab, sky.sun_at(2800))
+  expect sun.r > sun.g * 3
+
   tab.click("Return to The deer forest")
   linger(tab, 2m)
   expect glimpse(tab) == first_look
