@@ -294,3 +294,74 @@ test "the peak's last coat dissolves into glare, and the picture follows the win
   pole_star = (Valley(1).summit - vec2(0, 0.15)) * 200 + vec2(200, 250)
   expect is_white(tab.color_at(css("canvas"), F64(pole_star.x), F64(pole_star.y)))
 }
+
+// Nothing is drawn, for tests that only read the words.
+fn enter_unpainted_cave() -> BrowserTab {
+  tab = open_blank_tab()
+  tab.add_gpu()
+  tab.resize(640, 380)
+  tab.set_frame_rate(4)
+  tab.visit("/")
+  tab.set_gpu_drawing(false)
+  wait(500ms)
+  tab
+}
+
+fn wait_in_the_dark(time: Duration) -> BrowserTab {
+  tab = enter_unpainted_cave()
+  tab.click("Put out the lamp")
+  linger(tab, time)
+  tab
+}
+
+fn relight(tab: BrowserTab) {
+  tab.click("Light the lamp")
+  wait(20s)
+}
+
+test "after a relight, a hidden minute leads back to the first painter" {
+  set_time_limit(5m)
+  tab = wait_in_the_dark(30m)
+  relight(tab)
+  tab.click("Put out the lamp")
+  linger(tab, 60s)
+  expect heading(tab) == ["The first painter", "36,000 years ago"]
+}
+
+test "after a relight, a hidden wait goes on past the deepest date so far" {
+  set_time_limit(5m)
+  tab = wait_in_the_dark(10m)
+  relight(tab)
+  tab.click("Put out the lamp")
+  linger(tab, 10m)
+  expect heading(tab) == ["The long winter", "24,800 years ago"]
+}
+
+test "a hidden minute leads back to an age that's chosen, and the eye stays there" {
+  set_time_limit(5m)
+  tab = wait_in_the_dark(30m)
+  relight(tab)
+  tab.click("Return to The long winter")
+  linger(tab, 60s)
+  expect heading(tab) == ["The long winter", "27,000 years ago"]
+  linger(tab, 10m)
+  expect heading(tab) == ["The long winter", "27,000 years ago"]
+}
+
+test "going deeper from an earlier age loses none of a hidden wait" {
+  set_time_limit(5m)
+  tab = wait_in_the_dark(10m)
+  tab.click("Return to The deer forest")
+  wait(20s)
+  tab.click("Go deeper")
+  linger(tab, 21m)
+  expect heading(tab) == ["The first painter", "36,000 years ago"]
+}
+
+test "a date that's held is still there after ten hidden hours" {
+  set_time_limit(5m)
+  tab = wait_in_the_dark(9m)
+  tab.click("Stay here")
+  linger(tab, 10h)
+  expect heading(tab) == ["The sea of grass", "15,000 years ago"]
+}
