@@ -32,6 +32,9 @@ pub fn Pupil.adjust(edit self, goal: Width, milliseconds: u32) {
   claim @remembered == max(old @remembered, @width)
   claim @remembered <= old @remembered + milliseconds
 
+  // A minute is enough to open to any width that it has had before.
+  claim if milliseconds >= 60_000 { @width >= min(goal, old @remembered) }
+
   elapsed = Int(milliseconds)
   if goal < @width {
     @width = max(goal, @width - elapsed * tightening_pace(@width))
@@ -46,3 +49,15 @@ pub fn Pupil.adjust(edit self, goal: Width, milliseconds: u32) {
 fn tightening_pace(width: Width) -> Int { min(10 + width / 1000, 200) }
 
 fn recalling_pace(width: Width) -> Int { min(4 + width / 4000, 40) }
+
+spec fn Pupil.after(self, goal: Width, milliseconds: u32) -> Pupil {
+  var pupil = self
+  pupil.adjust(goal, milliseconds)
+  pupil
+}
+
+// So it makes no difference how many frames a wait is cut into, or where.
+pub proof fn waits_add_up(pupil: Pupil, goal: Width, first: u32, whole: u32) {
+  require first <= whole
+  claim pupil.after(goal, first).after(goal, whole - first) == pupil.after(goal, whole)
+}

@@ -63,6 +63,7 @@ pub fn Visit.pass(edit self, milliseconds: u32) {
     @pupil.width >= min(old @pupil.width + milliseconds, pupil.widest)
   }
 
+  claim if @lamp == :out and milliseconds >= 60_000 { @pupil.width >= old @pupil.remembered }
   claim if @lamp == :lit { @pupil.width <= max(old @pupil.width - 10 * milliseconds, 0) }
   claim if @lamp == :ember(old @pupil.width) { @pupil.width == old @pupil.width }
   claim old @pupil.remembered <= @pupil.remembered <= old @pupil.remembered + milliseconds
