@@ -35,14 +35,27 @@ pub fn Pupil.adjust(edit self, goal: Width, milliseconds: u32) {
   // A minute is enough to open to any width that it has had before.
   claim if milliseconds >= 60_000 { @width >= min(goal, old @remembered) }
 
-  elapsed = Int(milliseconds)
-  if goal < @width {
-    @width = max(goal, @width - elapsed * tightening_pace(@width))
-  } else {
-    recalled = min(@width + elapsed * recalling_pace(@width), @remembered)
-    @width = min(goal, max(recalled, @width + elapsed))
-    @remembered = max(@remembered, @width)
+  claim self == (old self).after(goal, milliseconds)
+
+  // The pace depends on the width, so it only holds for a millisecond. However long the wait is,
+  // the loop reaches the goal within half an hour's worth of them.
+  for elapsed in 0..Int(milliseconds) {
+    invariant @after(goal, milliseconds - elapsed) == (old self).after(goal, milliseconds)
+
+    if @width == goal { break }
+    self = @a_millisecond_later(goal)
   }
+}
+
+fn Pupil.a_millisecond_later(self, goal: Width) -> Pupil {
+  width = if goal < @width {
+    max(goal, @width - tightening_pace(@width))
+  } else {
+    recalled = min(@width + recalling_pace(@width), @remembered)
+    min(goal, max(recalled, @width + 1))
+  }
+
+  Pupil { width, remembered: max(@remembered, width) }
 }
 
 // Both paces are gentler near the narrow end, where the opening changes size the most.
@@ -50,14 +63,33 @@ fn tightening_pace(width: Width) -> Int { min(10 + width / 1000, 200) }
 
 fn recalling_pace(width: Width) -> Int { min(4 + width / 4000, 40) }
 
-spec fn Pupil.after(self, goal: Width, milliseconds: u32) -> Pupil {
-  var pupil = self
-  pupil.adjust(goal, milliseconds)
-  pupil
+// What a wait comes to: that many milliseconds, one after another.
+spec fn Pupil.after(self, goal: Width, milliseconds: Int) -> Pupil {
+  require milliseconds >= 0
+  claim min(@width, goal) <= result.width <= max(@width, goal)
+  claim result.width == goal or (result.width - @width).abs() >= milliseconds
+  claim if goal < @width { result.width <= max(goal, @width - 10 * milliseconds) }
+  claim result.remembered == max(@remembered, result.width)
+  claim result.remembered <= @remembered + milliseconds
+  claim if milliseconds >= longest_recall(@width) { result.width >= min(goal, @remembered) }
+
+  if milliseconds == 0 { self } else { @a_millisecond_later(goal).after(goal, milliseconds - 1) }
 }
 
-// So it makes no difference how many frames a wait is cut into, or where.
+// A limit on the milliseconds that it takes to recall the widest width. It splits the way into
+// three stretches, and goes by the slowest pace in each.
+spec fn longest_recall(from: Width) -> Int {
+  max(40_000 - from, 0).ceil_div(4)
+    + max(144_000 - max(from, 40_000), 0).ceil_div(14)
+    + (widest - max(from, 144_000)).ceil_div(40)
+}
+
+// It makes no difference how many frames a wait is cut into, or where.
 pub proof fn waits_add_up(pupil: Pupil, goal: Width, first: u32, whole: u32) {
   require first <= whole
   claim pupil.after(goal, first).after(goal, whole - first) == pupil.after(goal, whole)
+
+  if first > 0 {
+    waits_add_up(pupil.a_millisecond_later(goal), goal, first - 1, whole - 1)
+  }
 }
