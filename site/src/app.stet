@@ -6,13 +6,17 @@ import shading { Vec2, vec2 }
 import ./ages { Age }
 import ./captions { caption_for }
 import ./scene { Scene }
-import ./visit { Visit }
+import ./visit { Press, Time, Visit }
 
 var screen: HTMLCanvasElement? = none
 var has_gpu: Bool? = none
-var visit = Visit()
+var visit = Visit(now())
 var pressed_at: Vec2? = none
 live caption = caption_for(@visit)
+
+fn now() -> Time { Clock.monotonic_micros() / 1000 }
+
+fn press(pressed: Press) { @visit.press(pressed, now()) }
 
 fn place_of(event: PointerEvent) -> Vec2 {
   unit = max(min(event.width, event.height), 1.0) / 2.0
@@ -41,11 +45,9 @@ task find_gpu {
 
 // A hidden tab gets no frames, but the whole gap counts, since eyes go on adjusting meanwhile.
 task keep_time {
-  var last_frame = await Window.next_frame()
   loop {
-    now = await Window.next_frame()
-    @visit.pass(u32((now.floor() - last_frame.floor()).to_int_clamped(0, u32.max_value())))
-    last_frame = now
+    _ = await Window.next_frame()
+    @visit.catch_up(now())
   }
 }
 
@@ -72,7 +74,7 @@ view Page(valley: u32 = 1) at "/" {
       on.mount={@screen = element}
       on.pointerdown={if event.button == 0 { @pressed_at = place_of(event) }}
       on.pointermove={move_pointer(event)}
-      on.pointerup={if @pressed_at.take() is not none { @visit.toggle_lamp() }}
+      on.pointerup={if @pressed_at.take() is not none { press(:toggle_lamp) }}
       on.pointerleave={@visit.point(none)}
     ></canvas>
     if @has_gpu == false {
@@ -92,11 +94,11 @@ view Page(valley: u32 = 1) at "/" {
 view Controls() {
   <div class="controls">
     if @visit.lamp != :lit {
-      <button on.click={@visit.toggle_ember()}>
+      <button on.click={press(:toggle_ember)}>
         if @visit.lamp == :out { "Stay here" } else { "Go deeper" }
       </button>
     }
-    <button on.click={@visit.toggle_lamp()}>
+    <button on.click={press(:toggle_lamp)}>
       if @visit.lamp == :lit { "Put out the lamp" } else { "Light the lamp" }
     </button>
   </div>
@@ -113,7 +115,7 @@ view Ages() {
         <button
           class.current={age == @current}
           aria-label="Return to {age.title}"
-          on.click={@visit.return_to(age)}
+          on.click={press(:return_to(age))}
         >
           <span>{age.title}</span>
         </button>

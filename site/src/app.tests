@@ -365,3 +365,40 @@ test "a date that's held is still there after ten hidden hours" {
   linger(tab, 10h)
   expect heading(tab) == ["The sea of grass", "15,000 years ago"]
 }
+
+// Most of these presses come while the pupil is tightening or on its way back.
+const hurried_presses: List<(Text, Duration)> = [
+  ("Light the lamp", 4300ms),
+  ("Put out the lamp", 6700ms),
+  ("Stay here", 1100ms),
+  ("Return to The sea of grass", 3900ms),
+  ("Return to Goats and smoke", 1500ms),
+  ("Go deeper", 25s),
+]
+
+fn dates_after_presses(spend: fn(BrowserTab, Duration)) -> List<Text> {
+  tab = wait_in_the_dark(10m)
+  var dates = List<Text>()
+  for (button, time) in hurried_presses {
+    tab.click(button)
+    spend(tab, time)
+    dates += tab.texts(css(".date"))
+  }
+
+  tab.close()
+  dates
+}
+
+test "the same presses reach the same dates in a tab that's watched, slow or hidden" {
+  set_time_limit(5m)
+  hidden = dates_after_presses(linger)
+  expect Set.of(hidden).size == 5
+  for frames_a_second in [60, 1] {
+    watched = dates_after_presses((tab, time) => {
+      tab.set_frame_rate(frames_a_second)
+      wait(time)
+    })
+
+    expect watched == hidden
+  }
+}

@@ -20,7 +20,7 @@ pub fn Pupil.new() -> Pupil {
 }
 
 // Moves toward `goal`, which is the width that suits the light.
-pub fn Pupil.adjust(edit self, goal: Width, milliseconds: u32) {
+pub fn Pupil.adjust(edit self, goal: Width, milliseconds: Size) {
   // It never moves away from the goal or passes it, and it never stalls short of it.
   claim min(old @width, goal) <= @width <= max(old @width, goal)
   claim @width == goal or (@width - old @width).abs() >= milliseconds
@@ -39,7 +39,7 @@ pub fn Pupil.adjust(edit self, goal: Width, milliseconds: u32) {
 
   // The pace depends on the width, so it only holds for a millisecond. However long the wait is,
   // the loop reaches the goal within half an hour's worth of them.
-  for elapsed in 0..Int(milliseconds) {
+  for elapsed in 0..milliseconds {
     invariant @after(goal, milliseconds - elapsed) == (old self).after(goal, milliseconds)
 
     if @width == goal { break }
@@ -85,7 +85,7 @@ spec fn longest_recall(from: Width) -> Int {
 }
 
 // It makes no difference how many frames a wait is cut into, or where.
-pub proof fn waits_add_up(pupil: Pupil, goal: Width, first: u32, whole: u32) {
+pub proof fn waits_add_up(pupil: Pupil, goal: Width, first: Size, whole: Size) {
   require first <= whole
   claim pupil.after(goal, first).after(goal, whole - first) == pupil.after(goal, whole)
 

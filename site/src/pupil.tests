@@ -44,14 +44,14 @@ test "the way back to the oldest painting takes under a minute" {
 // The widths are those of a watched tab, to within a second's darkness, which is 32 years at most.
 test "one long wait tightens and recalls at the pace of a watched tab" {
   var pupil = Pupil()
-  pupil.adjust(widest, u32.max_value())
+  pupil.adjust(widest, 1_000_000 * half_hour)
   for (seconds, width) in [(4, 1_000_000), (4, 200_000), (2, 18_416), (10, 0)] {
-    pupil.adjust(narrowest, u32(seconds * 1000))
+    pupil.adjust(narrowest, seconds * 1000)
     expect (pupil.width - width).abs() < 1000
   }
 
   for (seconds, width) in [(4, 24_096), (6, 155_984), (20, 955_984), (20, 1_755_984)] {
-    pupil.adjust(widest, u32(seconds * 1000))
+    pupil.adjust(widest, seconds * 1000)
     expect (pupil.width - width).abs() < 1000
   }
 }

@@ -10,9 +10,9 @@ fn glitter_around(center: Vec2, sight: Sight) -> F32 {
 }
 
 test "in the dark, the rock glitters under the pointer and nowhere else" {
-  var visit = Visit()
-  visit.toggle_lamp()
-  visit.pass(60_000)
+  var visit = Visit(0)
+  visit.press(:toggle_lamp, 0)
+  visit.catch_up(60_000)
   visit.point(vec2(0.3, 0.2))
   expect glitter_around(vec2(0.3, 0.2), Sight(visit, 0.002)) > 10
   expect glitter_around(vec2(-0.3, 0.2), Sight(visit, 0.002)) == 0

@@ -21,8 +21,13 @@ fn Lamp.goal(self) -> Width {
   }
 }
 
-// `flame` follows the lamp smoothly, from 0.0 when it's out to 1.0 when it's lit.
+// A reading of the page's clock, in whole milliseconds. It never goes backward.
+pub type Time = Size
+
+// A visit is as things stood at `time`. `flame` follows the lamp smoothly, from 0.0 when it's out
+// to 1.0 when it's lit.
 pub type Visit {
+  time: Time,
   pub readonly pupil: Pupil = Pupil(),
   pub readonly lamp: Lamp = :lit,
   pub readonly flame: F32 = 1,
@@ -31,23 +36,25 @@ pub type Visit {
   pub readonly seconds: F64 = 0.0,
 }
 
-pub fn Visit.new() -> Visit { Visit {} }
+pub fn Visit.new(now: Time) -> Visit { Visit { time: now } }
 
 pub fn Visit.years(self) -> Years { ages.years_at(@pupil.width) }
 
-pub fn Visit.toggle_lamp(edit self) {
-  @lamp = if @lamp == :lit { :out } else { :lit }
-}
+pub type Press = toggle_lamp | toggle_ember | return_to(Age)
 
-pub fn Visit.toggle_ember(edit self) {
-  @lamp = if @lamp is :ember(_) { :out } else { :ember(@pupil.width) }
+// The time before a press was spent in the old light, even if no frame has counted it yet.
+pub fn Visit.press(edit self, press: Press, now: Time) {
+  @catch_up(now)
+  @lamp = match press {
+    :toggle_lamp => if @lamp == :lit { :out } else { :lit }
+    :toggle_ember => if @lamp is :ember(_) { :out } else { :ember(@pupil.width) }
+    :return_to(age) => :ember(age.width())
+  }
 }
 
 pub fn Visit.has_seen(self, age: Age) -> Bool {
   Int(age) <= Int(ages.age_at(ages.years_at(@pupil.remembered)))
 }
-
-pub fn Visit.return_to(edit self, age: Age) { @lamp = :ember(age.width()) }
 
 // `at` is a place on the wall. A pointer that's outside the opening touches nothing.
 pub fn Visit.point(edit self, at: Vec2?) {
@@ -58,7 +65,14 @@ pub fn Visit.point(edit self, at: Vec2?) {
   }
 }
 
-pub fn Visit.pass(edit self, milliseconds: u32) {
+pub fn Visit.catch_up(edit self, now: Time) {
+  require now >= @time
+
+  @pass(now - @time)
+  @time = now
+}
+
+fn Visit.pass(edit self, milliseconds: Size) {
   claim if @lamp == :out {
     @pupil.width >= min(old @pupil.width + milliseconds, pupil.widest)
   }
@@ -74,4 +88,26 @@ pub fn Visit.pass(edit self, milliseconds: u32) {
   @flame = mix(if @lamp == :lit { 1 } else { 0 }, @flame, exp(seconds * -3))
   hand = @pointer else ledge
   @lamp_at = (hand * (reach / max(hand.length(), reach))).mix(@lamp_at, exp(seconds * -5))
+}
+
+// A frame makes no difference to what the next frame or press finds, so neither do any number.
+pub proof fn looking_changes_nothing(visit: Visit, frame: Time, press: Press?, now: Time) {
+  require visit.time <= frame <= now
+
+  spec watched = visit.after(none, frame).after(press, now)
+  spec hidden = visit.after(press, now)
+  claim watched.pupil == hidden.pupil
+    and watched.lamp == hidden.lamp
+    and watched.time == hidden.time
+
+  pupil.waits_add_up(visit.pupil, visit.lamp.goal(), frame - visit.time, now - visit.time)
+}
+
+// The visit after a press, or after a frame if there's none.
+spec fn Visit.after(self, press: Press?, now: Time) -> Visit {
+  require now >= @time
+
+  var visit = self
+  if press is some(pressed) { visit.press(pressed, now) } else { visit.catch_up(now) }
+  visit
 }

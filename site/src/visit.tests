@@ -1,23 +1,36 @@
 test "nothing changes until the lamp is put out, and lighting it brings the years back" {
-  var visit = Visit()
-  visit.pass(60_000)
+  var visit = Visit(0)
+  visit.catch_up(60_000)
   expect visit.years() == 2400 and visit.flame == 1
 
-  visit.toggle_lamp()
-  visit.pass(210_000)
+  visit.press(:toggle_lamp, 60_000)
+  visit.catch_up(270_000)
   expect visit.years() == 9000 and visit.flame == 0
 
-  visit.toggle_lamp()
-  visit.pass(5000)
+  visit.press(:toggle_lamp, 270_000)
+  visit.catch_up(275_000)
   expect visit.years() == 2400 and visit.flame > 0.99
 }
 
 test "an age can be returned to as soon as it's named, but that skips none of the wait" {
-  var visit = Visit()
-  visit.toggle_lamp()
-  visit.pass(120_000)
+  var visit = Visit(0)
+  visit.press(:toggle_lamp, 0)
+  visit.catch_up(120_000)
   expect visit.has_seen(:deer) and not visit.has_seen(:horses)
-  visit.return_to(:deer)
-  visit.pass(1000)
+  visit.press(:return_to(:deer), 120_000)
+  visit.catch_up(121_000)
   expect visit.pupil.width == 121_000
+}
+
+test "each press counts from its own moment, though no frame is drawn between them" {
+  var visit = Visit(500)
+  visit.press(:toggle_lamp, 1m.ms())
+  visit.press(:toggle_ember, 10m.ms())
+  visit.press(:toggle_ember, 20m.ms())
+  expect visit.years() == 15_000
+
+  // A second of lamplight undoes 200 seconds of darkness.
+  visit.press(:toggle_lamp, 41m.ms())
+  visit.press(:toggle_lamp, 41m.ms() + 1000)
+  expect visit.pupil.width == 1_600_000
 }
