@@ -1,5 +1,6 @@
 import shading { Vec2, vec2 }
-import test_tabs { BrowserTab, TestColor, css, open_blank_tab, open_tab, wait }
+import test_tabs { BoundingBox, BrowserTab, TestColor, css, open_blank_tab, open_tab, wait }
+import ./ages { Age }
 import ./first_painter
 import ./herds { Haunt }
 import ./sky
@@ -400,5 +401,33 @@ test "the same presses reach the same dates in a tab that's watched, slow or hid
     })
 
     expect watched == hidden
+  }
+}
+
+fn word_boxes(tab: BrowserTab) -> List<BoundingBox> {
+  tab.bounding_boxes(css(".caption > *, .ages span, .controls button"))
+}
+
+fn colors_under(tab: BrowserTab, box: BoundingBox) -> List<TestColor> {
+  middle = box.y + box.height / 2
+  List.filled_by(13, k => tab.color_at(css("canvas"), box.x + box.width * F64(k) / 12, middle))
+}
+
+test "in a nearly square window, no word lies on pale paint, and each age seen can be chosen" {
+  set_time_limit(5m)
+  tab = enter_cave("/?valley=4294967295")
+  tab.resize(700, 640)
+  tab.click("Put out the lamp")
+  linger(tab, 22m)
+  expect heading(tab) == ["The long winter", "27,000 years ago"]
+  expect tab.is_visible("No one alive had seen the valley's floor.")
+  expect tab.texts(css(".controls button")) == ["Stay here", "Light the lamp"]
+  expect word_boxes(tab).filter(box => not colors_under(tab, box).all(is_dark)) == []
+
+  tab.set_gpu_drawing(false)
+  for age in Age.all[..5] {
+    tab.click("Return to {age.title}")
+    linger(tab, 1m)
+    expect heading(tab) == [age.title, "{age.years.with_commas()} years ago"]
   }
 }
