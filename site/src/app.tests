@@ -3,6 +3,8 @@ import test_tabs { BoundingBox, BrowserTab, TestColor, css, open_blank_tab, open
 import ./ages { Age }
 import ./first_painter
 import ./herds { Haunt }
+import ./pupil
+import ./sight
 import ./sky
 import ./valley { Valley }
 
@@ -430,4 +432,64 @@ test "in a nearly square window, no word lies on pale paint, and each age seen c
     linger(tab, 1m)
     expect heading(tab) == [age.title, "{age.years.with_commas()} years ago"]
   }
+}
+
+// The part of the widest opening that the boxes cover, judged at a grid of points.
+fn percent_hidden(boxes: [BoundingBox], width: Int, height: Int) -> F64 {
+  radius = F64(sight.radius_at(pupil.widest)) * F64(min(width, height)) / 2
+  var points = List<BoundingBox>()
+  for across in -50..=50 {
+    for down in -50..=50 {
+      if across * across + down * down > 50 * 50 { continue }
+      x = F64(width) / 2 + radius * F64(across) / 50
+      y = F64(height) / 2 + radius * F64(down) / 50
+      points.push(BoundingBox { x, y, width: 0.1, height: 0.1 })
+    }
+  }
+
+  F64(points.count(point => boxes.any(box => box.overlaps(point)))) * 100 / F64(points.size)
+}
+
+// Letters can only be so small, so in a small window some have to lie on the painting.
+table most_percent_hidden(shorter_side: Int) -> F64 {
+  0..=479   => 12
+  480..=639 => 4
+  else      => 2
+}
+
+fn layout_fault(tab: BrowserTab, width: Int, height: Int) -> Text? {
+  boxes = tab.bounding_boxes(css(".caption > *, .ages > *, .controls button"))
+  for k, box in boxes {
+    if min(box.x, box.y) < 0 or box.x + box.width > F64(width) or box.y + box.height > F64(height) {
+      return "something is cut off"
+    }
+
+    if boxes[..k].any(other => other.overlaps(box)) { return "two things overlap" }
+  }
+
+  hidden = percent_hidden(boxes, width, height)
+  if hidden <= most_percent_hidden(min(width, height)) { return none }
+  "{hidden.to_fixed(1)}% of the painting is hidden"
+}
+
+test "in every age and any window, the words fit, keep apart and hide little of the painting" {
+  set_time_limit(10m)
+  tab = wait_in_the_dark(30m)
+  var faults = List<Text>()
+  for button in ["Light the lamp"] + Age.all.map(age => "Return to {age.title}") {
+    tab.click(button)
+    linger(tab, 1m)
+    tab.point_at(css("canvas"), 1.0, 1.0)
+    for height in [240, 320, 400, 520, 640, 760, 1000] {
+      for width in [280, 400, 520, 640, 700, 850, 1000, 1280] {
+        if max(width, height) < 400 { continue }
+        tab.resize(width, height)
+        if layout_fault(tab, width, height) is some(fault) {
+          faults.push("{width} by {height}, {heading(tab)[0]}: {fault}")
+        }
+      }
+    }
+  }
+
+  expect faults == []
 }
