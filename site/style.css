@@ -13,6 +13,8 @@ canvas { position: fixed; inset: 0; width: 100%; height: 100%; touch-action: non
   position: fixed;
   left: 1.5rem;
   top: 1.25rem;
+  display: grid;
+  justify-items: start;
   margin: 0;
   pointer-events: none;
   text-shadow: 0 0 0.3em black, 0 0 0.8em black;
@@ -57,12 +59,66 @@ button:focus-visible { outline: 2px solid #f3c06b; outline-offset: 2px; }
 .ages button:hover, .ages .current { color: #f3c06b; opacity: 1; }
 .ages .unseen { opacity: 0.35; }
 
-@media (max-aspect-ratio: 1/1) {
-  .caption { right: 1.5rem; text-align: center; }
+/* The opening grows to 108% of the window's shorter side. So each limit below is a share of that
+   side, for the eye, and some rems, for the words. */
+
+/* There's room for the words above and below the opening. */
+@media (height >= calc(16rem + 104vw)) {
+  .caption { right: 1.5rem; justify-items: center; text-align: center; }
   .caption .line { max-width: none; }
   .controls, .ages { left: 0; right: 0; grid-auto-flow: column; justify-content: center; }
-  .controls button { min-width: 9rem; }
+  .controls button { min-width: min(9rem, 45vw); }
   .ages { bottom: 4.75rem; }
   .ages > * { width: 2.75rem; height: 2.75rem; justify-content: center; }
+  .ages span { display: none; }
+}
+
+/* The words may reach the painting or the bright part of the iris, so each line has a shade. */
+@media (height < calc(16rem + 128vw)) and (width < calc(45rem + 76vh)), (width < 20rem) {
+  .caption > *, .ages button { position: relative; }
+  .caption .line, .ages button { opacity: 1; }
+
+  .caption > ::after, .ages button::after {
+    content: "";
+    position: absolute;
+    inset: 0;
+    z-index: -1;
+    border-radius: 0.5rem;
+    background: #000b;
+    box-shadow: 0 0 0.6rem 0.3rem #000b;
+  }
+
+  .controls button { background: #000c; }
+}
+
+/* There's no room on any side of the opening, so the words go into the four corners. */
+@media (height < calc(16rem + 104vw)) and ((width < calc(42rem + 60vh)) or (height < 22rem)) {
+  main { font-size: clamp(0.8125rem, 2.2vmin, 1rem); line-height: 1.25; }
+
+  .caption {
+    inset: 0.5rem 0.625rem auto;
+    grid-template: auto 1fr / auto auto;
+    column-gap: 1rem;
+    align-items: start;
+  }
+
+  .caption h1 { font-size: 1.25em; }
+  .caption .line { grid-area: 1 / 2 / 3; justify-self: end; margin: 0; max-width: 10em; text-align: right; }
+
+  .controls { right: 0.5rem; bottom: 0.5rem; gap: 0.375rem; justify-items: end; }
+  .controls button { min-width: 0; padding: 0.5em 0.85em; }
+
+  .ages { left: 0.25rem; bottom: 0.25rem; }
+  .ages > * { padding: 0 0.55rem; }
+}
+
+/* Nor is there room for the ages' names, so each only shows while its dot is pointed at. */
+@media (height < calc(16rem + 104vw)) and ((width < calc(32rem + 70vh)) or (height < 16rem)) {
+  .ages button:not(:hover, :focus-visible) span { display: none; }
+}
+
+/* A column of dots would run into the caption. */
+@media (height < 16rem) {
+  .ages { grid-auto-flow: column; }
   .ages span { display: none; }
 }

@@ -493,3 +493,14 @@ test "in every age and any window, the words fit, keep apart and hide little of 
 
   expect faults == []
 }
+
+test "the ages are named where there's room, and otherwise when a dot is pointed at" {
+  set_time_limit(5m)
+  tab = wait_in_the_dark(4m)
+  tab.resize(1280, 720)
+  expect tab.texts(css(".ages span")) == ["Goats and smoke", "The deer forest"]
+  tab.resize(700, 640)
+  expect tab.texts(css(".ages span")) == []
+  tab.hover("Return to The deer forest")
+  expect tab.texts(css(".ages span")) == ["The deer forest"]
+}
