@@ -44,6 +44,8 @@ pub type Press = toggle_lamp | toggle_ember | return_to(Age)
 
 // The time before a press was spent in the old light, even if no frame has counted it yet.
 pub fn Visit.press(edit self, press: Press, now: Time) {
+  claim old @pupil.remembered <= @pupil.remembered <= old @pupil.remembered + now - old @time
+
   @catch_up(now)
   @lamp = match press {
     :toggle_lamp => if @lamp == :lit { :out } else { :lit }
@@ -67,21 +69,17 @@ pub fn Visit.point(edit self, at: Vec2?) {
 
 pub fn Visit.catch_up(edit self, now: Time) {
   require now >= @time
+  spec waited = now - old @time
+  claim @time == now and @lamp == old @lamp
+  claim if @lamp == :out { @pupil.width >= min(old @pupil.width + waited, pupil.widest) }
 
-  @pass(now - @time)
-  @time = now
-}
-
-fn Visit.pass(edit self, milliseconds: Size) {
-  claim if @lamp == :out {
-    @pupil.width >= min(old @pupil.width + milliseconds, pupil.widest)
-  }
-
-  claim if @lamp == :out and milliseconds >= 60_000 { @pupil.width >= old @pupil.remembered }
-  claim if @lamp == :lit { @pupil.width <= max(old @pupil.width - 10 * milliseconds, 0) }
+  claim if @lamp == :out and waited >= 60_000 { @pupil.width >= old @pupil.remembered }
+  claim if @lamp == :lit { @pupil.width <= max(old @pupil.width - 10 * waited, 0) }
   claim if @lamp == :ember(old @pupil.width) { @pupil.width == old @pupil.width }
-  claim old @pupil.remembered <= @pupil.remembered <= old @pupil.remembered + milliseconds
+  claim old @pupil.remembered <= @pupil.remembered <= old @pupil.remembered + waited
 
+  milliseconds = now - @time
+  @time = now
   @pupil.adjust(@lamp.goal(), milliseconds)
   seconds = F32(milliseconds) / 1000
   @seconds += seconds
