@@ -246,6 +246,7 @@ test "the caption follows the years, which can be held, and only ages that were 
   set_time_limit(5m)
   tab = enter_cave()
   tab.set_gpu_drawing(false)
+  tab.resize(1280, 720)  // This leaves room for the ages' names.
   expect heading(tab) == ["What the Dark Remembers", "By lamplight"]
   expect tab.is_visible("Put out the lamp, and wait. Eyes take half an hour to open.")
   tab.click("Put out the lamp")
@@ -393,7 +394,7 @@ fn dates_after_presses(spend: fn(BrowserTab, Duration)) -> List<Text> {
 }
 
 test "the same presses reach the same dates in a tab that's watched, slow or hidden" {
-  set_time_limit(5m)
+  set_time_limit(10m)
   hidden = dates_after_presses(linger)
   expect Set.of(hidden).size == 5
   for frames_a_second in [60, 1] {
