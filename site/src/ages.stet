@@ -57,3 +57,9 @@ pub proof fn a_wider_pupil_sees_further_back(narrow: Width, wide: Width) {
   // Time neither jumps nor stands still: each second in the dark is worth 15 to 32 years.
   claim if wide == narrow + 1000 { 15 <= years_at(wide) - years_at(narrow) <= 32 }
 }
+
+pub proof fn an_age_begins_shortly_before_its_height(age: Age, width: Width) {
+  require Int(age_at(years_at(width))) >= Int(age)
+  claim width >= age.width() - 4 * 60_000
+  claim age_at(years_at(min(width, age.width()))) == age
+}

@@ -107,7 +107,7 @@ view Controls() {
 // An age is only named once the eye has reached it.
 view Ages() {
   live current = ages.age_at(@visit.years())
-  live seen = Age.all.count(age => @visit.has_seen(age))
+  live seen = @visit.count_seen()
 
   <nav class="ages" aria-label="Ages to return to">
     for k, age in Age.all key k {

@@ -370,6 +370,27 @@ test "a date that's held is still there after ten hidden hours" {
   expect heading(tab) == ["The sea of grass", "15,000 years ago"]
 }
 
+test "each button leaves the light that it names, and the ages stay on offer by any light" {
+  set_time_limit(5m)
+  tab = wait_in_the_dark(9m)
+  tab.click("Stay here")
+  (lit, held, dark) = ("Put out the lamp", "Go deeper, Light the lamp", "Stay here, Light the lamp")
+  for (button, controls, date, current) in [
+    ("Return to The deer forest", held, "9,000 years ago", Age.deer),
+    ("Light the lamp", lit, "By lamplight", Age.goats),
+    ("Return to The sea of grass", held, "15,000 years ago", Age.horses),
+    ("Return to Goats and smoke", held, "3,000 years ago", Age.goats),
+    ("Go deeper", dark, "15,600 years ago", Age.horses),
+    ("Stay here", held, "15,600 years ago", Age.horses),
+  ] {
+    tab.click(button)
+    linger(tab, 1m)
+    expect tab.texts(css(".controls button")).join(", ") == controls and heading(tab)[1] == date
+    expect tab.count(css(".ages button")) == 3
+    expect tab.name_of(css(".ages .current")) == "Return to {current.title}"
+  }
+}
+
 // Most of these presses come while the pupil is tightening or on its way back.
 const hurried_presses: List<(Text, Duration)> = [
   ("Light the lamp", 4300ms),

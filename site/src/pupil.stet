@@ -32,8 +32,9 @@ pub fn Pupil.adjust(edit self, goal: Width, milliseconds: Size) {
   claim @remembered == max(old @remembered, @width)
   claim @remembered <= old @remembered + milliseconds
 
-  // A minute is enough to open to any width that it has had before.
+  // A minute is enough to open to any width that it has had before, and 15 seconds to tighten.
   claim if milliseconds >= 60_000 { @width >= min(goal, old @remembered) }
+  claim if milliseconds >= 15_000 { @width <= goal }
 
   claim self == (old self).after(goal, milliseconds)
 
@@ -72,6 +73,7 @@ spec fn Pupil.after(self, goal: Width, milliseconds: Int) -> Pupil {
   claim result.remembered == max(@remembered, result.width)
   claim result.remembered <= @remembered + milliseconds
   claim if milliseconds >= longest_recall(@width) { result.width >= min(goal, @remembered) }
+  claim if milliseconds >= longest_tightening(@width) { result.width <= goal }
 
   if milliseconds == 0 { self } else { @a_millisecond_later(goal).after(goal, milliseconds - 1) }
 }
@@ -82,6 +84,14 @@ spec fn longest_recall(from: Width) -> Int {
   max(40_000 - from, 0).ceil_div(4)
     + max(144_000 - max(from, 40_000), 0).ceil_div(14)
     + (widest - max(from, 144_000)).ceil_div(40)
+}
+
+// The same for tightening all the way, in four stretches.
+spec fn longest_tightening(from: Width) -> Int {
+  min(from, 30_000).ceil_div(10)
+    + max(min(from, 90_000) - 30_000, 0).ceil_div(40)
+    + max(min(from, 190_000) - 90_000, 0).ceil_div(100)
+    + max(from - 190_000, 0).ceil_div(200)
 }
 
 // It makes no difference how many frames a wait is cut into, or where.

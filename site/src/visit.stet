@@ -36,7 +36,11 @@ pub type Visit {
   pub readonly seconds: F64 = 0.0,
 }
 
-pub fn Visit.new(now: Time) -> Visit { Visit { time: now } }
+pub fn Visit.new(now: Time) -> Visit {
+  claim result.time == now and result.lamp == :lit and result.pupil.remembered == 0
+
+  Visit { time: now }
+}
 
 pub fn Visit.years(self) -> Years { ages.years_at(@pupil.width) }
 
@@ -44,7 +48,17 @@ pub type Press = toggle_lamp | toggle_ember | return_to(Age)
 
 // The time before a press was spent in the old light, even if no frame has counted it yet.
 pub fn Visit.press(edit self, press: Press, now: Time) {
+  require now >= @time
+  claim @time == now
   claim old @pupil.remembered <= @pupil.remembered <= old @pupil.remembered + now - old @time
+
+  claim match (press, old @lamp) {
+    (:toggle_lamp, :lit) => @lamp == :out
+    (:toggle_lamp, :ember(_) | :out) => @lamp == :lit
+    (:toggle_ember, :ember(_)) => @lamp == :out
+    (:toggle_ember, :lit | :out) => @lamp == :ember(@pupil.width)
+    (:return_to(age), _) => @lamp == :ember(age.width())
+  }
 
   @catch_up(now)
   @lamp = match press {
@@ -58,8 +72,19 @@ pub fn Visit.has_seen(self, age: Age) -> Bool {
   Int(age) <= Int(ages.age_at(ages.years_at(@pupil.remembered)))
 }
 
+// The ages that have been seen are the first so many, from the newest.
+pub fn Visit.count_seen(self) -> Int {
+  claim every age: Age { (Int(age) < result) == @has_seen(age) }
+  claim Int(ages.age_at(@years())) < result <= Age.all.size
+
+  proof ages.a_wider_pupil_sees_further_back(@pupil.width, @pupil.remembered)
+  Age.all.count(age => @has_seen(age))
+}
+
 // `at` is a place on the wall. A pointer that's outside the opening touches nothing.
 pub fn Visit.point(edit self, at: Vec2?) {
+  claim @time == old @time and @pupil == old @pupil and @lamp == old @lamp
+
   @pointer = if at is some(place) and place.length() < radius_at(@pupil.width) {
     place
   } else {
@@ -99,6 +124,61 @@ pub proof fn looking_changes_nothing(visit: Visit, frame: Time, press: Press?, n
     and watched.time == hidden.time
 
   pupil.waits_add_up(visit.pupil, visit.lamp.goal(), frame - visit.time, now - visit.time)
+}
+
+// A press only changes the light, so the picture never jumps at one.
+pub proof fn a_press_moves_no_paint(visit: Visit, press: Press, now: Time) {
+  require visit.time <= now
+  claim visit.after(press, now).pupil == visit.after(none, now).pupil
+}
+
+// Whatever the light was, the lamp brings the newest painting back within a quarter of a minute.
+pub proof fn relighting_brings_the_years_back(visit: Visit, pressed: Time, now: Time) {
+  require visit.lamp != :lit and visit.time <= pressed and now >= pressed + 15_000
+  claim visit.after(:toggle_lamp, pressed).after(none, now).years() == ages.newest
+}
+
+// The width at the moment of the press is kept for as long as nothing else is pressed.
+pub proof fn staying_holds_the_picture(visit: Visit, pressed: Time, now: Time) {
+  require visit.lamp == :out and visit.time <= pressed <= now
+  claim visit.after(:toggle_ember, pressed).after(none, now).pupil
+    == visit.after(none, pressed).pupil
+}
+
+// An age counts as seen before the eye has reached its height, and the rest has to be waited for.
+pub proof fn choosing_an_age_leads_there(visit: Visit, age: Age, pressed: Time, now: Time) {
+  require visit.has_seen(age) and visit.time <= pressed and now >= pressed + 60_000
+
+  spec later = visit.after(:return_to(age), pressed).after(none, now)
+  claim ages.age_at(later.years()) == age
+  claim if visit.pupil.remembered >= age.width() or now >= pressed + 5 * 60_000 {
+    later.years() == age.years
+  }
+
+  // A minute brings the pupil back to what it remembers, and then it keeps the clock's pace.
+  spec chosen = visit.after(:return_to(age), pressed).pupil
+  pupil.waits_add_up(chosen, age.width(), 60_000, now - pressed)
+  prove min(visit.pupil.remembered + now - pressed - 60_000, age.width())
+    <= later.pupil.width
+    <= age.width()
+  ages.an_age_begins_shortly_before_its_height(age, visit.pupil.remembered)
+  ages.a_wider_pupil_sees_further_back(min(visit.pupil.remembered, age.width()), later.pupil.width)
+  ages.a_wider_pupil_sees_further_back(later.pupil.width, age.width())
+}
+
+// The pupil has passed through every width up to the one that it remembers.
+pub proof fn an_age_is_seen_once_it_has_shown(visit: Visit, age: Age) {
+  claim visit.has_seen(age)
+    == (any width in 0..=visit.pupil.remembered { ages.age_at(ages.years_at(width)) == age })
+
+  spec deepest = visit.pupil.remembered
+  prove every width in 0..=deepest {
+    Int(ages.age_at(ages.years_at(width))) <= Int(ages.age_at(ages.years_at(deepest)))
+  } by {
+    ages.a_wider_pupil_sees_further_back(width, deepest)
+  }
+
+  prove if visit.has_seen(age) { ages.age_at(ages.years_at(min(deepest, age.width()))) == age }
 }
 
 // The visit after a press, or after a frame if there's none.
