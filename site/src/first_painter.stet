@@ -8,9 +8,13 @@ import ./spans { Span }
 import ./valley { Valley }
 import ./wall { Brush, Pigment, Wall }
 
+// How many years it takes for all of a hand's spray to surface.
+const spraying = 1500
+
 // `thumb` is 1.0 if the thumb is on the right, and -1.0 if it's on the left. The hand begins to
 // show at the date `newest`.
 pub data Hand { palm: Vec2, size: F32, tilt: F32, thumb: F32, newest: Int }
+  where newest + spraying <= ages.oldest
 
 pub const parent = Hand {
   palm: vec2(-0.27, 0.43),
@@ -29,7 +33,11 @@ pub fn paint(edit wall: Wall, valley: Valley, seed: u32) {
   child.stencil(edit wall, edit luck)
 }
 
-fn lasting(newest: Int) -> Span { Span(newest, ages.oldest, 300) }
+fn lasting(newest: Int) -> Span {
+  proved require newest <= ages.oldest
+
+  Span(newest, ages.oldest, 300)
+}
 
 // The rings surface one after another, outward from the pole star.
 fn paint_stars(edit wall: Wall, valley: Valley, edit luck: Luck) {
@@ -65,7 +73,7 @@ fn Hand.stencil(self, edit wall: Wall, edit luck: Luck) {
     if gap < 0.008 or not luck.chance(density) { continue }
 
     at = @palm + (spot * vec2(@thumb, 1)).rotate(direction(@tilt)) * @size
-    span = lasting(@newest + luck.whole(0, 1500))
+    span = lasting(@newest + luck.whole(0, spraying))
     pigment: Pigment = if luck.chance(exp(gap * -9) * 0.7) { :yellow_ochre } else { :red_ochre }
     if k % 3 == 0 {
       wall.dot(Brush(pigment, span), at, luck.between(0.002, 0.005))

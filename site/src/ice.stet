@@ -71,7 +71,7 @@ pub fn paint_drifts(edit wall: Wall, edit luck: Luck) {
   for _ in 0..110 {
     at = vec2(luck.between(-1.1, 1.1), luck.between(horizon, 1.05))
     span = Span(
-      21_500 + (at.y * 3500).to_int_clamped() + luck.whole(0, 2000),
+      21_500 + (at.y * 3500).to_int_clamped(-500, 4000) + luck.whole(0, 2000),
       luck.whole(30_000, oldest),
       500,
     )

@@ -105,7 +105,7 @@ pub fn paint_grass(edit wall: Wall, valley: Valley, edit luck: Luck) {
     swell = sin(x * 3.5 + row * 2.1 + valley.terrain) * (0.015 + row * 0.004)
     foot = vec2(x, mix(horizon + 0.03, 0.98, (row / 10).pow(1.35)) + swell) + luck.within(0.008)
     newest = if luck.chance(0.09) { luck.whole(2000, 3400) } else { luck.whole(10_000, 14_500) }
-    oldest = luck.whole(16_500, 22_000) + (foot.y * 2500).to_int_clamped()
+    oldest = luck.whole(16_500, 22_000) + (foot.y * 2500).to_int_clamped(-500, 3000)
     paint_tuft(edit wall, foot, Span(newest, oldest, 250), edit luck)
   }
 }

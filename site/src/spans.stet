@@ -20,10 +20,14 @@ pub fn Ramp.progress(self, date: Date) -> Strength {
   (date - @from) * full / (@to - @from)
 }
 
-pub data Span { surfaces: Ramp, dissolves: Ramp }
+pub type Span { pub readonly surfaces: Ramp, pub readonly dissolves: Ramp }
+  // Every mark, in any valley, finishes surfacing before it begins to dissolve.
+  claim @surfaces.to <= @dissolves.from
 
 // A span that's at full strength from `first` to `last`, and takes `fade` years to come and to go.
 pub fn Span.new(first: Int, last: Int, fade: Int) -> Span {
+  proved require first <= last
+
   Span { surfaces: ramp_to(first, fade), dissolves: ramp_to(last + fade, fade) }
 }
 
@@ -39,7 +43,7 @@ pub fn Span.middle(self) -> F32 { F32(@surfaces.to + @dissolves.from) / 2 }
 
 // A mark never flickers. If it shows at two dates, it shows at all of those between.
 pub proof fn a_mark_shows_once(span: Span, newer: Date, between: Date, older: Date) {
-  require span.surfaces.to <= span.dissolves.from and newer <= between <= older
+  require newer <= between <= older
   claim span.strength(between) >= min(span.strength(newer), span.strength(older))
 
   progress_rises(span.surfaces, newer, between)
