@@ -4,8 +4,9 @@ import gpu
 import graphics { Extent, Output, PipelineOptions, RenderPass, Sampler, Texture }
 import shading { Rgb, Vec2, gray, mix, noise, saturate, smoothstep, transparent, white }
 import ./ages { Age }
+import ./fading
 import ./rock
-import ./spans { Date, Strength }
+import ./spans { Date, Strength, full }
 import ./wall { Corner, Mark, Wall }
 
 // `paint` is the pigment, scaled by its alpha, and `glare` is the light of what's dissolving.
@@ -107,8 +108,8 @@ data Smear {
   opacity: F32,
   softness: F32,
   weathering: F32,
-  surfaced: F32,
-  dissolved: F32,
+  strength: Strength,
+  is_dissolving: Bool,
 }
 
 fn Smear.new(corner: Corner, mark: Mark, layer: Layer) -> Smear {
@@ -120,25 +121,22 @@ fn Smear.new(corner: Corner, mark: Mark, layer: Layer) -> Smear {
     opacity: layer.opacity * brush.opacity * (1 - brush.thinning * (corner.offset.y + 1) / 2),
     softness: brush.softness,
     weathering: saturate(brush.span.middle() / F32(ages.oldest)),
-    surfaced: fraction(brush.span.surfaces.progress(layer.date)),
-    dissolved: fraction(brush.span.dissolves.progress(layer.date)),
+    strength: brush.span.strength(layer.date),
+    is_dissolving: layer.date > brush.span.dissolves.from,
   }
 }
 
-fn fraction(strength: Strength) -> F32 { F32(strength) / F32(spans.full) }
+fn fraction(strength: Strength) -> F32 { F32(strength) / F32(full) }
 
-// Pigment lies thickest in the rock's pits, so that's where it shows first and lasts longest.
 fn Smear.on_stone(self, grain: F32) -> Output {
   ragged = @offset.length() + smoothstep(0.3, 0.8, grain) * min(@softness, 0.4)
   exposed = grain * 0.75 + noise(@at * 11) * 0.25 + @weathering * 0.09
   wear = mix(1, 0.35, smoothstep(0.45, 0.83, exposed))
   cover = smoothstep(1, 1 - @softness, ragged) * saturate(wear * @opacity)
 
-  // A mark rises early in its ramp and fades late, so a figure stays solid as it's handed over.
-  risen = smoothstep(0, 0.5, @surfaced - grain * 0.25)
-  faded = smoothstep(0.25, 0.75, @dissolved - (1 - grain) * 0.25)
-  bleached = smoothstep(0.1, 0.8, faded)
-  alpha = cover * risen * (1 - faded)
+  present = fraction(fading.presence(@strength, i32((grain * F32(full)).to_int_clamped(0, full))))
+  bleached = if @is_dissolving { smoothstep(0.1, 0.8, 1 - present) } else { 0 }
+  alpha = cover * present
   Output {
     color: @color.mix(gray(1.1), bleached).opaque() * alpha,
     second: (white * bleached).opaque() * alpha,

@@ -2,6 +2,7 @@
 // later dissolves into glare. Shaders call these functions, so the numbers have 32 bits.
 
 import ./ages { Years }
+import ./fading { Grain, presence }
 
 // In years before the present. It reaches past both ends of what the eye can see.
 pub type Date = i32 where -100_000 <= it <= 100_000
@@ -60,10 +61,22 @@ proof fn progress_rises(ramp: Ramp, newer: Date, older: Date) {
 pub fn succession(first: u16, last: u16, period: u16, fade: u16) -> List<Span> {
   require first <= last and fade < period
 
-  // There's always exactly one painting's worth to see, so it's never missing and never doubled.
+  // Their strengths always come to exactly one painting's.
   claim every date: Date {
     if first <= date <= last { result.sum(span => Int(span.strength(date))) == full }
   }
+
+  // As it's drawn, the thing never thins or blinks out, and no more than two of its paintings
+  // overlap.
+  claim every date: Date {
+    every grain: Grain {
+      if first <= date <= last {
+        result.sum(span => Int(presence(span.strength(date), grain))) >= full
+      }
+    }
+  }
+
+  claim every date: Date { result.count(span => span.strength(date) > 0) <= 2 }
 
   var spans = List<Span>(), next = Int(first)
   while next - fade <= last {
@@ -72,6 +85,29 @@ pub fn succession(first: u16, last: u16, period: u16, fade: u16) -> List<Span> {
       if first <= date {
         spans.sum(span => Int(span.strength(date))) == full - ramp_to(next, fade).progress(date)
       }
+    }
+
+    invariant every date: Date {
+      every grain: Grain {
+        if first <= date {
+          spans.sum(span => Int(presence(span.strength(date), grain)))
+            >= presence(full - ramp_to(next, fade).progress(date), grain)
+        }
+      }
+    }
+
+    // Only the last of them reaches into the next one's handover.
+    invariant every date: Date {
+      spans.count(span => span.strength(date) > 0)
+        <= if date >= next { 0 } else if date > next - fade { 1 } else { 2 }
+    }
+
+    prove every coming: Strength {
+      every grain: Grain {
+        presence(coming, grain) + presence(full - coming, grain) >= full
+      }
+    } by {
+      fading.a_handover_leaves_no_gap(coming, grain)
     }
 
     spans.push(Span(next, next + period - fade, fade))

@@ -10,3 +10,9 @@ test "a stroke covers its path and its round ends, and shows only during its spa
   expect corners.all(corner => corner.mark == 1)
   expect corners.first()?.at == vec2(-0.25, -0.25) and corners.last()?.at == vec2(1.5, 0.5)
 }
+
+test "a mark is picked to be drawn at every date at which it has any strength" {
+  var wall = Wall()
+  wall.dot(Brush(:umber, Span(5000, 6000, 1000)), vec2(0, 0), 1)
+  for date in 3900..7100 { expect (wall.showing(i32(date)).size == 1) == (4000 < date < 7000) }
+}
