@@ -2,6 +2,7 @@ import shading { Vec2, vec2 }
 import test_tabs { BoundingBox, BrowserTab, TestColor, css, open_blank_tab, open_tab, wait }
 import ./ages { Age }
 import ./first_painter
+import ./helpers { brightness, color_at, enter_cave, linger }
 import ./herds { Haunt }
 import ./pupil
 import ./sight
@@ -9,31 +10,6 @@ import ./sky
 import ./valley { Valley }
 
 with test_tabs
-
-fn enter_cave(address: Str = "/") -> BrowserTab {
-  tab = open_blank_tab()
-  tab.add_gpu()
-  tab.resize(640, 380)
-  tab.set_frame_rate(4)
-  tab.visit(address)
-  wait(500ms)
-  tab
-}
-
-// A hidden tab has no frames to draw, so minutes pass at once.
-fn linger(tab: BrowserTab, time: Duration) {
-  tab.hide()
-  wait(time - 500ms)
-  tab.show()
-  wait(500ms)
-}
-
-// The color at a place on the wall.
-fn color_at(tab: BrowserTab, at: Vec2) -> TestColor {
-  tab.color_at(css("canvas"), 320.0 + F64(at.x) * 190.0, 190.0 + F64(at.y) * 190.0)
-}
-
-fn brightness(color: TestColor) -> Int { (color.r + color.g + color.b) / 3 }
 
 // The colors at even steps along a line.
 fn colors_along(tab: BrowserTab, from: Vec2, to: Vec2) -> List<TestColor> {

@@ -45,10 +45,17 @@ fn blank_layer(size: Extent, format: graphics.Format) -> Texture {
 }
 
 pub fn Picture.resize(edit self, size: Extent) {
+  // New textures are blank, so they mustn't pass for a date's picture.
+  claim if size != old @paint.width { @date is none }
+
   if size != @paint.width { self = Picture(@wall, size) }
 }
 
 pub fn Picture.show(edit self, date: Date) {
+  // It's drawn afresh whenever the date differs at all from the last one.
+  claim @date == date
+  claim if old @date != date { graphics.redraw_textures called }
+
   if @date == date { return }
   @date = date
   graphics.redraw_textures([@paint, @glare], transparent, (edit pass) => {

@@ -23,6 +23,10 @@ fn detail_for(canvas: HTMLCanvasElement) -> graphics.Extent {
 }
 
 pub fn Scene.draw(edit self, canvas: HTMLCanvasElement, visit: Visit) {
+  // Every frame brings the picture to the date that the pupil sees.
+  claim Picture.show called
+  claim before Picture.show(_, date) { date == visit.years() }
+
   @picture.resize(detail_for(canvas))
   @picture.show(i32(visit.years()))
   (relief, paint, glare) = (@picture.relief, @picture.paint, @picture.glare)

@@ -38,6 +38,16 @@ pub fn Sight.new(visit: Visit, pixel: F32) -> Sight {
   }
 }
 
+// Neither the clock nor the way that the pupil came changes the opening, or the light in the dark.
+pub proof fn the_width_sets_the_light(one: Visit, other: Visit, pixel: F32) {
+  require one.pupil.width == other.pupil.width
+
+  spec (first, second) = (Sight(one, pixel), Sight(other, pixel))
+  claim identical(first.radius, second.radius)
+    and identical(first.gloom, second.gloom)
+    and identical(first.adjusted, second.adjusted)
+}
+
 // Like a real pupil, the opening grows quickly at first, and then very slowly.
 pub fn radius_at(width: Width) -> F32 {
   early = 1 - exp(F32(width) / -7000)

@@ -14,5 +14,7 @@ test "a stroke covers its path and its round ends, and shows only during its spa
 test "a mark is picked to be drawn at every date at which it has any strength" {
   var wall = Wall()
   wall.dot(Brush(:umber, Span(5000, 6000, 1000)), vec2(0, 0), 1)
-  for date in 3900..7100 { expect (wall.showing(i32(date)).size == 1) == (4000 < date < 7000) }
+  for date in 3900..7100 {
+    expect (wall.showing(i32(date)).size == 1) == (4000 < date < 7000)
+  }
 }
