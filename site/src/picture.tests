@@ -1,4 +1,6 @@
 import shading { vec2 }
+import ./paintings
+import ./river
 import ./spans { Span }
 import ./wall { Brush }
 
@@ -40,6 +42,75 @@ test "a mark rises early in its ramp and fades late, and turns to glare only as 
     (output, alpha) = (thick_coat(span, date, grain), risen * (1 - faded))
     expect output.color.a.is_near(alpha, 0.003)
     expect output.second.r.is_near(alpha * smoothstep(0.1, 0.8, faded), 0.005)
+  }
+}
+
+// How much of a patch of the real rock this brush covers, at a date.
+fn cover_of(brush: Brush, date: Int) -> F32 {
+  var sum: F32 = 0
+  for k in 0..2500 {
+    at = vec2(F32(k % 50), F32(k / 50)) * 0.02 - 0.5
+    sum += drawn(brush, Layer { date: i32(date), opacity: 1 }, at, rock.grain_at(at)).color.a
+  }
+
+  sum / 2500
+}
+
+// The brief gives no figure. Wear now takes 1 to 2% of the paint in each age, and 9 to 12% in all.
+test "the same brush is fainter in each age than in the one before, but never lost" {
+  opacity = F32(each(0.4, 0.95, 1.2))
+  covers = Age.all.map(
+    age => cover_of(Brush(:umber, Span(age.years, age.years, 1), opacity: opacity), age.years)
+  )
+  for k in 1..covers.size { expect covers[k] < covers[k - 1] * 0.99 }
+  expect covers[0] * 0.5 < covers[5] < covers[0] * 0.92
+}
+
+test "no speck of an older mark is bolder than a newer one's" (
+  one: ages.Years,
+  other: ages.Years,
+  x: i8,
+  y: i8,
+  grain: u8,
+  opacity: u8,
+) {
+  alphas = [min(one, other), max(one, other)].map(years => {
+    brush = Brush(:umber, Span(years, years, 1), opacity: F32(opacity) / 100)
+    drawn(
+      brush,
+      Layer { date: i32(years), opacity: 1 },
+      vec2(F32(x), F32(y)) / 128,
+      F32(grain) / 255,
+    ).color.a
+  })
+
+  expect alphas[1] <= alphas[0] + 0.000001
+}
+
+test "the river, which every age painted with one brush, is ever fainter on the real wall" {
+  wall = paintings.paint(1)
+  covers = Age.all[..5].map(age => {
+    rivers = wall.showing(i32(age.years)).filter(river.is_water)
+    brush = (rivers.first() else panic("there's no river")).brush
+    cover_of(brush, Int(brush.span.surfaces.to))
+  })
+
+  for k in 1..covers.size { expect covers[k] < covers[k - 1] * 0.99 }
+}
+
+test "what lies under a painting is the next age's, is faint, and comes and goes gradually" {
+  var opacities = Map<Int, F32>()
+  for years in ages.newest..=ages.oldest {
+    layers = layers_at(i32(years))
+    expect layers.size <= 2 and layers.last() == Layer { date: i32(years), opacity: 1 }
+    for age in Age.all {
+      under = layers[..layers.size - 1].first_where(layer => layer.date == age.years)
+      opacity = under?.opacity else 0
+      expect opacity <= 0.15 and opacity.is_near(opacities.get(age.years) else 0, 0.0003)
+      if 3500 <= age.years - years <= 5000 { expect opacity == 0.15 }
+      if not (1500 < age.years - years < 6000) { expect opacity == 0 }
+      opacities[age.years] = opacity
+    }
   }
 }
 

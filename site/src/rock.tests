@@ -1,5 +1,8 @@
 import ./visit { Visit }
 
+// The grain that the shaders find at a place.
+pub fn grain_at(at: Vec2) -> F32 { relief_at(at).a }
+
 fn glitter_around(center: Vec2, sight: Sight) -> F32 {
   var sum: F32 = 0
   for k in 0..1600 {
