@@ -1,4 +1,6 @@
 import ./ages
+import ./paintings
+import ./wall { Mark, broken_dates, count_showing }
 
 test "at the height of an age, every animal is of that age's kind" (temper: u8) {
   kinds = [anatomy.goat, anatomy.deer, anatomy.horse, anatomy.bison, anatomy.mammoth]
@@ -13,5 +15,27 @@ test "no outline leaps between one generation and the next" {
     (newer, older) = (body_at(F32(years)), body_at(F32(years + 560)))
     for k, point in newer.back { expect (point - older.back[k]).length() < 15 }
     for k, point in newer.belly { expect (point - older.belly[k]).length() < 15 }
+  }
+}
+
+// The coats of each haunt's animals. A new haunt begins wherever the dates start over.
+pub fn coats_by_haunt(wall: Wall) -> List<List<Mark>> {
+  var lines = List<List<Mark>>(), last_date: i32 = 100_000
+  for coat in wall.marks.filter(mark => mark.brush.opacity == 1.7) {
+    if coat.brush.span.surfaces.to < last_date { lines.push([]) }
+    lines[lines.size - 1].push(coat)
+    last_date = coat.brush.span.surfaces.to
+  }
+
+  lines
+}
+
+test "on the real wall, no animal blinks out, and each is alone for three quarters of the time" {
+  lines = coats_by_haunt(paintings.paint(u32(each(1, 2))))
+  expect lines.size == haunts.size
+  for k, coats in lines {
+    expect broken_dates(coats, haunts[k].newest, 29_800) == []
+    dates = List.filled_by(2240, step => 7000 + step * 10)
+    expect dates.count(date => count_showing(coats, date) == 1) * 4 >= dates.size * 3
   }
 }

@@ -1,3 +1,26 @@
+import ./fading
+
+// The middle of a dot or a dab.
+pub fn middle_of(wall: Wall, mark: Mark) -> Vec2 {
+  wall.corners[mark.first].at.mix(wall.corners[mark.end - 1].at, 0.5)
+}
+
+// How many paintings' worth these marks draw between them, in thousandths.
+pub fn presence_of(marks: [Mark], date: Int, grain: fading.Grain) -> Int {
+  marks.sum(mark => Int(fading.presence(mark.brush.span.strength(i32(date)), grain)))
+}
+
+// The dates at which one thing's paintings leave a gap, or more than two of them show.
+pub fn broken_dates(marks: [Mark], first: Int, last: Int) -> List<Int> {
+  List.filled_by((last - first) / 5 + 1, k => first + k * 5).filter(
+    date => presence_of(marks, date, 1000) < 1000 or count_showing(marks, date) > 2
+  )
+}
+
+pub fn count_showing(marks: [Mark], date: Int) -> Int {
+  marks.count(mark => mark.brush.span.strength(i32(date)) > 0)
+}
+
 test "a stroke covers its path and its round ends, and shows only during its span" {
   var wall = Wall()
   wall.dot(Brush(:kaolin, spans.always), vec2(5, 5), 1)
