@@ -1,9 +1,11 @@
 // What reaches the screen, at dates that are exact to the millisecond.
-import shading { vec2 }
+import shading { Vec2, vec2 }
 import test_tabs { BrowserTab, TestColor, wait }
-import ./ages { Years }
+import ./ages { Age, Years }
 import ./helpers { color_at, enter_cave, linger }
 import ./pupil { Pupil, Width }
+import ./first_painter
+import ./sky
 import ./sight
 
 with test_tabs
@@ -82,4 +84,68 @@ test "the same width shows the same picture whether it's reached by tightening o
 
 fn differing_points(one: [TestColor], other: [TestColor]) -> List<Int> {
   List.filled_by(one.size, k => k).filter(k => one[k] != other[k])
+}
+
+// The narrowest width at which the eye sees this date.
+fn width_for(date: Int) -> Width {
+  var width = 0
+  while ages.years_at(width) < date { width += 1 }
+  width
+}
+
+// A tab whose pupil is held at `width`.
+type Descent { tab: BrowserTab, width: Width = 0 }
+
+fn Descent.go_to(edit self, date: Int) {
+  @tab.click(if @width == 0 { "Put out the lamp" } else { "Go deeper" })
+  pass_time(@tab, width_for(date) - @width)
+  stay(@tab)
+  @width = width_for(date)
+}
+
+fn Descent.colors(self, places: [Vec2]) -> List<TestColor> { places.map(at => color_at(@tab, at)) }
+
+type Hue = red | green | pale
+
+fn Hue.amount_in(self, color: TestColor) -> Int {
+  match self {
+    :red => color.r - color.g
+    :green => color.g - color.r
+    :pale => color.b
+  }
+}
+
+// How much of a hue there is around a place.
+fn Descent.hue_near(self, hue: Hue, at: Vec2) -> Int {
+  places = List.filled_by(9, k => at + vec2(F32(k % 3 - 1), F32(k / 3 - 1)) * 0.015)
+  @colors(places).sum(color => hue.amount_in(color)) / places.size
+}
+
+// Something that an age painted, in a place that the age after it left bare.
+data Relic { age: Age, hue: Hue, at: Vec2 }
+
+// Nothing lies under an age at its height. A thousand years further back, the light is the same.
+test "the next age's painting reaches the screen faintly, before the eye has come to it" {
+  set_time_limit(10m)
+  var descent = Descent { tab: enter_cave() }
+  for relic in [
+    Relic { age: :deer, hue: :red, at: sky.sun_at(9000) },
+    Relic { age: :horses, hue: :red, at: sky.sun_at(15_000) },
+    Relic { age: :bison, hue: :pale, at: vec2(-0.12, 0.05) },     // The glacier.
+    Relic { age: :mammoths, hue: :green, at: vec2(0.05, -0.7) },  // The northern lights.
+  ] {
+    descent.go_to(relic.age.years - 6000)
+    bare = descent.hue_near(relic.hue, relic.at)
+    descent.go_to(relic.age.years - 5000)
+    expect 8 <= descent.hue_near(relic.hue, relic.at) - bare <= 30
+  }
+
+  // The child's hand has no paint of its own until 34,200 years ago.
+  hand = first_painter.child
+  spray = hand.palm - vec2(hand.thumb * hand.size * 0.62, 0)
+  descent.go_to(32_500)
+  faint = descent.hue_near(:red, spray) - descent.hue_near(:red, hand.palm)
+  descent.go_to(36_000)
+  bold = descent.hue_near(:red, spray) - descent.hue_near(:red, hand.palm)
+  expect 20 <= faint < bold * 2 / 3
 }
