@@ -2,11 +2,15 @@
 import shading { Vec2, vec2 }
 import test_tabs { BrowserTab, TestColor, wait }
 import ./ages { Age, Years }
-import ./helpers { color_at, enter_cave, linger }
-import ./pupil { Pupil, Width }
 import ./first_painter
-import ./sky
+import ./helpers { brightness, color_at, enter_cave, linger }
+import ./herds
+import ./ice
+import ./pupil { Pupil, Width }
 import ./sight
+import ./sky
+import ./spans
+import ./wall { Mark, Wall, middle_of }
 
 with test_tabs
 
@@ -93,7 +97,7 @@ fn width_for(date: Int) -> Width {
   width
 }
 
-// A tab whose pupil is held at `width`.
+// A tab that goes from one date to an older one, with its pupil held at `width` in between.
 type Descent { tab: BrowserTab, width: Width = 0 }
 
 fn Descent.go_to(edit self, date: Int) {
@@ -148,4 +152,70 @@ test "the next age's painting reaches the screen faintly, before the eye has com
   descent.go_to(36_000)
   bold = descent.hue_near(:red, spray) - descent.hue_near(:red, hand.palm)
   expect 20 <= faint < bold * 2 / 3
+}
+
+// A place on an animal's coat. `percent` runs from its rump to its muzzle.
+fn on_coat(wall: Wall, coat: Mark, percent: Int) -> Vec2 {
+  rung = Int(coat.first) + Int(coat.end - coat.first) * percent / 200 * 2
+  wall.corners[rung].at.mix(wall.corners[rung + 1].at, 0.5)
+}
+
+test "on the screen, a deer stays solid as it's handed over, and only one is left" {
+  set_time_limit(10m)
+  wall = paintings.paint(1)
+  var pairs = List<(Mark, Mark)>()
+  for k in [4, 5, 8] {
+    coats = herds.coats_by_haunt(wall)[k].filter(coat => 7500 < coat.brush.span.middle() < 10_500)
+    for j in 1..coats.size { pairs.push((coats[j - 1], coats[j])) }
+  }
+
+  // This is the deer that moves its neck the most.
+  (newer, older) = pairs.max_by(((a, b)) => (on_coat(wall, a, 72) - on_coat(wall, b, 72)).length())
+    else panic("there are no deer")
+  flank = on_coat(wall, newer, 30).mix(on_coat(wall, older, 30), 0.5)
+  var descent = Descent { tab: enter_cave() }, necks = List<List<Bool>>()
+  for step in 0..=5 {
+    descent.go_to(older.brush.span.surfaces.from + step * 26)
+    expect descent.hue_near(:red, flank) > 50
+    colors = descent.colors([on_coat(wall, newer, 72), on_coat(wall, older, 72)])
+    necks.push(colors.map(color => Hue.red.amount_in(color) > 50))
+  }
+
+  expect necks[..2].all(reds => reds == [true, false])
+  expect necks[2..4].all(reds => reds.has(true))
+  expect necks[4..].all(reds => reds == [false, true])
+}
+
+// Where the marks of one kind lie in the sky, if they're at full strength at this date.
+fn places_in_sky(wall: Wall, date: Int, is_wanted: fn(Mark) -> Bool) -> List<Vec2> {
+  wall.marks
+    .filter(mark => mark.brush.span.strength(i32(date)) == spans.full and is_wanted(mark))
+    .map(mark => middle_of(wall, mark))
+    .filter(at => at.y < -0.3 and at.length() < 0.9)
+}
+
+// The share of these places that's far paler at one date than it is at an older one.
+fn Descent.percent_passing(edit self, places: [Vec2], newer: Int, older: Int) -> Int {
+  @go_to(newer)
+  shown = @colors(places)
+  @go_to(older)
+  gone = @colors(places)
+  List
+      .filled_by(places.size, k => brightness(shown[k]) - brightness(gone[k]))
+      .count(gap => gap > 25)
+    * 100 / places.size
+}
+
+test "clouds and snowflakes reach the screen, and pass" {
+  set_time_limit(10m)
+  wall = paintings.paint(1)
+  var descent = Descent { tab: enter_cave() }
+  clouds = places_in_sky(wall, 16_600, sky.is_cloud)
+
+  // A print can be worn or painted over, or lie where an older cloud will be.
+  expect clouds.size >= 30 and descent.percent_passing(clouds, 16_600, 19_000) >= 70
+  for date in [26_000, 28_000] {
+    flakes = places_in_sky(wall, date, ice.is_snowflake)
+    expect flakes.size >= 3 and descent.percent_passing(flakes, date, date + 60) == 100
+  }
 }

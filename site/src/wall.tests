@@ -12,9 +12,9 @@ pub fn presence_of(marks: [Mark], date: Int, grain: fading.Grain) -> Int {
 
 // The dates at which one thing's paintings leave a gap, or more than two of them show.
 pub fn broken_dates(marks: [Mark], first: Int, last: Int) -> List<Int> {
-  List.filled_by((last - first) / 5 + 1, k => first + k * 5).filter(
-    date => presence_of(marks, date, 1000) < 1000 or count_showing(marks, date) > 2
-  )
+  List
+    .filled_by((last - first) / 5 + 1, k => first + k * 5)
+    .filter(date => presence_of(marks, date, 1000) < 1000 or count_showing(marks, date) > 2)
 }
 
 pub fn count_showing(marks: [Mark], date: Int) -> Int {
