@@ -30,13 +30,8 @@ proof fn ease_rises(less: Strength, more: Strength) {
   require less <= more
   claim ease(less) <= ease(more)
 
-  if less < more {
-    prove ease(more - 1) <= ease(more)
-    ease_rises(less, more - 1)
-  }
+  if less < more { ease_rises(less, more - 1) }
 }
-
-proof fn ease_is_balanced(part: Strength) { claim ease(part) + ease(full - part) >= full }
 
 pub proof fn a_stronger_mark_shows_more(weaker: Strength, stronger: Strength, grain: Grain) {
   require weaker <= stronger
@@ -68,6 +63,5 @@ pub proof fn a_mark_is_drawn_once(
 pub proof fn a_handover_leaves_no_gap(coming: Strength, grain: Grain) {
   claim presence(coming, grain) + presence(full - coming, grain) >= full
 
-  ease_is_balanced(lead(coming, grain))
   ease_rises(full - lead(coming, grain), lead(full - coming, grain))
 }
