@@ -38,11 +38,12 @@ pub fn Sight.new(visit: Visit, pixel: F32) -> Sight {
   }
 }
 
-// Neither the clock nor the way that the pupil came changes the opening, or the light in the dark.
+// Neither the clock nor the way that the pupil came changes the date, the opening or the gloom.
 pub proof fn the_width_sets_the_light(one: Visit, other: Visit, pixel: F32) {
   require one.pupil.width == other.pupil.width
 
   spec (first, second) = (Sight(one, pixel), Sight(other, pixel))
+  claim one.years() == other.years()
   claim identical(first.radius, second.radius)
     and identical(first.gloom, second.gloom)
     and identical(first.adjusted, second.adjusted)
