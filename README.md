@@ -18,11 +18,15 @@ It's written in Stet, and needs a browser that has WebGPU.
 ## How it works
 No paint ever moves. A seed puts about 80,000 marks on the wall, once, and each has a span of years in which it shows. The pupil's width gives a date, and the date picks the marks. Whatever seems to wander, graze or fly was painted many times over.
 
+One painting hands over to the next by a short double exposure: the older one rises early and the newer one fades late, into glare, so that the figure stays solid. The next age's painting shows faintly under the current one while it's 6,000 to 1,500 years away, so there's none under an age at its very height.
+
+"Ever fainter" is taken to be about the paint, which is worn thinner with age. The screen as a whole doesn't dim steadily: the sea of grass is brighter than the forest, and the winter's white ice stands out the most.
+
 The code is in site/src.
 
 | | |
 |-|-|
-| The rules | pupil, ages, spans, visit |
+| The rules | pupil, ages, spans, fading, visit |
 | The marks | wall holds them, and paintings calls each painter: first_painter, sky, peak, plants, ice, river, village and herds |
 | The drawing | picture turns a date into pigment, and scene lights it, with rock, iris and lamp |
 | The page | app, captions |
@@ -30,22 +34,36 @@ The code is in site/src.
 The page has only a caption and plain buttons over a canvas, so it uses none of Stet's ready-made parts.
 
 ## The rules that it keeps
-**Proved**
-- In the dark the pupil only widens, and by lamplight it only tightens, at least ten times as fast as it first opened. It never stalls on the way, and a pupil that's held where it is doesn't move.
+**Proved, about the eye and the lamp**
+- In the dark the pupil only widens, and by lamplight it only tightens, at least ten times as fast as it first opened. It never stalls on the way.
+- A visit begins with the lamp lit. The lamp's press puts it out if it's lit, and otherwise lights it, which brings the newest date back within 15 seconds. "Stay here" holds the pupil at the width of that moment, and "Go deeper" lets it go on in the dark. No press makes the pupil jump, and pointing changes neither the pupil nor which light is on.
+- An age counts as seen exactly when it shows at some width up to the widest that the pupil has been.
+- Choosing an age that's been seen brings the eye into it within a minute. The eye is at its height by then if it has been that far before, and otherwise within five minutes. It stays there until the next press.
 - The same presses at the same times bring the pupil to exactly the same width, however many frames are drawn between them, and whenever.
 - After a minute with the lamp out, and no age or date held, the pupil is at least as wide as it has ever been.
 - The widest that it has been is never forgotten, and grows no faster than the clock. So the oldest date takes the full half hour to reach.
 - A wider pupil never sees a newer date or a newer age. Every age is reached, and on the first way down each second is worth 15 to 32 years.
-- A mark that finishes surfacing before it begins to dissolve never flickers: between two dates, its strength is at least the lesser of theirs.
-- When a thing is painted over and over in a succession, as the river and each animal are, the strengths of its paintings add up to exactly one painting's, at every date from its first to its last.
+
+Those proofs stop at the page. Which press a button makes, what the captions and the list of ages show, and how the clock is read are only tested.
+
+**Proved, about the picture**
+- The width alone sets the date, the size of the opening and the light in the dark. Each drawing of the scene asks for the picture of that date, which is redrawn whenever the date has changed or its textures have been remade.
+- Every mark, in any valley, finishes surfacing before it begins to dissolve.
+- A mark's presence, which is the number that the shader fades it by, never flickers on any grain of rock: between two dates, it's at least the lesser of theirs. It's nothing when the mark has no strength, and whole from three quarters of its strength.
+- When a thing is painted over and over in a succession, the strengths of its paintings add up to exactly one painting's at every date from its first to its last, and their presences to at least one's. So it never blinks out.
+- No more than two of those paintings show at once. Both can be nearly whole in the middle of a handover, but one that has a quarter of its strength or less is at most half there, and the other is then whole.
 - The span that's given to the first painter's line of the peak is at full strength at every date that the eye can see.
 
-Those proofs are about widths, dates and strengths. They say nothing about where a mark lies, which span it's given, how a shader draws it, or how the page reads the clock.
+Those proofs are about dates and the fade, which is in whole numbers so that they hold on a GPU. They say nothing about where a mark lies, which span it's given, its faint showing under a newer age, or the floats that turn its presence into color. They trust the browser and its GPU.
 
 **Only tested**
-- The same width shows the same picture, after the lamp is relit and after the GPU is lost. The lamp's light, the glitter and the sway of the iris lie over the picture, and do change.
-- A seed always gives the same wall, with one line over the summit that lasts through every age. Every mark surfaces before it dissolves, and the wall is never bare.
-- The river and the animals' bodies change only a little from one painting to the next.
+- The same width shows the same picture, on about 450 points, whether it's reached by tightening or by widening. That's tried at seven widths, five of them in the middle of a change of age. At one more, on 24 points, it's the same after the way back and after the GPU is lost. The lamp's light, the glitter and the sway of the iris lie over the picture, and do change.
+- The shaders' code, run on the CPU, draws just as much of a mark as is present. On the screen, one deer stays solid through a handover, and only its older painting is left.
+- In two valleys, the river and all nine animals are unbroken successions, and each animal is in a single painting for three quarters of the time. The river and the animals' bodies change only a little from one painting to the next.
+- The same brush covers at least 1% less of the rock in each age than in the one before, and 8% less in the oldest than in the newest. That's worked out by the shaders' code on the CPU, and not read from the screen.
+- Each age's painting but the newest reaches the screen faintly before its time, which is tried on one part of each. It comes and goes gradually.
+- A seed always gives the same wall, with one line over the summit that lasts through every age, and the wall is never bare.
+- Every age before the long winter has clouds, which keep clear of the sun. Snow falls all through that winter, and each flake moves down as the years come forward. Both reach the screen.
 - The iris, lamp, peak, river, ice, herds, plants, village, sky and hands are drawn where and when they should be, and the captions and controls work.
 - The page gives each frame and press the right time, so that watched, slow and hidden tabs show the same dates. The exact pace of tightening, and of the way back, is only tested too.
 - In 54 windows, from 400 by 240 to 1280 by 1000, each age's words and the controls fit and keep apart. They cover at most 2% of the widest opening if the window's shorter side is 640 or more, 4% from 480, and 12% below that. The soft edges of their shades aren't counted.
