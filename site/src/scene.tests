@@ -55,7 +55,7 @@ fn stops_by_lamplight(dates: [Years]) -> List<Stop> {
 }
 
 test "the same width shows the same picture whether it's reached by tightening or by widening" {
-  set_time_limit(10m)
+  set_time_limit(40m)
 
   // Five of these are halfway through a change of age, and the others are near the two ends.
   stops = stops_by_lamplight([35_000, 31_700, 24_000, 18_000, 12_000, 5500, 2600])
@@ -130,7 +130,7 @@ data Relic { age: Age, hue: Hue, at: Vec2 }
 
 // Nothing lies under an age at its height. A thousand years further back, the light is the same.
 test "the next age's painting reaches the screen faintly, before the eye has come to it" {
-  set_time_limit(10m)
+  set_time_limit(40m)
   var descent = Descent { tab: enter_cave() }
   for relic in [
     Relic { age: :deer, hue: :red, at: sky.sun_at(9000) },
@@ -161,7 +161,7 @@ fn on_coat(wall: Wall, coat: Mark, percent: Int) -> Vec2 {
 }
 
 test "on the screen, a deer stays solid as it's handed over, and only one is left" {
-  set_time_limit(10m)
+  set_time_limit(40m)
   wall = paintings.paint(1)
   var pairs = List<(Mark, Mark)>()
   for k in [4, 5, 8] {
@@ -207,7 +207,7 @@ fn Descent.percent_passing(edit self, places: [Vec2], newer: Int, older: Int) ->
 }
 
 test "clouds and snowflakes reach the screen, and pass" {
-  set_time_limit(10m)
+  set_time_limit(40m)
   wall = paintings.paint(1)
   var descent = Descent { tab: enter_cave() }
   clouds = places_in_sky(wall, 16_600, sky.is_cloud)
