@@ -13,7 +13,8 @@ It's written in Stet, and needs a browser that has WebGPU.
 
     stet run      # serves it at http://127.0.0.1:8080
     stet prove    # proves the claims
-    stet test     # runs the tests, some of them in Chromium. Add --scripts for test/legibility.py
+    stet test     # runs the tests, some of them in Chromium. Add --scripts for test/legibility.sh
+    slow/legibility.py    # checks the words' contrast in more windows, which takes over a minute
 
 ## How it works
 No paint ever moves. A seed puts about 80,000 marks on the wall, once, and each has a span of years in which it shows. The pupil's width gives a date, and the date picks the marks. Whatever seems to wander, graze or fly was painted many times over.
@@ -67,6 +68,6 @@ Those proofs are about dates and the fade, which is in whole numbers so that the
 - The iris, lamp, peak, river, ice, herds, plants, village, sky and hands are drawn where and when they should be, and the captions and controls work.
 - The page gives each frame and press the right time, so that watched, slow and hidden tabs show the same dates. The exact pace of tightening, and of the way back, is only tested too.
 - In 54 windows, from 400 by 240 to 1280 by 1000, each age's words and the controls fit and keep apart. They cover at most 2% of the widest opening if the window's shorter side is 640 or more, 4% from 480, and 12% below that. The soft edges of their shades aren't counted.
-- Each line has a contrast of at least 4.5 with what's behind it, in screenshots of four cramped windows by lamplight, in the sea of grass and in the long winter.
+- Each line has a contrast of at least 4.5 with what's behind it, in screenshots of four cramped windows by lamplight, in the sea of grass and in the long winter. The gate tries two of those windows, and slow/legibility.py all four.
 
 It has only been run on Chromium's software GPU, so its frame rate on a real one hasn't been measured.

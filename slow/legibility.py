@@ -2,7 +2,7 @@
 """Photographs the page, and checks that every word stands out from what's behind it.
 
 A page test can read the canvas's colors, but not what the styles lay over them, so this reads
-screenshots. To try other cases, pass them as in `test/legibility.py 700x640,900x300 0,210,1500`.
+screenshots. To try other cases, pass them as in `slow/legibility.py 700x640,900x300 0,210,1500`.
 """
 import re
 import struct
