@@ -13,3 +13,18 @@ test "the flame flickers in every frame, in a tab that's been open for a month" 
 
   expect List.filled_by(59, k => k).count(k => flames[k] != flames[k + 1]) == 59
 }
+
+// An F32 can't count for ever, so the shaders' clock may start over, but not twice in an hour.
+test "the shaders' clock keeps the page's pace, however long the page has been open" (
+  days: u16,
+  start: u32,
+) {
+  var visit = Visit(0), times = List<F32>()
+  for frame in 0..3600 {
+    visit.catch_up(Int(days) * 24h.ms() + start + frame * 997)
+    times.push(Sight(visit, 0.002).time)
+  }
+
+  steps = List.filled_by(times.size - 1, k => times[k + 1] - times[k])
+  expect steps.count(step => not step.is_near(0.997, 0.004)) <= 1
+}
