@@ -27,13 +27,12 @@ pub type Time = Size
 // A visit is as things stood at `time`. `flame` follows the lamp smoothly, from 0.0 when it's out
 // to 1.0 when it's lit.
 pub type Visit {
-  time: Time,
+  pub readonly time: Time,
   pub readonly pupil: Pupil = Pupil(),
   pub readonly lamp: Lamp = :lit,
   pub readonly flame: F32 = 1,
   pub readonly lamp_at: Vec2 = ledge,
   pub readonly pointer: Vec2? = none,
-  pub readonly seconds: F64 = 0.0,
 }
 
 pub fn Visit.new(now: Time) -> Visit {
@@ -107,7 +106,6 @@ pub fn Visit.catch_up(edit self, now: Time) {
   @time = now
   @pupil.adjust(@lamp.goal(), milliseconds)
   seconds = F32(milliseconds) / 1000
-  @seconds += seconds
   @flame = mix(if @lamp == :lit { 1 } else { 0 }, @flame, exp(seconds * -3))
   hand = @pointer else ledge
   @lamp_at = (hand * (reach / max(hand.length(), reach))).mix(@lamp_at, exp(seconds * -5))
