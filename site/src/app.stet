@@ -5,8 +5,11 @@ import graphics
 import shading { Vec2, vec2 }
 import ./ages { Age }
 import ./captions { caption_for }
+import ./clocks { BrowserClocks, Clocks }
 import ./scene { Scene }
 import ./visit { Press, Time, Visit }
+
+with Clocks = BrowserClocks {}
 
 var screen: HTMLCanvasElement? = none
 var has_gpu: Bool? = none
@@ -14,7 +17,7 @@ var visit = Visit(now())
 var pressed_at: Vec2? = none
 live caption = caption_for(@visit)
 
-fn now() -> Time { Clock.monotonic_micros() / 1000 }
+fn now() -> Time { Clocks.read().steady }
 
 fn press(pressed: Press) { @visit.press(pressed, now()) }
 

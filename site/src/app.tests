@@ -1,6 +1,8 @@
+import clock { FakeClock }
 import shading { Vec2, vec2 }
 import test_tabs { BoundingBox, BrowserTab, TestColor, css, open_blank_tab, open_tab, wait }
 import ./ages { Age }
+import ./clocks { BrowserClocks, Clocks }
 import ./first_painter
 import ./helpers { brightness, color_at, enter_cave, linger }
 import ./herds { Haunt }
@@ -336,6 +338,17 @@ test "going deeper from an earlier age loses none of a hidden wait" {
   tab.click("Go deeper")
   linger(tab, 21m)
   expect heading(tab) == ["The first painter", "36,000 years ago"]
+}
+
+// A provider that a test gives reads the test's own clock, whose date can jump as it does in a
+// sleep.
+test "the wait goes on while a phone is locked or a laptop is shut"
+    with Clock = FakeClock(), Clocks = BrowserClocks {} {
+  set_time_limit(5m)
+  tab = wait_in_the_dark(4m)
+  Clock.jump_after(0s, 18m)
+  wait(500ms)
+  expect heading(tab) == ["The long winter", "27,000 years ago"]
 }
 
 test "a date that's held is still there after ten hidden hours" {
