@@ -7,17 +7,22 @@ import ./ages { Age }
 import ./captions { caption_for }
 import ./clocks { BrowserClocks, Clocks }
 import ./scene { Scene }
+import ./stopwatch { Stopwatch }
 import ./visit { Press, Time, Visit }
 
 with Clocks = BrowserClocks {}
 
 var screen: HTMLCanvasElement? = none
 var has_gpu: Bool? = none
-var visit = Visit(now())
+var stopwatch = Stopwatch(Clocks.read())
+var visit = Visit(0)
 var pressed_at: Vec2? = none
 live caption = caption_for(@visit)
 
-fn now() -> Time { Clocks.read().steady }
+fn now() -> Time {
+  @stopwatch.advance(Clocks.read())
+  @stopwatch.time
+}
 
 fn press(pressed: Press) { @visit.press(pressed, now()) }
 

@@ -341,7 +341,7 @@ test "going deeper from an earlier age loses none of a hidden wait" {
 }
 
 // A provider that a test gives reads the test's own clock, whose date can jump as it does in a
-// sleep.
+// sleep. Each frame finds that clock as it stood at the frame before.
 test "the wait goes on while a phone is locked or a laptop is shut"
     with Clock = FakeClock(), Clocks = BrowserClocks {} {
   set_time_limit(5m)
@@ -415,6 +415,30 @@ test "the same presses reach the same dates in a tab that's watched, slow or hid
 
     expect watched == hidden
   }
+}
+
+test "the same presses reach the same dates if the device sleeps, or its date is set back"
+    with Clock = FakeClock(), Clocks = BrowserClocks {} {
+  set_time_limit(10m)
+
+  // Each wait ends with a frame of a millisecond, so that the caption is no further behind.
+  awake = dates_after_presses((tab, time) => {
+    linger(tab, time - 1ms)
+    wait(1ms)
+  })
+
+  asleep = dates_after_presses((_, time) => {
+    Clock.jump_after(0s, time - 1ms)
+    wait(1ms)
+  })
+
+  set_back = dates_after_presses((tab, time) => {
+    Clock.jump_after(100ms, -1h)
+    linger(tab, time - 1ms)
+    wait(1ms)
+  })
+
+  expect Set.of(awake).size == 5 and set_back == awake and asleep == awake
 }
 
 fn word_boxes(tab: BrowserTab) -> List<BoundingBox> {

@@ -21,7 +21,7 @@ fn Lamp.goal(self) -> Width {
   }
 }
 
-// A reading of the page's clock, in whole milliseconds. It never goes backward.
+// Whole milliseconds on the page's stopwatch. It never goes backward.
 pub type Time = Size
 
 // A visit is as things stood at `time`. `flame` follows the lamp smoothly, from 0.0 when it's out
