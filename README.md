@@ -3,7 +3,7 @@
 A cave wall, seen through the pupil of an eye. Put out the lamp and wait. Over half an hour the pupil widens, the newer paintings dissolve into glare, and older ones of the same valley surface: goats and smoke, a forest of deer, horses in the grass, bison at the edge of the ice, and mammoths on it. Under them all, the first painter left the line of the peak, the stars that wheel around it, and two hands.
 
 - **Tap the wall,** or press the button, to put out the lamp or light it. Lighting it brings the years rushing back.
-- **The dark remembers** how far you got. Put the lamp out again, and you're back there within a minute. Anything older has to be waited for. Time counts the same whether the tab is watched, hidden or drawn slowly, and a reload starts the wait afresh.
+- **The dark remembers** how far you got. Put the lamp out again, and you're back there within a minute. Anything older has to be waited for. Time counts the same whether the tab is watched, hidden or drawn slowly, or the device is asleep. Setting the device's clock forward looks just like a sleep, so that counts too. A reload starts the wait afresh.
 - **Move the pointer,** or drag a finger, to carry the lamp across the rock. In the dark, calcite glitters where you point.
 - **Stay here** holds the picture still, and the list of ages takes you back to any that you've seen.
 - **The words keep out of the way.** They stand beside the opening in a wide window, above and below it in a tall one, and otherwise in the four corners. Any that may lie on the painting or the lit iris have a dark shade. Where there's no room for names, the ages are dots, and a dot in a column shows its name when you point at it or tab to it.
@@ -27,10 +27,10 @@ The code is in site/src.
 
 | | |
 |-|-|
-| The rules | pupil, ages, spans, fading, visit |
+| The rules | pupil, ages, spans, fading, visit, stopwatch |
 | The marks | wall holds them, and paintings calls each painter: first_painter, sky, peak, plants, ice, river, village and herds |
 | The drawing | picture turns a date into pigment, and scene lights it, with rock, iris and lamp |
-| The page | app, captions |
+| The page | app, captions, clocks |
 
 The page has only a caption and plain buttons over a canvas, so it uses none of Stet's ready-made parts.
 
@@ -43,9 +43,10 @@ The page has only a caption and plain buttons over a canvas, so it uses none of 
 - The same presses at the same times bring the pupil to exactly the same width, however many frames are drawn between them, and whenever.
 - After a minute with the lamp out, and no age or date held, the pupil is at least as wide as it has ever been.
 - The widest that it has been is never forgotten, and grows no faster than the clock. So the oldest date takes the full half hour to reach.
+- Time that the device sleeps is counted, if it's over a quarter of a second, and setting its clock back loses none of the time that it's awake. No more is counted than one of the browser's two clocks shows.
 - A wider pupil never sees a newer date or a newer age. Every age is reached, and on the first way down each second is worth 15 to 32 years.
 
-Those proofs stop at the page. Which press a button makes, what the captions and the list of ages show, and how the clock is read are only tested.
+Those proofs stop at the page. Which press a button makes, what the captions and the list of ages show, and that the clocks are read for each frame and press are only tested.
 
 **Proved, about the picture**
 - The width alone sets the date, the size of the opening and the light in the dark. Each drawing of the scene asks for the picture of that date, which is redrawn whenever the date has changed or its textures have been remade.
@@ -66,7 +67,8 @@ Those proofs are about dates and the fade, which is in whole numbers so that the
 - A seed always gives the same wall, with one line over the summit that lasts through every age, and the wall is never bare.
 - Every age before the long winter has clouds, which keep clear of the sun. Snow falls all through that winter, and each flake moves down as the years come forward. Both reach the screen.
 - The iris, lamp, peak, river, ice, herds, plants, village, sky and hands are drawn where and when they should be, and the captions and controls work.
-- The page gives each frame and press the right time, so that watched, slow and hidden tabs show the same dates. The exact pace of tightening, and of the way back, is only tested too.
+- The page gives each frame and press the right time, so that watched, slow, hidden and sleeping tabs show the same dates. The sleep is simulated. The exact pace of tightening, and of the way back, is only tested too.
+- The flame and all else that sways keep their pace however long the page has been open. Their clock starts over every four hours, with one small hop.
 - In 54 windows, from 400 by 240 to 1280 by 1000, each age's words and the controls fit and keep apart. They cover at most 2% of the widest opening if the window's shorter side is 640 or more, 4% from 480, and 12% below that. The soft edges of their shades aren't counted.
 - Each line has a contrast of at least 4.5 with what's behind it, in screenshots of four cramped windows by lamplight, in the sea of grass and in the long winter. The gate tries two of those windows, and slow/legibility.py all four.
 

@@ -2,6 +2,9 @@
 import ./clocks { Reading }
 import ./visit { Time }
 
+// A browser blurs each clock in its own way, so they can disagree by this much without any sleep.
+const blur = 250
+
 pub type Stopwatch { last: Reading, pub readonly time: Time = 0 }
 
 pub fn Stopwatch.new(start: Reading) -> Stopwatch {
@@ -23,6 +26,8 @@ pub fn Stopwatch.advance(edit self, now: Reading) {
   claim @time - old @time <= max(awake, by_date)
   claim if by_date <= awake + 250 { @time - old @time == awake }
 
-  @time += now.steady - @last.steady
+  // A date that's set forward can't be told from a sleep, so it counts too.
+  (steady_gap, date_gap) = (now.steady - @last.steady, now.date - @last.date)
+  @time += if date_gap > steady_gap + blur { date_gap } else { steady_gap }
   @last = now
 }
