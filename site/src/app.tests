@@ -441,6 +441,48 @@ test "the same presses reach the same dates if the device sleeps, or its date is
   expect Set.of(awake).size == 5 and set_back == awake and asleep == awake
 }
 
+fn is_lit(tab: BrowserTab) -> Bool { tab.is_visible("Put out the lamp") }
+
+test "a drag doesn't light the lamp when a thumb brushes the screen during it" {
+  set_time_limit(5m)
+  (tab, canvas) = (wait_in_the_dark(9m), css("canvas"))
+  tab.finger_down(canvas, 300.0, 200.0)
+  tab.finger_move(canvas, 380.0, 240.0)
+  tab.finger_down(canvas, 60.0, 150.0, finger: 2)
+  tab.finger_up()
+  tab.finger_up(finger: 2)
+  expect not is_lit(tab)
+
+  tab.tap(canvas)
+  expect is_lit(tab)
+}
+
+test "a right click doesn't light the lamp after a touch that was interrupted" {
+  set_time_limit(5m)
+  (tab, canvas) = (wait_in_the_dark(9m), css("canvas"))
+  tab.finger_down(canvas, 300.0, 200.0)
+  tab.cancel_touch()
+  tab.point_at(canvas, 300.0, 200.0)
+  tab.right_click(canvas)
+  expect not is_lit(tab)
+}
+
+test "a finger keeps the lamp when a thumb brushes the iris, until it's lifted" {
+  set_time_limit(5m)
+  (tab, canvas, carried) = (enter_cave(), css("canvas"), vec2(-0.1, -0.15))
+  tab.finger_down(canvas, 350.0, 280.0)
+  tab.finger_move(canvas, 301.0, 171.0)
+  tab.finger_down(canvas, 60.0, 150.0, finger: 2)
+  tab.finger_move(canvas, 60.0, 190.0, finger: 2)
+  tab.finger_up(finger: 2)
+  linger(tab, 2s)
+  expect is_flame(color_at(tab, carried))
+
+  tab.finger_up()
+  linger(tab, 2s)
+  expect is_flame(color_at(tab, vec2(0.2, 0.45))) and not is_flame(color_at(tab, carried))
+}
+
 fn word_boxes(tab: BrowserTab) -> List<BoundingBox> {
   tab.bounding_boxes(css(".caption > *, .ages span, .controls button"))
 }
