@@ -34,7 +34,7 @@ fn place_of(event: PointerEvent) -> Vec2 {
 // A finger has to be dragged to carry the lamp, so only a press that stays put is a tap.
 fn move_pointer(event: PointerEvent) {
   at = place_of(event)
-  @visit.point(at)
+  @visit.point(event.id, at)
   if @pressed_at is some(start) and (at - start).length() > 0.05 { @pressed_at = none }
 }
 
@@ -83,7 +83,7 @@ view Page(valley: u32 = 1) at "/" {
       on.pointerdown={if event.button == 0 { @pressed_at = place_of(event) }}
       on.pointermove={move_pointer(event)}
       on.pointerup={if @pressed_at.take() is not none { press(:toggle_lamp) }}
-      on.pointerleave={@visit.point(none)}
+      on.pointerleave={@visit.point(event.id, none)}
     ></canvas>
     if @has_gpu == false {
       <p class="caption">"This page needs a browser that has WebGPU."</p>

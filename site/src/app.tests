@@ -441,7 +441,7 @@ test "the same presses reach the same dates if the device sleeps, or its date is
   expect Set.of(awake).size == 5 and set_back == awake and asleep == awake
 }
 
-fn is_lit(tab: BrowserTab) -> Bool { tab.is_visible("Put out the lamp") }
+fn is_lit(tab: BrowserTab) -> Bool { not tab.is_visible("Light the lamp") }
 
 test "a drag doesn't light the lamp when a thumb brushes the screen during it" {
   set_time_limit(5m)
@@ -465,6 +465,64 @@ test "a right click doesn't light the lamp after a touch that was interrupted" {
   tab.point_at(canvas, 300.0, 200.0)
   tab.right_click(canvas)
   expect not is_lit(tab)
+}
+
+type Motion = land | drag | lift | interrupt
+data Touch { finger: Int, motion: Motion }
+
+// Every order of two fingers' touches that keeps each finger's own order.
+fn orders_of(one: [Touch], other: [Touch]) -> List<List<Touch>> {
+  if one.is_empty() or other.is_empty() { return [one + other] }
+  orders_of(one[1..], other).map(rest => one[..1] + rest)
+    + orders_of(one, other[1..]).map(rest => other[..1] + rest)
+}
+
+// One finger taps, drags or is interrupted, and a second taps or drags at any point in that.
+fn gestures() -> List<List<Touch>> {
+  ways: List<List<Motion>> = [[:land, :lift], [:land, :drag, :lift]]
+  var all: List<List<Touch>> = [
+    [Touch { finger: 1, motion: :land }, Touch { finger: 1, motion: :interrupt }],
+  ]
+  for first in ways {
+    for second in ways {
+      all += orders_of(
+        first.map(motion => Touch { finger: 1, motion }),
+        second.map(motion => Touch { finger: 2, motion }),
+      )
+    }
+  }
+
+  all
+}
+
+// A tap is a finger that lands on an untouched screen, and is lifted before anything else happens.
+fn ends_in_a_tap(touches: [Touch]) -> Bool {
+  [.., landing, lifting] = touches else return false
+  landing.motion == :land
+    and lifting == Touch { finger: landing.finger, motion: :lift }
+    and touches.count(touch => touch.motion == :land)
+      == touches.count(touch => touch.motion == :lift)
+}
+
+test "whatever two fingers do, the light changes at each tap and at nothing else" {
+  set_time_limit(10m)
+  (tab, canvas) = (enter_unpainted_cave(), css("canvas"))
+  var wrong = List<List<Touch>>()
+  for gesture in gestures() {
+    for k, touch in gesture {
+      (was_lit, finger, x) = (is_lit(tab), touch.finger, 200.0 + F64(touch.finger) * 80.0)
+      match touch.motion {
+        :land => tab.finger_down(canvas, x, 150.0, finger: finger)
+        :drag => tab.finger_move(canvas, x, 220.0, finger: finger)
+        :lift => tab.finger_up(finger: finger)
+        :interrupt => tab.cancel_touch()
+      }
+
+      if (is_lit(tab) != was_lit) != ends_in_a_tap(gesture[..=k]) { wrong.push(gesture[..=k]) }
+    }
+  }
+
+  expect wrong == []
 }
 
 test "a finger keeps the lamp when a thumb brushes the iris, until it's lifted" {

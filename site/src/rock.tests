@@ -16,7 +16,7 @@ test "in the dark, the rock glitters under the pointer and nowhere else" {
   var visit = Visit(0)
   visit.press(:toggle_lamp, 0)
   visit.catch_up(60_000)
-  visit.point(vec2(0.3, 0.2))
+  visit.point(1, vec2(0.3, 0.2))
   expect glitter_around(vec2(0.3, 0.2), Sight(visit, 0.002)) > 10
   expect glitter_around(vec2(-0.3, 0.2), Sight(visit, 0.002)) == 0
 }

@@ -35,7 +35,7 @@ pub fn Sight.new(visit: Visit, pixel: F32) -> Sight {
     radius: radius_at(visit.pupil.width),
     flame: visit.flame * flicker,
     lamp_at: visit.lamp_at,
-    pointer: visit.pointer else out_of_sight,
+    pointer: visit.pointer() else out_of_sight,
     gloom: gloom_at(visit.years()) * adjusted,
     adjusted,
     pixel,

@@ -25,14 +25,14 @@ fn Lamp.goal(self) -> Width {
 pub type Time = Size
 
 // A visit is as things stood at `time`. `flame` follows the lamp smoothly, from 0.0 when it's out
-// to 1.0 when it's lit.
+// to 1.0 when it's lit. `pointers` has the place of each finger or mouse that's on the rock, by its id.
 pub type Visit {
   pub readonly time: Time,
   pub readonly pupil: Pupil = Pupil(),
   pub readonly lamp: Lamp = :lit,
   pub readonly flame: F32 = 1,
   pub readonly lamp_at: Vec2 = ledge,
-  pub readonly pointer: Vec2? = none,
+  pointers: Map<Int, Vec2> = Map(),
 }
 
 pub fn Visit.new(now: Time) -> Visit {
@@ -81,15 +81,21 @@ pub fn Visit.count_seen(self) -> Int {
 }
 
 // `at` is a place on the wall. A pointer that's outside the opening touches nothing.
-pub fn Visit.point(edit self, at: Vec2?) {
+pub fn Visit.point(edit self, id: Int, at: Vec2?) {
   claim @time == old @time and @pupil == old @pupil and @lamp == old @lamp
 
-  @pointer = if at is some(place) and place.length() < radius_at(@pupil.width) {
-    place
-  } else {
-    none
+  // A finger lets go when it's lifted, and nothing that it does moves or lifts another.
+  claim if at is none { not @pointers.has(id) }
+  claim every other: Int {
+    if other != id { identical(@pointers.get(other), (old @pointers).get(other)) }
   }
+
+  @pointers = Map()
+  if at is some(place) and place.length() < radius_at(@pupil.width) { @pointers[id] = place }
 }
+
+// Of two pointers on the rock, the later to come carries the lamp.
+pub fn Visit.pointer(self) -> Vec2? { @pointers.values().last() }
 
 pub fn Visit.catch_up(edit self, now: Time) {
   require now >= @time
@@ -107,7 +113,7 @@ pub fn Visit.catch_up(edit self, now: Time) {
   @pupil.adjust(@lamp.goal(), milliseconds)
   seconds = F32(milliseconds) / 1000
   @flame = mix(if @lamp == :lit { 1 } else { 0 }, @flame, exp(seconds * -3))
-  hand = @pointer else ledge
+  hand = @pointer() else ledge
   @lamp_at = (hand * (reach / max(hand.length(), reach))).mix(@lamp_at, exp(seconds * -5))
 }
 
