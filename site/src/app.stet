@@ -31,7 +31,8 @@ fn place_of(event: PointerEvent) -> Vec2 {
   vec2(F32((event.x - event.width / 2.0) / unit), F32((event.y - event.height / 2.0) / unit))
 }
 
-// A finger has to be dragged to carry the lamp, so only a press that stays put is a tap.
+// A tap is the browser's click, which no second finger, other button or broken touch makes. But a
+// mouse also clicks at the end of a drag, so the press has to have stayed put.
 fn move_pointer(event: PointerEvent) {
   at = place_of(event)
   @visit.point(event.id, at)
@@ -76,15 +77,17 @@ view Page(valley: u32 = 1) at "/" {
 
   <title>"What the Dark Remembers"</title>
   <main>
-    <canvas
-      role="img"
-      aria-label="A valley that's painted on a cave wall, seen through the pupil of an eye."
-      on.mount={@screen = element}
-      on.pointerdown={if event.button == 0 { @pressed_at = place_of(event) }}
-      on.pointermove={move_pointer(event)}
-      on.pointerup={if @pressed_at.take() is not none { press(:toggle_lamp) }}
-      on.pointerleave={@visit.point(event.id, none)}
-    ></canvas>
+    // The wall is a backdrop, and the lamp's button does the same for a keyboard.
+    <div role="presentation" on.click={if @pressed_at.take() is not none { press(:toggle_lamp) }}>
+      <canvas
+        role="img"
+        aria-label="A valley that's painted on a cave wall, seen through the pupil of an eye."
+        on.mount={@screen = element}
+        on.pointerdown={if event.button == 0 { @pressed_at = place_of(event) }}
+        on.pointermove={move_pointer(event)}
+        on.pointerleave={@visit.point(event.id, none)}
+      ></canvas>
+    </div>
     if @has_gpu == false {
       <p class="caption">"This page needs a browser that has WebGPU."</p>
     } else {

@@ -25,7 +25,8 @@ fn Lamp.goal(self) -> Width {
 pub type Time = Size
 
 // A visit is as things stood at `time`. `flame` follows the lamp smoothly, from 0.0 when it's out
-// to 1.0 when it's lit. `pointers` has the place of each finger or mouse that's on the rock, by its id.
+// to 1.0 when it's lit. `pointers` has the place of each finger or mouse that's on the rock, by its
+// id.
 pub type Visit {
   pub readonly time: Time,
   pub readonly pupil: Pupil = Pupil(),
@@ -90,8 +91,11 @@ pub fn Visit.point(edit self, id: Int, at: Vec2?) {
     if other != id { identical(@pointers.get(other), (old @pointers).get(other)) }
   }
 
-  @pointers = Map()
-  if at is some(place) and place.length() < radius_at(@pupil.width) { @pointers[id] = place }
+  if at is some(place) and place.length() < radius_at(@pupil.width) {
+    @pointers[id] = place
+  } else {
+    _ = @pointers.swap_remove(id)
+  }
 }
 
 // Of two pointers on the rock, the later to come carries the lamp.

@@ -49,3 +49,15 @@ test "an age is seen from the millisecond that it's named, and the lamp doesn't 
   visit.catch_up(31m.ms())
   expect visit.years() == 2400 and visit.count_seen() == 6
 }
+
+test "of two fingers on the rock the later carries the lamp, and then hands it back" {
+  var visit = Visit(0)
+  visit.point(1, vec2(0.1, 0))
+  visit.point(2, vec2(0.2, 0))
+  visit.point(1, vec2(0.3, 0))
+  expect visit.pointer() == vec2(0.2, 0)
+  visit.point(2, vec2(0.9, 0))  // This is on the iris.
+  expect visit.pointer() == vec2(0.3, 0)
+  visit.point(1, none)
+  expect visit.pointer() is none
+}
