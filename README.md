@@ -7,7 +7,7 @@ A cave wall, seen through the pupil of an eye. Put out the lamp and wait. Over h
 - **Move the pointer,** or drag a finger, to carry the lamp across the rock. In the dark, calcite glitters where you point.
 - **Stay here** holds the picture still, and the list of ages takes you back to any that you've seen.
 - **The words keep out of the way.** They stand beside the opening in a wide window, above and below it in a tall one, and otherwise in the four corners. Any that may lie on the painting or the lit iris have a dark shade. Where there's no room for names, the ages are dots, and a dot in a column shows its name when you point at it or tab to it.
-- Add `?valley=7`, or another number, to the address for another valley.
+- Add `?valley=7`, or another whole number from 0 to 4294967295, to the address for another valley. Anything else gives valley 1.
 
 It's written in Stet, and needs a browser that has WebGPU.
 
@@ -43,10 +43,10 @@ The page has only a caption and plain buttons over a canvas, so it uses none of 
 - The same presses at the same times bring the pupil to exactly the same width, however many frames are drawn between them, and whenever.
 - After a minute with the lamp out, and no age or date held, the pupil is at least as wide as it has ever been.
 - The widest that it has been is never forgotten, and grows no faster than the clock. So the oldest date takes the full half hour to reach.
-- Time that the device sleeps is counted, if it's over a quarter of a second, and setting its clock back loses none of the time that it's awake. No more is counted than one of the browser's two clocks shows.
+- Each gap between frames or presses counts for all of the time that the device was awake, even if its clock is set back. A sleep of over a quarter of a second counts too, as its clock measures it, and nothing else does.
 - A wider pupil never sees a newer date or a newer age. Every age is reached, and on the first way down each second is worth 15 to 32 years.
 
-Those proofs stop at the page. Which press a button makes, what the captions and the list of ages show, and that the clocks are read for each frame and press are only tested.
+Those proofs stop at the page. Which press a button or a tap makes, what the captions and the list of ages show, and that the clocks are read for each frame and press are only tested.
 
 **Proved, about the picture**
 - The width alone sets the date, the size of the opening and the light in the dark. Each drawing of the scene asks for the picture of that date, which is redrawn whenever the date has changed or its textures have been remade.
@@ -56,7 +56,7 @@ Those proofs stop at the page. Which press a button makes, what the captions and
 - No more than two of those paintings show at once. Both can be nearly whole in the middle of a handover, but one that has a quarter of its strength or less is at most half there, and the other is then whole.
 - The span that's given to the first painter's line of the peak is at full strength at every date that the eye can see.
 
-Those proofs are about dates and the fade, which is in whole numbers so that they hold on a GPU. They say nothing about where a mark lies, which span it's given, its faint showing under a newer age, or the floats that turn its presence into color. They trust the browser and its GPU.
+Those proofs are about dates and the fade, which is in whole numbers so that they hold on a GPU. They say nothing about where a mark lies, which span it's given, its faint showing under a newer age, or the floats that turn its presence into color. That a redraw picks the right marks and gives the shader the right date is only tested, and so is the opening's growth with the width. They trust the browser and its GPU.
 
 **Only tested**
 - The same width shows the same picture, on about 450 points, whether it's reached by tightening or by widening. That's tried at seven widths, five of them in the middle of a change of age. At one more, on 24 points, it's the same after the way back and after the GPU is lost. The lamp's light, the glitter and the sway of the iris lie over the picture, and do change.
