@@ -1,6 +1,6 @@
 // The browser's two clocks. They're behind a port, since a test can't make a page's date jump.
 
-// Both are in milliseconds. The steady clock stops while the device sleeps, and the date can be set.
+// Both are in milliseconds. The steady clock stops while the device sleeps. The date can be set.
 pub data Reading { steady: Size, date: Int }
 
 pub port Clocks {

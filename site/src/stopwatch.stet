@@ -1,4 +1,4 @@
-// How much time has really passed since the page opened, which neither of the clocks says by itself.
+// How much time has really passed since the page opened, which neither clock says by itself.
 import ./clocks { Reading }
 import ./visit { Time }
 
