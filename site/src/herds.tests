@@ -39,3 +39,14 @@ test "on the real wall, no animal blinks out, and each is alone for three quarte
     expect dates.count(date => count_showing(coats, date) == 1) * 4 >= dates.size * 3
   }
 }
+
+test "at an age's height, each of its animals is one whole painting" {
+  lines = coats_by_haunt(paintings.paint(u32(each(1, 2, 7, 10))))
+  for age in ages.Age.all[..5] {
+    for k, coats in lines {
+      strengths =
+        coats.map(coat => Int(coat.brush.span.strength(i32(age.years)))).filter(part => part > 0)
+      expect strengths == if haunts[k].newest <= age.years { [1000] } else { [] }
+    }
+  }
+}
