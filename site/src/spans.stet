@@ -1,7 +1,7 @@
 // When a mark can be seen. Marks never move: each one surfaces as the eye looks further back, and
 // later dissolves into glare. Shaders call these functions, so the numbers have 32 bits.
 
-import ./ages { Years }
+import ./ages { Age, Years }
 import ./fading { Grain, presence }
 
 // In years before the present. It reaches past both ends of what the eye can see.
@@ -21,9 +21,15 @@ pub fn Ramp.progress(self, date: Date) -> Strength {
   (date - @from) * full / (@to - @from)
 }
 
+spec fn Ramp.is_at_rest(self, age: Age) -> Bool {
+  @progress(i32(age.years)) == 0 or @progress(i32(age.years)) == full
+}
+
 pub type Span { pub readonly surfaces: Ramp, pub readonly dissolves: Ramp }
   // Every mark, in any valley, finishes surfacing before it begins to dissolve.
   claim @surfaces.to <= @dissolves.from
+  // The eye rests at an age's height, so no mark is part of the way in or out there.
+  claim every age: Age { @surfaces.is_at_rest(age) and @dissolves.is_at_rest(age) }
 
 // A span that's at full strength from `first` to `last`, and takes `fade` years to come and to go.
 pub fn Span.new(first: Int, last: Int, fade: Int) -> Span {
@@ -77,6 +83,9 @@ pub fn succession(first: u16, last: u16, period: u16, fade: u16) -> List<Span> {
   }
 
   claim every date: Date { result.count(span => span.strength(date) > 0) <= 2 }
+
+  // At an age's height it's never doubled, so there's just one painting, which is whole.
+  claim every age: Age { result.count(span => span.strength(i32(age.years)) > 0) <= 1 }
 
   var spans = List<Span>(), next = Int(first)
   while next - fade <= last {
