@@ -1,8 +1,9 @@
 import ./wall { Mark, count_showing, middle_of, presence_of }
 
+// A flake shows for 100 years, less any part of a 45-year ramp that's cut off at an age's height.
 pub fn is_snowflake(mark: Mark) -> Bool {
   span = mark.brush.span
-  mark.brush.pigment == :kaolin and span.dissolves.to - span.surfaces.from == 100
+  mark.brush.pigment == :kaolin and 78 <= span.dissolves.to - span.surfaces.from <= 100
 }
 
 fn snowfall(seed: u32) -> Wall {

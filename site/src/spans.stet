@@ -13,7 +13,17 @@ pub type Strength = i32 where 0 <= it <= full
 
 pub data Ramp { from: Date, to: Date }
 
-fn ramp_to(end: Int, length: Int) -> Ramp { Ramp { from: i32(end - length), to: i32(end) } }
+// A ramp that would cross an age's height is cut there, and keeps its longer part.
+fn ramp_to(end: Int, length: Int) -> Ramp {
+  var from = end - length, to = end
+  for age in Age.all {
+    if from < age.years < to {
+      if age.years - from > to - age.years { to = age.years } else { from = age.years }
+    }
+  }
+
+  Ramp { from: i32(from), to: i32(to) }
+}
 
 pub fn Ramp.progress(self, date: Date) -> Strength {
   if date >= @to { return full }
@@ -31,7 +41,8 @@ pub type Span { pub readonly surfaces: Ramp, pub readonly dissolves: Ramp }
   // The eye rests at an age's height, so no mark is part of the way in or out there.
   claim every age: Age { @surfaces.is_at_rest(age) and @dissolves.is_at_rest(age) }
 
-// A span that's at full strength from `first` to `last`, and takes `fade` years to come and to go.
+// A span that's at full strength from `first` to `last`, and takes up to `fade` years to come and
+// to go.
 pub fn Span.new(first: Int, last: Int, fade: Int) -> Span {
   proved require first <= last
 
@@ -63,7 +74,7 @@ proof fn progress_rises(ramp: Ramp, newer: Date, older: Date) {
 }
 
 // The spans of something that was painted afresh every `period` years, from `first` to `last`.
-// Each painting hands over to the one under it in the course of `fade` years.
+// Each painting hands over to the one under it in the course of up to `fade` years.
 pub fn succession(first: u16, last: u16, period: u16, fade: u16) -> List<Span> {
   require first <= last and fade < period
 
@@ -85,7 +96,9 @@ pub fn succession(first: u16, last: u16, period: u16, fade: u16) -> List<Span> {
   claim every date: Date { result.count(span => span.strength(date) > 0) <= 2 }
 
   // At an age's height it's never doubled, so there's just one painting, which is whole.
-  claim every age: Age { result.count(span => span.strength(i32(age.years)) > 0) <= 1 }
+  claim every age: Age {
+    if first <= age.years <= last { result.count(span => span.strength(i32(age.years)) > 0) == 1 }
+  }
 
   var spans = List<Span>(), next = Int(first)
   while next - fade <= last {
@@ -109,6 +122,11 @@ pub fn succession(first: u16, last: u16, period: u16, fade: u16) -> List<Span> {
     invariant every date: Date {
       spans.count(span => span.strength(date) > 0)
         <= if date >= next { 0 } else if date > next - fade { 1 } else { 2 }
+    }
+
+    invariant every age: Age {
+      spans.count(span => span.strength(i32(age.years)) > 0) * full
+        == spans.sum(span => Int(span.strength(i32(age.years))))
     }
 
     prove every coming: Strength {
