@@ -1,5 +1,6 @@
+import ./ice
 import ./paintings
-import ./wall { Mark, broken_dates }
+import ./wall { Mark, broken_dates, lies_on }
 
 // Nothing else on the wall is painted with this brush.
 pub fn is_water(mark: Mark) -> Bool { mark.brush.pigment == :azurite and mark.brush.opacity == 1.2 }
@@ -7,4 +8,24 @@ pub fn is_water(mark: Mark) -> Bool { mark.brush.pigment == :azurite and mark.br
 test "on the real wall, the river is unbroken from the newest date to 32,000 years ago" {
   waters = paintings.paint(u32(each(1, 2))).marks.filter(is_water)
   expect broken_dates(waters, 2400, 32_000) == []
+}
+
+// The river and the glacier, each on a wall of its own.
+fn water_and_ice(seed: u32) -> (Wall, Wall) {
+  var water = Wall(), glacier = Wall(), luck = Luck(seed)
+  paint(edit water, Valley(seed), edit luck)
+  ice.paint_glacier(edit glacier, Valley(seed), edit luck)
+  (water, glacier)
+}
+
+fn corners_of(wall: Wall, marks: [Mark]) -> List<Vec2> {
+  marks.flat_map(mark => wall.corners[mark.first..mark.end].map(corner => corner.at))
+}
+
+test "at the edge of the ice, no scrap of the river lies beside the glacier" {
+  (water, glacier) = water_and_ice(u32(each(1, 2, 7, 10)))
+  ice_marks = glacier.showing(21_000)
+  beside = corners_of(water, water.showing(21_000))
+    .filter(at => at.y < 0.1 and not ice_marks.any(mark => lies_on(glacier, mark, at)))
+  expect beside == []
 }

@@ -5,6 +5,18 @@ pub fn middle_of(wall: Wall, mark: Mark) -> Vec2 {
   wall.corners[mark.first].at.mix(wall.corners[mark.end - 1].at, 0.5)
 }
 
+// Whether a place is inside one of a mark's triangles.
+pub fn lies_on(wall: Wall, mark: Mark, at: Vec2) -> Bool {
+  corners = wall.corners[mark.first..mark.end]
+  for k in 2..corners.size {
+    (a, b, c) = (corners[k - 2].at - at, corners[k - 1].at - at, corners[k].at - at)
+    turns = [a.perpendicular().dot(b), b.perpendicular().dot(c), c.perpendicular().dot(a)]
+    if turns.all(turn => turn > 0) or turns.all(turn => turn < 0) { return true }
+  }
+
+  false
+}
+
 // How many paintings' worth these marks draw between them, in thousandths.
 pub fn presence_of(marks: [Mark], date: Int, grain: fading.Grain) -> Int {
   marks.sum(mark => Int(fading.presence(mark.brush.span.strength(i32(date)), grain)))
