@@ -29,3 +29,24 @@ test "at the edge of the ice, no scrap of the river lies beside the glacier" {
     .filter(at => at.y < 0.1 and not ice_marks.any(mark => lies_on(glacier, mark, at)))
   expect beside == []
 }
+
+// The glacier ends in a cliff, which is painted first, in 130 strokes.
+test "in any valley, the river and its ripples start in the glacier's cliff" (seed: u32) {
+  (water, glacier) = water_and_ice(seed)
+  for age in [ages.Age.bison, ages.Age.mammoths] {
+    (water_marks, ice_marks) = (water.showing(i32(age.years)), glacier.showing(i32(age.years)))
+    course = water_marks.first_where(is_water) else panic("there's no river")
+    source = water.corners[course.first].at.mix(water.corners[course.first + 1].at, 0.5)
+    expect ice_marks.any(mark => lies_on(glacier, mark, source))
+
+    // Some of the cliff is at least as high as any water, and is to each side of what's level with
+    // it.
+    cliff = corners_of(glacier, ice_marks[..130])
+    for at in corners_of(water, water_marks) {
+      expect cliff.any(edge => edge.y <= at.y)
+      if cliff.any(edge => edge.y >= at.y) {
+        expect cliff.any(edge => edge.x < at.x - 0.02) and cliff.any(edge => edge.x > at.x + 0.02)
+      }
+    }
+  }
+}
