@@ -1,9 +1,9 @@
 // The river, which each generation painted where it ran in their day.
-import shading { Vec2, vec2 }
+import shading { Vec2, mix, vec2 }
 import ./ages
 import ./luck { Luck }
 import ./spans { Span }
-import ./valley { Valley, river_radius }
+import ./valley { Valley, river_radius, river_source }
 import ./wall { Brush, Wall }
 
 pub const oldest = 32_000
@@ -30,7 +30,10 @@ fn paint_course(edit wall: Wall, valley: Valley, span: Span) {
 
 // A line down the river, where `side` is -1.0 on the left bank and 1.0 on the right.
 fn current(valley: Valley, years: F32, side: F32) -> List<Vec2> {
-  List.filled_by(bends + 1, k => afloat(valley, F32(k) / F32(bends), years, side))
+  List.filled_by(
+    bends + 1,
+    k => afloat(valley, mix(river_source(years), 1, F32(k) / F32(bends)), years, side),
+  )
 }
 
 fn afloat(valley: Valley, along: F32, years: F32, side: F32) -> Vec2 {
@@ -44,6 +47,7 @@ fn paint_ripple(edit wall: Wall, valley: Valley, edit luck: Luck) {
   newest = luck.whole(ages.newest - 200, oldest - 200)
   for k in 0..10 {
     (date, along) = (newest + k * 24, start - F32(k) * 0.02)
+    if along - 0.03 < river_source(F32(date)) { return }
     (from, to) =
       (afloat(valley, along, F32(date), side), afloat(valley, along - 0.03, F32(date), side))
     wall.dab(Brush(:kaolin, Span(date, date + 6, 24)), from, to, 0.003 + along * 0.007)

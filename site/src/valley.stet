@@ -45,7 +45,7 @@ pub fn Valley.ridge(self) -> List<Vec2> {
   })
 }
 
-// The middle of the river, from its source under the peak, where `along` is 0.0, to the bottom of
+// The middle of the river's bed, from under the peak, where `along` is 0.0, to the bottom of
 // the wall. Its bends creep downstream over the centuries, as real ones do.
 pub fn Valley.river(self, along: F32, years: F32) -> Vec2 {
   bend = sin(sqrt(along + 0.03) * 15 + years / 1500 + @terrain)
@@ -64,3 +64,6 @@ pub fn river_radius(along: F32) -> F32 { 0.005 + along * 0.085 }
 
 // How far along the river's bed the glacier reaches.
 pub fn ice_reach(years: F32) -> F32 { 0.02 + smoothstep(16_000, 28_000, years) * 0.56 }
+
+// How far along its bed the river starts. Once there's a glacier, that's just inside its snout.
+pub fn river_source(years: F32) -> F32 { ice_reach(years) * smoothstep(16_000, 17_500, years) * 0.91 }
