@@ -3,6 +3,13 @@ import ./visit { Visit }
 // The grain that the shaders find at a place.
 pub fn grain_at(at: Vec2) -> F32 { relief_at(at).a }
 
+// The light that bare rock gives back in the dark.
+pub fn bare_at(at: Vec2, gloom: Rgb) -> Rgb {
+  texel = relief_at(at)
+  stone = Stone { slope: texel.rg(), tone: texel.b, grain: texel.a }
+  stone.color() * gloom * stone.exposure()
+}
+
 fn glitter_around(center: Vec2, sight: Sight) -> F32 {
   var sum: F32 = 0
   for k in 0..1600 {

@@ -1,5 +1,5 @@
 // What reaches the screen, at dates that are exact to the millisecond.
-import shading { Vec2, vec2 }
+import shading { Vec2, ln, vec2 }
 import test_tabs { BrowserTab, TestColor, wait }
 import ./ages { Age, Years }
 import ./first_painter
@@ -218,4 +218,45 @@ test "clouds and snowflakes reach the screen, and pass" {
     flakes = places_in_sky(wall, date, ice.is_snowflake)
     expect flakes.size >= 3 and descent.percent_passing(flakes, date, date + 60) == 100
   }
+}
+
+// Places along the middle of each of an age's animals, or around the hands.
+fn places_on_figures(wall: Wall, age: Age) -> List<Vec2> {
+  if age == :hands { return first_painter.places_around_hands() }
+  herds.coats_by_haunt(wall)
+    .flat_map(coats => coats.filter(coat => coat.brush.span.strength(i32(age.years)) > 0))
+    .flat_map(coat => [20, 35, 46, 52, 58].map(percent => on_coat(wall, coat, percent)))
+}
+
+// The share of the rock's light that's missing from the screen. It goes by the blue light, of which
+// the figures' pigments give back almost none, and by the median, since a deer has white spots.
+fn share_hidden(tab: BrowserTab, age: Age, places: [Vec2]) -> F32 {
+  var visit = Visit(0), shares = List<F32>()
+  visit.press(:toggle_lamp, 0)
+  visit.catch_up(age.width())
+  light = Sight(visit, 0.005)
+  for at in places.filter(at => at.length() < light.radius - 0.15) {
+    shadow = smoothstep(-0.32, 0.04, at.length() - light.radius).powi(2) * 0.85
+    blue = shading.srgb(u32(color_at(tab, at).b)).b
+    seen = ln(1 - blue.pow(1 / 1.3)) / -1.9 / (1 - shadow)  // This undoes the film's curve.
+    shares.push(1 - seen / rock.bare_at(at, light.gloom).b)
+  }
+
+  shares.sorted()[shares.size / 2]
+}
+
+test "on the screen, each age's figures hide at most nine tenths as much rock as the last one's" {
+  set_time_limit(20m)
+  seed = u32(each(1, 7))
+  (wall, tab) = (paintings.paint(seed), enter_cave("/?valley={seed}"))
+  tab.click("Put out the lamp")
+  var shares = List<F32>(), width = 0
+  for age in Age.all {
+    pass_time(tab, age.width() - width)
+    width = age.width()
+    shares.push(share_hidden(tab, age, places_on_figures(wall, age)))
+  }
+
+  for k in 1..shares.size { expect shares[k] <= shares[k - 1] * 0.9 }
+  expect shares[0] * 0.35 < shares[5] < shares[0] * 0.6
 }
