@@ -2,11 +2,12 @@
 // but the date can change it.
 import gpu
 import graphics { Extent, Output, PipelineOptions, RenderPass, Sampler, Texture }
-import shading { Rgb, Vec2, gray, mix, noise, saturate, smoothstep, transparent, white }
+import shading { Rgb, Rgba, Vec2, gray, mix, noise, saturate, smoothstep, transparent, white }
 import ./ages { Age }
 import ./fading
 import ./rock
-import ./spans { Date, Strength, full }
+import ./sight { Sight }
+import ./spans { Date, Strength, fraction, full }
 import ./wall { Corner, Mark, Wall }
 
 // `paint` is the pigment, scaled by its alpha, and `glare` is the light of what's dissolving.
@@ -61,6 +62,11 @@ pub fn Picture.show(edit self, date: Date) {
   graphics.redraw_textures([@paint, @glare], transparent, (edit pass) => {
     for layer in layers_at(date) { @draw_layer(edit pass, layer) }
   })
+}
+
+// What the eye finds on the rock, from a texel of `paint`. Its alpha is the share that's hidden.
+pub fn pigment_of(paint: Rgba, sight: Sight) -> Rgba {
+  paint.rgb().with_alpha(1 - max(1 - paint.a, 0).pow(1.6)) * sight.boldness
 }
 
 data Layer { date: Date, opacity: F32 }
@@ -132,8 +138,6 @@ fn Smear.new(corner: Corner, mark: Mark, layer: Layer) -> Smear {
     is_dissolving: layer.date > brush.span.dissolves.from,
   }
 }
-
-fn fraction(strength: Strength) -> F32 { F32(strength) / F32(full) }
 
 fn Smear.on_stone(self, grain: F32) -> Output {
   ragged = @offset.length() + smoothstep(0.3, 0.8, grain) * min(@softness, 0.4)

@@ -1,8 +1,11 @@
 import shading { vec2 }
+import ./first_painter
+import ./herds
+import ./luck { Luck }
 import ./paintings
 import ./river
 import ./spans { Span }
-import ./wall { Brush }
+import ./wall { Brush, offset_in }
 
 test "the next age lies faintly under each one, and nothing lies under the first painter" {
   expect layers_at(4500) == [Layer { date: 9000, opacity: 0.15 }, Layer { date: 4500, opacity: 1 }]
@@ -96,6 +99,48 @@ test "the river, which every age painted with one brush, is ever fainter on the 
   })
 
   for k in 1..covers.size { expect covers[k] < covers[k - 1] * 0.99 }
+}
+
+// What the shaders leave at one place, once they've drawn all of these marks.
+fn paint_at(wall: Wall, marks: [Mark], date: Date, at: Vec2) -> Rgba {
+  var paint = transparent
+  for mark in marks {
+    offset = offset_in(wall, mark, at) else continue
+    smear = Smear(Corner { at, offset, mark: 0 }, mark, Layer { date, opacity: 1 })
+    color = smear.on_stone(rock.grain_at(at)).color
+    paint = color + paint * (1 - color.a)
+  }
+
+  paint
+}
+
+// Places all over an age's animals, down to their legs and horns, or around the hands.
+fn figure_places(herd: Wall, age: Age) -> List<Vec2> {
+  if age == :hands { return first_painter.places_around_hands() }
+  (date, marks) = (i32(age.years), herd.showing(i32(age.years)))
+  var luck = Luck(1)
+  List
+    .filled_by(3000, _ => vec2(luck.between(-0.9, 0.9), luck.between(-0.2, 0.8)))
+    .filter(at => paint_at(herd, marks, date, at).a > 0.3)
+}
+
+// The mean share of the rock that an age's finished painting hides at these places.
+fn mean_hidden(wall: Wall, age: Age, places: [Vec2]) -> F32 {
+  (date, marks) = (i32(age.years), wall.showing(i32(age.years)))
+  light = sight.sight_after(age.width())
+  var sum: F32 = 0
+  for at in places { sum += pigment_of(paint_at(wall, marks, date, at), light).a }
+  sum / F32(places.size)
+}
+
+test "in valley after valley, each finished painting hides a tenth less under its figures" {
+  set_time_limit(5m)
+  seed = u32(each(1..=12))
+  var herd = Wall()
+  herds.paint(edit herd, seed)
+  wall = paintings.paint(seed)
+  shares = Age.all.map(age => mean_hidden(wall, age, figure_places(herd, age)))
+  for k in 1..shares.size { expect shares[k] <= shares[k - 1] * 0.9 }
 }
 
 test "what lies under a painting is the next age's, is faint, and comes and goes gradually" {

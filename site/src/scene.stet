@@ -50,14 +50,14 @@ pub fn Scene.draw(edit self, canvas: HTMLCanvasElement, visit: Visit) {
 
 fn wall_color(relief: Texture, paint: Texture, glare: Texture, at: Vec2, sight: Sight) -> Rgb {
   stone = rock.stone_at(relief, at)
-  pigment = paint.sample(rock.uv_of(at))
+  pigment = picture.pigment_of(paint.sample(rock.uv_of(at)), sight)
   lamplight = stone.lamplight(at, sight)
 
   // The eye makes more of the pigments than of the stone, so they keep their colors as it darkens.
   bare = stone.color() * (lamplight + sight.gloom * stone.exposure())
   painted =
     pigment.rgb() * (lamplight + sight.gloom.mix(gray(sight.adjusted), 0.6) * stone.exposure())
-  lit = bare * max(1 - pigment.a, 0).pow(1.6)
+  lit = bare * (1 - pigment.a)
     + painted
     + glow_at(glare, at)
     + rock.glitter(at, sight)

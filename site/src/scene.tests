@@ -231,10 +231,8 @@ fn places_on_figures(wall: Wall, age: Age) -> List<Vec2> {
 // The share of the rock's light that's missing from the screen. It goes by the blue light, of which
 // the figures' pigments give back almost none, and by the median, since a deer has white spots.
 fn share_hidden(tab: BrowserTab, age: Age, places: [Vec2]) -> F32 {
-  var visit = Visit(0), shares = List<F32>()
-  visit.press(:toggle_lamp, 0)
-  visit.catch_up(age.width())
-  light = Sight(visit, 0.005)
+  light = sight.sight_after(age.width())
+  var shares = List<F32>()
   for at in places.filter(at => at.length() < light.radius - 0.15) {
     shadow = smoothstep(-0.32, 0.04, at.length() - light.radius).powi(2) * 0.85
     blue = shading.srgb(u32(color_at(tab, at).b)).b

@@ -2,7 +2,9 @@
 // y running down, and the window's shorter side is 2.0 long.
 import shading { Rgb, Vec2, exp, noise, rgb, smoothstep, vec2 }
 import ./ages { Age, Years }
+import ./boldness { boldness_at }
 import ./pupil { Width }
+import ./spans { fraction }
 import ./visit { Visit }
 
 // `flame` is the lamp's flickering strength, and `gloom` is the light that the eye finds without
@@ -15,6 +17,7 @@ pub data Sight {
   pointer: Vec2,
   gloom: Rgb,
   adjusted: F32,
+  boldness: F32,
   pixel: F32,
 }
 
@@ -38,11 +41,13 @@ pub fn Sight.new(visit: Visit, pixel: F32) -> Sight {
     pointer: visit.pointer() else out_of_sight,
     gloom: gloom_at(visit.years()) * adjusted,
     adjusted,
+    boldness: fraction(boldness_at(visit.years())),
     pixel,
   }
 }
 
-// Neither the clock nor the way that the pupil came changes the date, the opening or the gloom.
+// Neither the clock nor the way that the pupil came changes the date, the opening, the gloom or
+// how bold the paint is.
 pub proof fn the_width_sets_the_light(one: Visit, other: Visit, pixel: F32) {
   require one.pupil.width == other.pupil.width
 
@@ -51,6 +56,7 @@ pub proof fn the_width_sets_the_light(one: Visit, other: Visit, pixel: F32) {
   claim identical(first.radius, second.radius)
     and identical(first.gloom, second.gloom)
     and identical(first.adjusted, second.adjusted)
+    and identical(first.boldness, second.boldness)
 }
 
 // Like a real pupil, the opening grows quickly at first, and then very slowly.

@@ -11,6 +11,8 @@ pub const full = 1000
 
 pub type Strength = i32 where 0 <= it <= full
 
+pub fn fraction(strength: Strength) -> F32 { F32(strength) / F32(full) }
+
 pub data Ramp { from: Date, to: Date }
 
 // A ramp that would cross an age's height is cut there, and keeps its longer part.

@@ -5,17 +5,21 @@ pub fn middle_of(wall: Wall, mark: Mark) -> Vec2 {
   wall.corners[mark.first].at.mix(wall.corners[mark.end - 1].at, 0.5)
 }
 
-// Whether a place is inside one of a mark's triangles.
-pub fn lies_on(wall: Wall, mark: Mark, at: Vec2) -> Bool {
+// A place's offset in a mark, blended from its triangle's corners as a GPU does, if it's in one.
+pub fn offset_in(wall: Wall, mark: Mark, at: Vec2) -> Vec2? {
   corners = wall.corners[mark.first..mark.end]
   for k in 2..corners.size {
     (a, b, c) = (corners[k - 2].at - at, corners[k - 1].at - at, corners[k].at - at)
-    turns = [a.perpendicular().dot(b), b.perpendicular().dot(c), c.perpendicular().dot(a)]
-    if turns.all(turn => turn > 0) or turns.all(turn => turn < 0) { return true }
+    (u, v, w) = (b.perpendicular().dot(c), c.perpendicular().dot(a), a.perpendicular().dot(b))
+    if min(u, min(v, w)) > 0 or max(u, max(v, w)) < 0 {
+      return (corners[k - 2].offset * u + corners[k - 1].offset * v + corners[k].offset * w) / (u + v + w)
+    }
   }
 
-  false
+  none
 }
+
+pub fn lies_on(wall: Wall, mark: Mark, at: Vec2) -> Bool { offset_in(wall, mark, at) is not none }
 
 // How many paintings' worth these marks draw between them, in thousandths.
 pub fn presence_of(marks: [Mark], date: Int, grain: fading.Grain) -> Int {
