@@ -46,7 +46,7 @@ test "the peak stands in the same place in the first picture and the last" {
 
   tab.click("Put out the lamp")
   linger(tab, 30m)
-  expect colors_along(tab, summit - vec2(0, 0.04), summit).any(color => brightness(color) > 150)
+  expect colors_along(tab, summit - vec2(0, 0.04), summit).any(color => brightness(color) > 135)
   expect brightness(color_at(tab, summit + vec2(0, 0.08))) < 100
 }
 
@@ -70,10 +70,10 @@ test "the river moves, and its bed fills with ice" {
   linger(tab, 190s)
   expect newer.count(at => is_water(tab, at)) <= 6
   expect older.count(at => is_water(tab, at)) >= 10
-  expect older.count(at => brightness(color_at(tab, at)) > 165) <= 3
+  expect older.count(at => brightness(color_at(tab, at)) > 135) <= 3
 
   linger(tab, 1110s)
-  expect older.count(at => brightness(color_at(tab, at)) > 165) >= 8
+  expect older.count(at => brightness(color_at(tab, at)) > 135) >= 8
 }
 
 // How many animals have this color on their flank. It's tried at three heights, since one point may
@@ -90,6 +90,12 @@ fn is_red(color: TestColor) -> Bool { color.r > 120 and color.r > color.g * 17 /
 fn is_yellow(color: TestColor) -> Bool { color.g > 90 and color.g > color.b * 17 / 10 }
 fn is_brown(color: TestColor) -> Bool { color.b < color.r <= 120 }
 
+// The rock shows through the older paintings. It's gray under the bison, and blue after that.
+fn is_faded_red(color: TestColor) -> Bool { color.r > 80 and color.r > max(color.g + 35, color.b) }
+fn is_faded_brown(color: TestColor) -> Bool { color.g <= color.r + 10 and color.b <= 120 }
+fn is_faded_green(color: TestColor) -> Bool { color.g > color.r + 45 and color.g > color.b - 15 }
+fn is_faded_white(color: TestColor) -> Bool { min(color.r, color.b) > 150 }
+
 test "goats turn into deer, horses, bison and mammoths" {
   set_time_limit(5m)
   tab = enter_cave()
@@ -102,9 +108,9 @@ test "goats turn into deer, horses, bison and mammoths" {
   linger(tab, 330s)
   expect count_coats(tab, herds.haunts, is_yellow) >= 7
   linger(tab, 390s)
-  expect count_coats(tab, herds.haunts, is_red) >= 7
+  expect count_coats(tab, herds.haunts, is_faded_red) >= 7
   linger(tab, 390s)
-  expect count_coats(tab, herds.haunts, is_brown) >= 7
+  expect count_coats(tab, herds.haunts, is_faded_brown) >= 7
 }
 
 // How many of 48 points, spread over a rectangle, have a kind of color.
@@ -140,14 +146,14 @@ test "huts, smoke, birds and the sun give way to snow and the northern lights" {
   linger(tab, 20s)
   expect is_yellow(color_at(tab, hut))
   expect count_in(tab, smoke_from, smoke_to, is_dark) >= 4
-  expect count_in(tab, vec2(-0.19, -0.71), vec2(0, -0.655), is_dark) >= 4  // The birds.
+  expect count_in(tab, vec2(-0.13, -0.77), vec2(0, -0.65), is_dark) >= 4  // The birds.
   expect is_red(color_at(tab, sky.sun_at(2800)))
   expect count_in(tab, sky_from, sky_to, is_leafy) == 0
 
   linger(tab, 1300s)
   expect not is_yellow(color_at(tab, hut)) and not is_red(color_at(tab, sky.sun_at(2800)))
-  expect count_in(tab, sky_from, sky_to, is_leafy) >= 10
-  expect count_in(tab, vec2(-0.8, -0.24), vec2(-0.6, -0.2), is_white) >= 10
+  expect count_in(tab, sky_from, sky_to, is_faded_green) >= 10
+  expect count_in(tab, vec2(-0.8, -0.24), vec2(-0.6, -0.2), is_faded_white) >= 10
 }
 
 test "after half an hour, only the first painter's stars and hands are left" {
@@ -155,11 +161,11 @@ test "after half an hour, only the first painter's stars and hands are left" {
   tab = enter_cave()
   tab.click("Put out the lamp")
   linger(tab, 30m)
-  expect is_white(color_at(tab, Valley(1).summit - vec2(0, 0.15)))
-  expect count_in(tab, vec2(-0.5, -0.8), vec2(0.5, -0.6), color => not is_dark(color)) >= 2
+  expect is_faded_white(color_at(tab, Valley(1).summit - vec2(0, 0.15)))
+  expect count_in(tab, vec2(-0.5, -0.8), vec2(0.5, -0.6), color => brightness(color) > 100) >= 2
   for hand in [first_painter.parent, first_painter.child] {
     expect is_blue(color_at(tab, hand.palm))
-    expect is_red(color_at(tab, hand.palm - vec2(hand.thumb * hand.size * 0.62, 0)))
+    expect is_faded_red(color_at(tab, hand.palm - vec2(hand.thumb * hand.size * 0.62, 0)))
   }
 }
 
@@ -274,7 +280,7 @@ test "the peak's last coat dissolves into glare, and the picture follows the win
   tab.resize(400, 500)
   wait(500ms)
   pole_star = (Valley(1).summit - vec2(0, 0.15)) * 200 + vec2(200, 250)
-  expect is_white(tab.color_at(css("canvas"), F64(pole_star.x), F64(pole_star.y)))
+  expect is_faded_white(tab.color_at(css("canvas"), F64(pole_star.x), F64(pole_star.y)))
 }
 
 // Nothing is drawn, for tests that only read the words.

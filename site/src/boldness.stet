@@ -3,12 +3,35 @@
 import ./ages { Age, Years }
 import ./spans { Strength, full }
 
-pub fn boldness_at(_years: Years) -> Strength { full }
+table boldness_at_height(age: Age) -> Strength {
+  :goats    => 990
+  :deer     => 865
+  :horses   => 740
+  :bison    => 630
+  :mammoths => 540
+  :hands    => 470
+}
+
+pub fn boldness_at(years: Years) -> Strength {
+  var from_years = ages.newest, from = full
+  for age in Age.all {
+    to = Int(boldness_at_height(age))
+    if years < age.years {
+      return i32(from - (from - to) * (years - from_years) / (age.years - from_years))
+    }
+
+    (from_years, from) = (age.years, to)
+  }
+
+  i32(from)
+}
 
 // Each age is at least a tenth fainter than the one before.
 claim every newer: Age {
   every older: Age {
-    if Int(newer) < Int(older) { boldness_at(older.years) * 10 <= boldness_at(newer.years) * 9 }
+    if Int(newer) < Int(older) {
+      boldness_at(older.years) * 10 <= boldness_at(newer.years) * 9
+    }
   }
 }
 

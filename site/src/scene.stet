@@ -57,10 +57,7 @@ fn wall_color(relief: Texture, paint: Texture, glare: Texture, at: Vec2, sight: 
   bare = stone.color() * (lamplight + sight.gloom * stone.exposure())
   painted =
     pigment.rgb() * (lamplight + sight.gloom.mix(gray(sight.adjusted), 0.6) * stone.exposure())
-  lit = bare * (1 - pigment.a)
-    + painted
-    + glow_at(glare, at)
-    + rock.glitter(at, sight)
+  lit = bare * (1 - pigment.a) + painted + glow_at(glare, at) + rock.glitter(at, sight)
   shadow = smoothstep(-0.32, 0.04, at.length() - sight.radius).powi(2)
   (lit * (1 - shadow * 0.85)).map(film_curve)
 }

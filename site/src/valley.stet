@@ -66,4 +66,6 @@ pub fn river_radius(along: F32) -> F32 { 0.005 + along * 0.085 }
 pub fn ice_reach(years: F32) -> F32 { 0.02 + smoothstep(16_000, 28_000, years) * 0.56 }
 
 // How far along its bed the river starts. Once there's a glacier, that's just inside its snout.
-pub fn river_source(years: F32) -> F32 { ice_reach(years) * smoothstep(16_000, 17_500, years) * 0.91 }
+pub fn river_source(years: F32) -> F32 {
+  ice_reach(years) * smoothstep(16_000, 17_500, years) * 0.91
+}

@@ -12,7 +12,8 @@ pub fn offset_in(wall: Wall, mark: Mark, at: Vec2) -> Vec2? {
     (a, b, c) = (corners[k - 2].at - at, corners[k - 1].at - at, corners[k].at - at)
     (u, v, w) = (b.perpendicular().dot(c), c.perpendicular().dot(a), a.perpendicular().dot(b))
     if min(u, min(v, w)) > 0 or max(u, max(v, w)) < 0 {
-      return (corners[k - 2].offset * u + corners[k - 1].offset * v + corners[k].offset * w) / (u + v + w)
+      return (corners[k - 2].offset * u + corners[k - 1].offset * v + corners[k].offset * w)
+        / (u + v + w)
     }
   }
 
