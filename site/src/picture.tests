@@ -102,7 +102,7 @@ test "the river, which every age painted with one brush, is ever fainter on the 
 }
 
 // What the shaders leave at one place, once they've drawn all of these marks.
-fn paint_at(wall: Wall, marks: [Mark], date: Date, at: Vec2) -> Rgba {
+pub fn paint_at(wall: Wall, marks: [Mark], date: Date, at: Vec2) -> Rgba {
   var paint = transparent
   for mark in marks {
     offset = offset_in(wall, mark, at) else continue

@@ -258,3 +258,37 @@ test "on the screen, each age's figures hide at most nine tenths as much rock as
   for k in 1..shares.size { expect shares[k] <= shares[k - 1] * 0.9 }
   expect shares[0] * 0.35 < shares[5] < shares[0] * 0.6
 }
+
+// Places that an age leaves bare, where the next older one has thick paint with little blue in it.
+// Under the goats, they're all on the forest's leaves.
+fn places_of_older_paint(wall: Wall, age: Age) -> List<Vec2> {
+  (date, older_date) = (i32(age.years), i32(Age.all[Int(age) + 1].years))
+  (marks, older_marks) = (wall.showing(date), wall.showing(older_date))
+  List.filled_by(40 * 40, k => vec2(F32(k % 40) - 19.5, F32(k / 40) - 19.5) / 28).filter(at => {
+    older = picture.paint_at(wall, older_marks, older_date, at)
+    older.a > 0.9
+      and older.b < 0.07
+      and (age != :goats or older.g > older.r)
+      and picture.paint_at(wall, marks, date, at).a < 0.02
+  })
+}
+
+test "at the first four heights the next older painting lies faintly on bare rock, and on a return" {
+  set_time_limit(40m)
+  wall = paintings.paint(1)
+  places = Age.all[..4].map(age => places_of_older_paint(wall, age))
+  var descent = Descent { tab: enter_cave() }, first_looks = List<List<TestColor>>()
+  for k, age in Age.all[..4] {
+    descent.go_to(age.years)
+    under = share_hidden(descent.tab, age, places[k])
+    top = share_hidden(descent.tab, age, places_on_figures(wall, age))
+    expect places[k].size >= 10 and 0.2 <= under <= top * 0.55
+    first_looks.push(descent.colors(places[k][..10]))
+  }
+
+  for k, age in Age.all[..4] {
+    descent.tab.click("Return to {age.title}")
+    linger(descent.tab, 1m)
+    expect descent.colors(places[k][..10]) == first_looks[k]
+  }
+}
