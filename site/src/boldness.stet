@@ -46,3 +46,38 @@ pub proof fn an_older_painting_is_fainter(newer: Years, older: Years) {
   // It never fades by a jump.
   claim if older == newer + 1 { boldness_at(older) >= boldness_at(newer) - 1 }
 }
+
+// The age whose painting lies under this date's. It's the next that the eye hasn't nearly reached.
+pub fn age_under(years: Years) -> Age {
+  claim result.years >= years
+
+  for age in Age.all {
+    if age.years - years > 1500 { return age }
+  }
+
+  :hands
+}
+
+pub fn boldness_under(years: Years) -> Strength {
+  // It's clearly fainter than the painting on top, and than it will be in its own time.
+  claim result * 2 <= boldness_at(years) and result < boldness_at(age_under(years).years)
+
+  to_go = age_under(years).years - years
+  share = min(6000 - to_go, (to_go - 1500) / 2).clamp(0, full)
+  i32(share * 15 / 100)
+}
+
+// Where the eye rests in the first four ages, the very next age lies plainly underneath.
+claim every age: Age {
+  if Int(age) < 4 {
+    Int(age_under(age.years)) == Int(age) + 1 and boldness_under(age.years) >= full * 3 / 10
+  }
+}
+
+pub proof fn an_older_painting_comes_and_goes_gradually(newer: Years, older: Years) {
+  require older == newer + 1
+  claim (boldness_under(older) - boldness_under(newer)).abs() <= 2
+  claim if age_under(older) != age_under(newer) {
+    boldness_under(older) == 0 and boldness_under(newer) == 0
+  }
+}

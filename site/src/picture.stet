@@ -3,7 +3,8 @@
 import gpu
 import graphics { Extent, Output, PipelineOptions, RenderPass, Sampler, Texture }
 import shading { Rgb, Rgba, Vec2, gray, mix, noise, saturate, smoothstep, transparent, white }
-import ./ages { Age }
+import ./ages { Age, Years }
+import ./boldness { age_under, boldness_under }
 import ./fading
 import ./rock
 import ./sight { Sight }
@@ -19,7 +20,7 @@ pub type Picture {
   pub readonly relief: Texture,
   pub readonly paint: Texture,
   pub readonly glare: Texture,
-  date: Date? = none,
+  date: Years? = none,
 }
 
 pub fn Picture.new(take wall: Wall, size: Extent) -> Picture {
@@ -52,7 +53,7 @@ pub fn Picture.resize(edit self, size: Extent) {
   if size != @paint.width { self = Picture(@wall, size) }
 }
 
-pub fn Picture.show(edit self, date: Date) {
+pub fn Picture.show(edit self, date: Years) {
   // It's drawn afresh whenever the date differs at all from the last one.
   claim @date == date
   claim if old @date != date { graphics.redraw_textures called }
@@ -71,16 +72,9 @@ pub fn pigment_of(paint: Rgba, sight: Sight) -> Rgba {
 
 data Layer { date: Date, opacity: F32 }
 
-// The painting of the next age shows faintly under this one, until the eye has nearly reached it.
-fn layers_at(date: Date) -> List<Layer> {
-  var layers = List<Layer>()
-  for age in Age.all {
-    years_to_go = F32(age.years - date)
-    opacity = smoothstep(6000, 5000, years_to_go) * smoothstep(1500, 3500, years_to_go) * 0.15
-    if opacity > 0 { layers.push(Layer { date: i32(age.years), opacity }) }
-  }
-
-  layers + [Layer { date, opacity: 1 }]
+fn layers_at(years: Years) -> List<Layer> {
+  under = Layer { date: i32(age_under(years).years), opacity: fraction(boldness_under(years)) }
+  [under, Layer { date: i32(years), opacity: 1 }]
 }
 
 const layering = PipelineOptions {

@@ -7,12 +7,6 @@ import ./river
 import ./spans { Span }
 import ./wall { Brush, offset_in }
 
-test "the next age lies faintly under each one, and nothing lies under the first painter" {
-  expect layers_at(4500) == [Layer { date: 9000, opacity: 0.15 }, Layer { date: 4500, opacity: 1 }]
-  expect layers_at(11_000).map(layer => Int(layer.date)) == [15_000, 11_000]
-  expect layers_at(36_000) == [Layer { date: 36_000, opacity: 1 }]
-}
-
 // What the two shaders draw in the middle of a mark.
 fn drawn(brush: Brush, layer: Layer, at: Vec2, grain: F32) -> Output {
   Smear(Corner { at, offset: vec2(0, 0), mark: 0 }, Mark { brush, first: 0, end: 4 }, layer)
@@ -141,22 +135,6 @@ test "in valley after valley, each finished painting hides a tenth less under it
   wall = paintings.paint(seed)
   shares = Age.all.map(age => mean_hidden(wall, age, figure_places(herd, age)))
   for k in 1..shares.size { expect shares[k] <= shares[k - 1] * 0.9 }
-}
-
-test "what lies under a painting is the next age's, is faint, and comes and goes gradually" {
-  var opacities = Map<Int, F32>()
-  for years in ages.newest..=ages.oldest {
-    layers = layers_at(i32(years))
-    expect layers.size <= 2 and layers.last() == Layer { date: i32(years), opacity: 1 }
-    for age in Age.all {
-      under = layers[..layers.size - 1].first_where(layer => layer.date == age.years)
-      opacity = under?.opacity else 0
-      expect opacity <= 0.15 and opacity.is_near(opacities.get(age.years) else 0, 0.0003)
-      if 3500 <= age.years - years <= 5000 { expect opacity == 0.15 }
-      if not (1500 < age.years - years < 6000) { expect opacity == 0 }
-      opacities[age.years] = opacity
-    }
-  }
 }
 
 test "a mark's triangles join each of its corners to the next two, and to no other mark's" {

@@ -28,7 +28,7 @@ pub fn Scene.draw(edit self, canvas: HTMLCanvasElement, visit: Visit) {
   claim before Picture.show(_, date) { date == visit.years() }
 
   @picture.resize(detail_for(canvas))
-  @picture.show(i32(visit.years()))
+  @picture.show(visit.years())
   (relief, paint, glare) = (@picture.relief, @picture.paint, @picture.glare)
 
   frame = Frame.new(canvas)
