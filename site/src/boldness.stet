@@ -62,9 +62,10 @@ pub fn boldness_under(years: Years) -> Strength {
   // It's clearly fainter than the painting on top, and than it will be in its own time.
   claim result * 2 <= boldness_at(years) and result < boldness_at(age_under(years).years)
 
+  // It rises in the 600 years before the newer age's height, and fades as the eye comes near.
   to_go = age_under(years).years - years
-  share = min(6000 - to_go, (to_go - 1500) / 2).clamp(0, full)
-  i32(share * 15 / 100)
+  (rising, fading) = ((6600 - to_go) * 5 / 6, (to_go - 1500) / 4)
+  i32(min(rising, fading).clamp(0, boldness_at(years) / 2))
 }
 
 // Where the eye rests in the first four ages, the very next age lies plainly underneath.
@@ -76,7 +77,7 @@ claim every age: Age {
 
 pub proof fn an_older_painting_comes_and_goes_gradually(newer: Years, older: Years) {
   require older == newer + 1
-  claim (boldness_under(older) - boldness_under(newer)).abs() <= 2
+  claim (boldness_under(older) - boldness_under(newer)).abs() <= 1
   claim if age_under(older) != age_under(newer) {
     boldness_under(older) == 0 and boldness_under(newer) == 0
   }

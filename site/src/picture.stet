@@ -1,10 +1,10 @@
 // The picture that the wall's marks make at one date. It's given no clock and no lamp, so nothing
 // but the date can change it.
 import gpu
-import graphics { Extent, Output, PipelineOptions, RenderPass, Sampler, Texture }
+import graphics { Extent, Output, PipelineOptions, Sampler, Texture }
 import shading { Rgb, Rgba, Vec2, gray, mix, noise, saturate, smoothstep, transparent, white }
-import ./ages { Age, Years }
-import ./boldness { age_under, boldness_under }
+import ./ages { Years }
+import ./boldness { age_under }
 import ./fading
 import ./rock
 import ./sight { Sight }
@@ -12,13 +12,15 @@ import ./spans { Date, Strength, fraction, full }
 import ./wall { Corner, Mark, Wall }
 
 // `paint` is the pigment, scaled by its alpha, and `glare` is the light of what's dissolving.
-// `date` is the one that they were last drawn for.
+// `underpaint` is the pigment of the older painting under it, at that age's height. `date` is the
+// one that they were last drawn for.
 pub type Picture {
   wall: Wall,
   marks: gpu.Buffer<Mark>,
   corners: gpu.Buffer<Corner>,
   pub readonly relief: Texture,
   pub readonly paint: Texture,
+  pub readonly underpaint: Texture,
   pub readonly glare: Texture,
   date: Years? = none,
 }
@@ -30,6 +32,7 @@ pub fn Picture.new(take wall: Wall, size: Extent) -> Picture {
     wall,
     relief: rock.carve(size),
     paint: blank_layer(size, :rgba16_float),
+    underpaint: blank_layer(size, :rgba16_float),
     glare: blank_layer(size, :r16_float),
   }
 }
@@ -59,23 +62,23 @@ pub fn Picture.show(edit self, date: Years) {
   claim if old @date != date { graphics.redraw_textures called }
 
   if @date == date { return }
+  under = age_under(date)
+  if @date.map(age_under) != under { @draw_on(@underpaint, i32(under.years)) }
+  @draw_on(@paint, i32(date))
   @date = date
-  graphics.redraw_textures([@paint, @glare], transparent, (edit pass) => {
-    for layer in layers_at(date) { @draw_layer(edit pass, layer) }
-  })
 }
 
-// What the eye finds on the rock, from a texel of `paint`. Its alpha is the share that's hidden.
-pub fn pigment_of(paint: Rgba, sight: Sight) -> Rgba {
-  paint.rgb().with_alpha(1 - max(1 - paint.a, 0).pow(1.6)) * sight.boldness
+// What the eye finds on the rock, from a texel of each painting. Its alpha is the share that's
+// hidden. The older painting only shows where the newer leaves room, so it spoils no figure.
+pub fn pigment_of(paint: Rgba, underpaint: Rgba, sight: Sight) -> Rgba {
+  // The older one loses its thinnest washes, which would blur its shapes.
+  older = coat_of(underpaint * smoothstep(0.1, 0.7, underpaint.a))
+  newer = coat_of(paint)
+  newer * sight.boldness + older * ((1 - newer.a) * sight.boldness_under)
 }
 
-data Layer { date: Date, opacity: F32 }
-
-fn layers_at(years: Years) -> List<Layer> {
-  under = Layer { date: i32(age_under(years).years), opacity: fraction(boldness_under(years)) }
-  [under, Layer { date: i32(years), opacity: 1 }]
-}
+// Thin paint hides more of the rock than its alpha says, which keeps its color rich.
+fn coat_of(paint: Rgba) -> Rgba { paint.rgb().with_alpha(1 - max(1 - paint.a, 0).pow(1.6)) }
 
 const layering = PipelineOptions {
   blend: :premultiplied,
@@ -84,18 +87,21 @@ const layering = PipelineOptions {
   smooth_edges: false,
 }
 
-fn Picture.draw_layer(self, edit pass: RenderPass, layer: Layer) {
-  indices = gpu.Buffer.of(triangles_of(@wall.showing(layer.date)))
-  pass.draw_indexed(
-    indices,
-    1,
-    layering,
-    (index, _) => {
-      corner = @corners.items()[index]
-      (rock.wall.project(corner.at), Smear(corner, @marks.items()[corner.mark], layer))
-    },
-    (_, smear, _) => smear.on_stone(rock.stone_at(@relief, smear.at).grain),
-  )
+// This replaces the glare too, so the painting on top has to be drawn last.
+fn Picture.draw_on(self, layer: Texture, date: Date) {
+  indices = gpu.Buffer.of(triangles_of(@wall.showing(date)))
+  graphics.redraw_textures([layer, @glare], transparent, (edit pass) => {
+    pass.draw_indexed(
+      indices,
+      1,
+      layering,
+      (index, _) => {
+        corner = @corners.items()[index]
+        (rock.wall.project(corner.at), Smear(corner, @marks.items()[corner.mark], date))
+      },
+      (_, smear, _) => smear.on_stone(rock.stone_at(@relief, smear.at).grain),
+    )
+  })
 }
 
 fn triangles_of(marks: [Mark]) -> List<u32> {
@@ -119,17 +125,17 @@ data Smear {
   is_dissolving: Bool,
 }
 
-fn Smear.new(corner: Corner, mark: Mark, layer: Layer) -> Smear {
+fn Smear.new(corner: Corner, mark: Mark, date: Date) -> Smear {
   brush = mark.brush
   Smear {
     at: corner.at,
     offset: corner.offset,
     color: brush.pigment.color,
-    opacity: layer.opacity * brush.opacity * (1 - brush.thinning * (corner.offset.y + 1) / 2),
+    opacity: brush.opacity * (1 - brush.thinning * (corner.offset.y + 1) / 2),
     softness: brush.softness,
     weathering: saturate(brush.span.middle() / F32(ages.oldest)),
-    strength: brush.span.strength(layer.date),
-    is_dissolving: layer.date > brush.span.dissolves.from,
+    strength: brush.span.strength(date),
+    is_dissolving: date > brush.span.dissolves.from,
   }
 }
 

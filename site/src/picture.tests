@@ -1,4 +1,5 @@
 import shading { vec2 }
+import ./ages { Age }
 import ./first_painter
 import ./herds
 import ./luck { Luck }
@@ -8,19 +9,14 @@ import ./spans { Span }
 import ./wall { Brush, offset_in }
 
 // What the two shaders draw in the middle of a mark.
-fn drawn(brush: Brush, layer: Layer, at: Vec2, grain: F32) -> Output {
-  Smear(Corner { at, offset: vec2(0, 0), mark: 0 }, Mark { brush, first: 0, end: 4 }, layer)
+fn drawn(brush: Brush, date: Date, at: Vec2, grain: F32) -> Output {
+  Smear(Corner { at, offset: vec2(0, 0), mark: 0 }, Mark { brush, first: 0, end: 4 }, date)
     .on_stone(grain)
 }
 
 // A coat this thick covers the stone wherever it's present.
 fn thick_coat(span: Span, date: Int, grain: F32) -> Output {
-  drawn(
-    Brush(:charcoal, span, opacity: 3),
-    Layer { date: i32(date), opacity: 1 },
-    vec2(0, 0),
-    grain,
-  )
+  drawn(Brush(:charcoal, span, opacity: 3), i32(date), vec2(0, 0), grain)
 }
 
 test "the shaders draw just as much of a mark as is proved to be present" {
@@ -47,7 +43,7 @@ fn cover_of(brush: Brush, date: Int) -> F32 {
   var sum: F32 = 0
   for k in 0..2500 {
     at = vec2(F32(k % 50), F32(k / 50)) * 0.02 - 0.5
-    sum += drawn(brush, Layer { date: i32(date), opacity: 1 }, at, rock.grain_at(at)).color.a
+    sum += drawn(brush, i32(date), at, rock.grain_at(at)).color.a
   }
 
   sum / 2500
@@ -73,12 +69,7 @@ test "no speck of an older mark is bolder than a newer one's" (
 ) {
   alphas = [min(one, other), max(one, other)].map(years => {
     brush = Brush(:umber, Span(years, years, 1), opacity: F32(opacity) / 100)
-    drawn(
-      brush,
-      Layer { date: i32(years), opacity: 1 },
-      vec2(F32(x), F32(y)) / 128,
-      F32(grain) / 255,
-    ).color.a
+    drawn(brush, i32(years), vec2(F32(x), F32(y)) / 128, F32(grain) / 255).color.a
   })
 
   expect alphas[1] <= alphas[0] + 0.000001
@@ -100,7 +91,7 @@ pub fn paint_at(wall: Wall, marks: [Mark], date: Date, at: Vec2) -> Rgba {
   var paint = transparent
   for mark in marks {
     offset = offset_in(wall, mark, at) else continue
-    smear = Smear(Corner { at, offset, mark: 0 }, mark, Layer { date, opacity: 1 })
+    smear = Smear(Corner { at, offset, mark: 0 }, mark, date)
     color = smear.on_stone(rock.grain_at(at)).color
     paint = color + paint * (1 - color.a)
   }
@@ -121,9 +112,15 @@ fn figure_places(herd: Wall, age: Age) -> List<Vec2> {
 // The mean share of the rock that an age's finished painting hides at these places.
 fn mean_hidden(wall: Wall, age: Age, places: [Vec2]) -> F32 {
   (date, marks) = (i32(age.years), wall.showing(i32(age.years)))
+  older_date = i32(age_under(age.years).years)
+  older_marks = wall.showing(older_date)
   light = sight.sight_after(age.width())
   var sum: F32 = 0
-  for at in places { sum += pigment_of(paint_at(wall, marks, date, at), light).a }
+  for at in places {
+    underpaint = paint_at(wall, older_marks, older_date, at)
+    sum += pigment_of(paint_at(wall, marks, date, at), underpaint, light).a
+  }
+
   sum / F32(places.size)
 }
 

@@ -1,6 +1,6 @@
 // What grows in the valley. Each plant has its own span, so the forest thickens tree by tree as the
 // eye looks back, and then thins into grassland, which withers before the ice.
-import shading { Vec2, mix, noise, sin, vec2 }
+import shading { Vec2, direction, mix, noise, sin, vec2 }
 import ./herds
 import ./luck { Luck }
 import ./spans { Span }
@@ -79,13 +79,25 @@ fn paint_oak(edit wall: Wall, tree: Tree, edit luck: Luck) {
   wall.dot(Brush(:green_earth, tree.span, softness: 0.7), crown, tree.height * 0.44)
   for k in -1..=1 {
     tip = crown + vec2(F32(k) * tree.height * 0.2, 0) + luck.within(0.012)
-    wall.stroke(Brush(:umber, tree.span), [tree.foot, fork, tip], [tree.height * 0.05, 0.003])
+    wall.stroke(
+      Brush(:umber, tree.span, opacity: 1.4),
+      [tree.foot, fork, tip],
+      [tree.height * 0.06, 0.003],
+    )
   }
 
   for k in 0..56 {
     leaf = crown + luck.within(tree.height * 0.34) * vec2(1.1, 0.85)
     wall.dot(Brush(leaf_pigments[k % 7], tree.span), leaf, tree.height * luck.between(0.045, 0.065))
   }
+
+  // A wavy line around the crown keeps the tree's shape when it only shows faintly.
+  rim = List.filled_by(17, k => {
+    reach = tree.height * (0.35 + F32(k % 2) * 0.06)
+    crown + direction(2 + F32(k) * 0.34) * vec2(1.1, 0.88) * reach
+  })
+
+  wall.line(Brush(:malachite, tree.span, opacity: 1.6), rim, tree.height * 0.03)
 }
 
 // The ground is tinted with puffs of blown pigment.

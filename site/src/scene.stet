@@ -29,7 +29,8 @@ pub fn Scene.draw(edit self, canvas: HTMLCanvasElement, visit: Visit) {
 
   @picture.resize(detail_for(canvas))
   @picture.show(visit.years())
-  (relief, paint, glare) = (@picture.relief, @picture.paint, @picture.glare)
+  (relief, paint, underpaint, glare) =
+    (@picture.relief, @picture.paint, @picture.underpaint, @picture.glare)
 
   frame = Frame.new(canvas)
   sight = Sight(visit, 2 / F32(min(frame.width, frame.height)))
@@ -40,7 +41,7 @@ pub fn Scene.draw(edit self, canvas: HTMLCanvasElement, visit: Visit) {
       at = pixel.position_2d()
       backing = iris.backing(at, sight)
       if backing.a >= 1 { return backing.rgb() }
-      wall_color(relief, paint, glare, at, sight).mix(backing.rgb(), backing.a)
+      wall_color(relief, paint, underpaint, glare, at, sight).mix(backing.rgb(), backing.a)
     })
 
     iris.draw(edit pass, @fibers, sight)
@@ -48,9 +49,17 @@ pub fn Scene.draw(edit self, canvas: HTMLCanvasElement, visit: Visit) {
   })
 }
 
-fn wall_color(relief: Texture, paint: Texture, glare: Texture, at: Vec2, sight: Sight) -> Rgb {
+fn wall_color(
+  relief: Texture,
+  paint: Texture,
+  underpaint: Texture,
+  glare: Texture,
+  at: Vec2,
+  sight: Sight,
+) -> Rgb {
   stone = rock.stone_at(relief, at)
-  pigment = picture.pigment_of(paint.sample(rock.uv_of(at)), sight)
+  uv = rock.uv_of(at)
+  pigment = picture.pigment_of(paint.sample(uv), underpaint.sample(uv), sight)
   lamplight = stone.lamplight(at, sight)
 
   // The eye makes more of the pigments than of the stone, so they keep their colors as it darkens.

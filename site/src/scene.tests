@@ -119,28 +119,50 @@ fn Hue.amount_in(self, color: TestColor) -> Int {
   }
 }
 
+fn places_near(at: Vec2) -> List<Vec2> {
+  List.filled_by(9, k => at + vec2(F32(k % 3 - 1), F32(k / 3 - 1)) * 0.015)
+}
+
 // How much of a hue there is around a place.
 fn Descent.hue_near(self, hue: Hue, at: Vec2) -> Int {
-  places = List.filled_by(9, k => at + vec2(F32(k % 3 - 1), F32(k / 3 - 1)) * 0.015)
-  @colors(places).sum(color => hue.amount_in(color)) / places.size
+  @colors(places_near(at)).sum(color => hue.amount_in(color)) / 9
+}
+
+// How much there would be with no paint at all.
+fn Descent.bare_hue_near(self, hue: Hue, at: Vec2) -> Int {
+  light = sight.sight_after(@width)
+  colors = places_near(at).map(place => {
+    shown = bare_light(place, light).map(film_curve).to_srgb() * 255
+    TestColor {
+      r: shown.r.to_int_clamped(),
+      g: shown.g.to_int_clamped(),
+      b: shown.b.to_int_clamped(),
+    }
+  })
+
+  colors.sum(color => hue.amount_in(color)) / 9
+}
+
+// The light of bare rock in the dark, in the iris's shadow.
+fn bare_light(at: Vec2, light: Sight) -> Rgb {
+  shadow = smoothstep(-0.32, 0.04, at.length() - light.radius).powi(2) * 0.85
+  rock.bare_at(at, light.gloom) * (1 - shadow)
 }
 
 // Something that an age painted, in a place that the age after it left bare.
 data Relic { age: Age, hue: Hue, at: Vec2 }
 
-// Nothing lies under an age at its height. A thousand years further back, the light is the same.
 test "the next age's painting reaches the screen faintly, before the eye has come to it" {
   set_time_limit(40m)
   var descent = Descent { tab: enter_cave() }
   for relic in [
     Relic { age: :deer, hue: :red, at: sky.sun_at(9000) },
     Relic { age: :horses, hue: :red, at: sky.sun_at(15_000) },
-    Relic { age: :bison, hue: :pale, at: vec2(-0.12, 0.05) },     // The glacier.
+    Relic { age: :bison, hue: :pale, at: vec2(-0.13, -0.03) },    // The glacier.
     Relic { age: :mammoths, hue: :green, at: vec2(0.05, -0.7) },  // The northern lights.
   ] {
     descent.go_to(relic.age.years - 6000)
-    bare = descent.hue_near(relic.hue, relic.at)
-    descent.go_to(relic.age.years - 5000)
+    bare = descent.bare_hue_near(relic.hue, relic.at)
     expect 8 <= descent.hue_near(relic.hue, relic.at) - bare <= 30
   }
 
@@ -234,10 +256,9 @@ fn share_hidden(tab: BrowserTab, age: Age, places: [Vec2]) -> F32 {
   light = sight.sight_after(age.width())
   var shares = List<F32>()
   for at in places.filter(at => at.length() < light.radius - 0.15) {
-    shadow = smoothstep(-0.32, 0.04, at.length() - light.radius).powi(2) * 0.85
     blue = shading.srgb(u32(color_at(tab, at).b)).b
-    seen = ln(1 - blue.pow(1 / 1.3)) / -1.9 / (1 - shadow)  // This undoes the film's curve.
-    shares.push(1 - seen / rock.bare_at(at, light.gloom).b)
+    seen = ln(1 - blue.pow(1 / 1.3)) / -1.9  // This undoes the film's curve.
+    shares.push(1 - seen / bare_light(at, light).b)
   }
 
   shares.sorted()[shares.size / 2]

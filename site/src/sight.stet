@@ -2,7 +2,7 @@
 // y running down, and the window's shorter side is 2.0 long.
 import shading { Rgb, Vec2, exp, noise, rgb, smoothstep, vec2 }
 import ./ages { Age, Years }
-import ./boldness { boldness_at }
+import ./boldness { boldness_at, boldness_under }
 import ./pupil { Width }
 import ./spans { fraction }
 import ./visit { Visit }
@@ -18,6 +18,7 @@ pub data Sight {
   gloom: Rgb,
   adjusted: F32,
   boldness: F32,
+  boldness_under: F32,
   pixel: F32,
 }
 
@@ -42,6 +43,7 @@ pub fn Sight.new(visit: Visit, pixel: F32) -> Sight {
     gloom: gloom_at(visit.years()) * adjusted,
     adjusted,
     boldness: fraction(boldness_at(visit.years())),
+    boldness_under: fraction(boldness_under(visit.years())),
     pixel,
   }
 }
@@ -57,6 +59,7 @@ pub proof fn the_width_sets_the_light(one: Visit, other: Visit, pixel: F32) {
     and identical(first.gloom, second.gloom)
     and identical(first.adjusted, second.adjusted)
     and identical(first.boldness, second.boldness)
+    and identical(first.boldness_under, second.boldness_under)
 }
 
 // Like a real pupil, the opening grows quickly at first, and then very slowly.
