@@ -1,6 +1,6 @@
 // What reaches the screen, at dates that are exact to the millisecond.
 import shading { Vec2, ln, vec2 }
-import test_tabs { BrowserTab, TestColor, wait }
+import test_tabs { BrowserTab, TestColor, css, wait }
 import ./ages { Age, Years }
 import ./first_painter
 import ./helpers { brightness, color_at, enter_cave, linger }
@@ -312,4 +312,30 @@ test "at the first four heights the next older painting lies faintly on bare roc
     linger(descent.tab, 1m)
     expect descent.colors(places[k][..10]) == first_looks[k]
   }
+}
+
+test "while the GPU is away the page says that the wait is kept, and so it is" {
+  set_time_limit(20m)
+  notice = "The picture will be back. Your wait is kept."
+  tab = enter_cave()
+  tab.click("Put out the lamp")
+  pass_time(tab, 540_000)
+  expect not tab.is_visible(notice)
+  tab.lose_gpu(missing_for: 10s)
+  wait(3s)
+  expect tab.is_visible(notice) and tab.texts(css("h1")) == ["The sea of grass"]
+  expect tab.texts(css(".controls button")) == ["Stay here", "Light the lamp"]
+
+  pass_time(tab, 17_000)
+  expect not tab.is_visible(notice)
+  stay(tab)
+  places = List.filled_by(60, k => vec2(F32(k) / 59 - 0.5, F32(k * 11 % 60) / 59 - 0.5) * 1.1)
+  after_loss = places.map(at => color_at(tab, at))
+  tab.close()
+
+  undisturbed = enter_cave()
+  undisturbed.click("Put out the lamp")
+  pass_time(undisturbed, 560_000)
+  stay(undisturbed)
+  expect places.map(at => color_at(undisturbed, at)) == after_loss
 }
