@@ -35,7 +35,10 @@ test "the iris is amber and green, has fibers, and draws back in the dark" {
 
 test "a browser without WebGPU is told so" {
   tab = open_tab("/")
-  expect tab.is_visible("This page needs a browser that has WebGPU.")
+  for _ in 0..3 {
+    expect tab.is_visible(needs_webgpu) and not tab.is_visible(wait_is_kept)
+    wait(2s)
+  }
 }
 
 test "the peak stands in the same place in the first picture and the last" {
@@ -384,6 +387,33 @@ test "each button leaves the light that it names, and the ages stay on offer by 
     expect tab.count(css(".ages button")) == 3
     expect tab.name_of(css(".ages .current")) == "Return to {current.title}"
   }
+}
+
+const needs_webgpu = "This page needs a browser that has WebGPU."
+const wait_is_kept = "The picture will be back. Your wait is kept."
+
+test "however long and often the GPU is away, the controls work and the page never gives up" {
+  set_time_limit(10m)
+  tab = wait_in_the_dark(9m)
+  for away in [100ms, 2s, 5s, 20m] {
+    always(
+      () => not tab.is_visible(needs_webgpu) and tab.is_visible("Light the lamp"),
+      () => {
+        tab.hide()
+        tab.lose_gpu(missing_for: away)
+        expect tab.is_visible(wait_is_kept)
+        wait(away - 50ms)
+        tab.show()
+        tab.click("Stay here")
+        tab.click("Go deeper")
+        expect tab.is_visible(wait_is_kept)
+        wait(2100ms)
+        expect not tab.is_visible(wait_is_kept)
+      },
+    )
+  }
+
+  expect heading(tab) == ["The first painter", "35,100 years ago"]
 }
 
 // Most of these presses come while the pupil is tightening or on its way back.
