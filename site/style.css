@@ -9,6 +9,9 @@ html, body {
 
 canvas { position: fixed; inset: 0; width: 100%; height: 100%; touch-action: none; cursor: pointer; }
 
+/* A browser may show anything on a canvas that has lost its GPU. */
+main:has(.notice p) canvas { opacity: 0; }
+
 .caption {
   position: fixed;
   left: 1.5rem;
@@ -23,6 +26,9 @@ canvas { position: fixed; inset: 0; width: 100%; height: 100%; touch-action: non
 .caption h1 { margin: 0; font-size: 1.45rem; font-weight: normal; }
 .caption .date { margin: 0; color: #f3c06b; letter-spacing: 0.06em; font-variant-numeric: tabular-nums; }
 .caption .line { margin: 0.5rem 0 0; max-width: 14rem; font-style: italic; opacity: 0.8; text-wrap: balance; }
+
+.notice { position: fixed; inset: 0; display: grid; place-content: center; pointer-events: none; }
+.notice p { margin: 0 0.5rem; font-style: italic; text-align: center; }
 
 .controls { position: fixed; right: 1.5rem; bottom: 1.5rem; display: grid; gap: 0.5rem; }
 

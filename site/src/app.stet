@@ -12,8 +12,11 @@ import ./visit { Press, Time, Visit }
 
 with Clocks = BrowserClocks {}
 
+// A GPU is `missing` only if the page has never had one, and is otherwise just `away`.
+type GpuState = seeking | missing | present | away
+
 var screen: HTMLCanvasElement? = none
-var has_gpu: Bool? = none
+var gpu_state = GpuState.seeking
 var stopwatch = Stopwatch(Clocks.read())
 var visit = Visit(0)
 var pressed_at: Vec2? = none
@@ -42,10 +45,12 @@ fn move_pointer(event: PointerEvent) {
 // A browser may take its GPU away, as after a long sleep, and then have none for a while.
 task find_gpu {
   loop {
-    @has_gpu = await gpu.start()
-    if @has_gpu == true {
+    if await gpu.start() {
+      @gpu_state = :present
       await gpu.lost()
-      @has_gpu = none
+      @gpu_state = :away
+    } else if @gpu_state == :seeking {
+      @gpu_state = :missing
     }
 
     await sleep(2s)
@@ -63,7 +68,7 @@ task keep_time {
 // Each number in an address such as /?valley=7 is another valley.
 view Page(valley: u32 = 1) at "/" {
   task draw {
-    run while @has_gpu == true and @screen is some(canvas)
+    run while @gpu_state == :present and @screen is some(canvas)
     restart on valley
 
     graphics.resize_to_display(canvas)
@@ -88,7 +93,7 @@ view Page(valley: u32 = 1) at "/" {
         on.pointerleave={@visit.point(event.id, none)}
       ></canvas>
     </div>
-    if @has_gpu == false {
+    if @gpu_state == :missing {
       <p class="caption">"This page needs a browser that has WebGPU."</p>
     } else {
       <header class="caption">
@@ -96,6 +101,9 @@ view Page(valley: u32 = 1) at "/" {
         <p class="date">{@caption.date}</p>
         <p class="line">{@caption.line}</p>
       </header>
+      <div class="notice" role="status">
+        if @gpu_state == :away { <p>"The picture will be back. Your wait is kept."</p> }
+      </div>
       <Ages/>
       <Controls/>
     }

@@ -628,8 +628,12 @@ table most_percent_hidden(shorter_side: Int) -> F64 {
   else      => 2
 }
 
+fn layout_boxes(tab: BrowserTab) -> List<BoundingBox> {
+  tab.bounding_boxes(css(".caption > *, .ages > *, .controls button"))
+}
+
 fn layout_fault(tab: BrowserTab, width: Int, height: Int) -> Text? {
-  boxes = tab.bounding_boxes(css(".caption > *, .ages > *, .controls button"))
+  boxes = layout_boxes(tab)
   for k, box in boxes {
     if min(box.x, box.y) < 0 or box.x + box.width > F64(width) or box.y + box.height > F64(height) {
       return "something is cut off"
@@ -674,4 +678,18 @@ test "the ages are named where there's room, and otherwise when a dot is pointed
   expect tab.texts(css(".ages span")) == []
   tab.hover("Return to The deer forest")
   expect tab.texts(css(".ages span")) == ["The deer forest"]
+}
+
+test "the words about a lost GPU keep clear of the others, and let a tap through to the wall" {
+  set_time_limit(5m)
+  tab = wait_in_the_dark(30m)
+  tab.lose_gpu(missing_for: 1h)
+  for (width, height) in [(400, 240), (280, 400), (390, 760), (700, 640), (1280, 720)] {
+    tab.resize(width, height)
+    notice = tab.bounding_box(css(".notice p"))
+    expect not layout_boxes(tab).any(box => box.overlaps(notice))
+  }
+
+  tab.tap(css("canvas"))
+  expect is_lit(tab)
 }
