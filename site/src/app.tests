@@ -693,3 +693,16 @@ test "the words about a lost GPU keep clear of the others, and let a tap through
   tab.tap(css("canvas"))
   expect is_lit(tab)
 }
+
+test "on an upright phone, a dot shows its name when it's tabbed to or pointed at" {
+  set_time_limit(5m)
+  tab = wait_in_the_dark(9m)
+  tab.resize(390, 760)
+  expect tab.texts(css(".ages span")) == []
+  tab.focus("Return to Goats and smoke")
+  tab.press("tab")
+  expect tab.texts(css(".ages span")) == ["The deer forest"]
+  tab.focus("Stay here")
+  tab.hover("Return to The deer forest")
+  expect tab.texts(css(".ages span")) == ["The deer forest"]
+}
