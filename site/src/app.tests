@@ -706,3 +706,55 @@ test "on an upright phone, a dot shows its name when it's tabbed to or pointed a
   tab.hover("Return to The deer forest")
   expect tab.texts(css(".ages span")) == ["The deer forest"]
 }
+
+// What's wrong with the names that show, if they should include these.
+fn naming_fault(tab: BrowserTab, wanted: [Age], width: Int, height: Int) -> Text? {
+  shown = tab.texts(css(".ages span"))
+  if not wanted.all(age => shown.has(age.title)) { return "a name doesn't show" }
+
+  // A name lies in its own button, unless that's one of a row.
+  (names, others) = (tab.bounding_boxes(css(".ages span")), layout_boxes(tab))
+  for k, name in names {
+    if not is_inside(name, width, height) { return "a name is cut off" }
+    if names[..k].any(other => other.overlaps(name))
+        or others.any(other => other.overlaps(name) and not holds(other, name)) {
+      return "a name covers something"
+    }
+  }
+
+  none
+}
+
+fn holds(outer: BoundingBox, inner: BoundingBox) -> Bool {
+  outer.x <= inner.x
+    and outer.y <= inner.y
+    and inner.x + inner.width <= outer.x + outer.width + 0.1
+    and inner.y + inner.height <= outer.y + outer.height + 0.1
+}
+
+fn is_inside(box: BoundingBox, width: Int, height: Int) -> Bool {
+  holds(BoundingBox { x: 0, y: 0, width: F64(width), height: F64(height) }, box)
+}
+
+test "in any layout, each dot that's pointed at or tabbed to has its name, clear of all else" {
+  set_time_limit(10m)
+  tab = wait_in_the_dark(30m)
+  var faults = List<Text>()
+  for (width, height) in [
+    (390, 760), (280, 550), (700, 1000), (400, 240), (1280, 240), (280, 400), (700, 640),
+    (1280, 720),
+  ] {
+    tab.resize(width, height)
+    tab.focus("Return to Goats and smoke")
+    for k in 1..Age.all.size {
+      // The pointer rests on the dot before the one that has the focus.
+      tab.press("tab")
+      tab.hover("Return to {Age.all[k - 1].title}")
+      if naming_fault(tab, Age.all[k - 1..=k], width, height) is some(fault) {
+        faults.push("{width} by {height}, {Age.all[k].title}: {fault}")
+      }
+    }
+  }
+
+  expect faults == []
+}
