@@ -76,7 +76,7 @@ button:focus-visible { outline: 2px solid #f3c06b; outline-offset: 2px; }
   .controls button { min-width: min(9rem, 45vw); }
   .ages { bottom: 4.75rem; }
   .ages > * { width: 2.75rem; height: 2.75rem; justify-content: center; }
-  .ages span { display: none; }
+  .ages span { left: 50%; bottom: 7.875rem; translate: -50%; }
 }
 
 /* The words may reach the painting or the bright part of the iris, so each line has a shade. */
@@ -126,5 +126,23 @@ button:focus-visible { outline: 2px solid #f3c06b; outline-offset: 2px; }
 /* A column of dots would run into the caption. */
 @media (height < 16rem) {
   .ages { grid-auto-flow: column; }
-  .ages span { display: none; }
+  .ages span { left: 0.25rem; bottom: 2.25rem; }
+}
+
+/* There's no room for a name between the dots of a row, so it stands above them. */
+@media (height >= calc(16rem + 104vw)), (height < 16rem) {
+  .ages button:not(:hover, :focus-visible) span { display: none; }
+  .ages button:focus-visible { opacity: 1; }
+
+  .ages span {
+    position: fixed;
+    padding: 0 0.5rem;
+    border-radius: 0.5rem;
+    background: #000d;
+    white-space: nowrap;
+    pointer-events: none;
+  }
+
+  /* If another dot has the focus, its name already has that place. */
+  .ages:has(:focus-visible) button:not(:focus-visible) span { margin-bottom: 1.5em; }
 }

@@ -10,7 +10,7 @@ import subprocess
 import sys
 import zlib
 
-WINDOWS = "700x640,640x380,380x420,360x600"
+WINDOWS = "700x640,640x380,380x420,360x600,390x760"
 
 # The iris is brightest by lamplight, the rock in the sea of grass, and the paint in the long winter.
 SECONDS_IN_THE_DARK = "0,540,1320"
@@ -36,7 +36,8 @@ def photograph(windows, moments):
         for window in windows:
             name = f"words-{window}-{seconds}s"
             steps += [
-                f'tab.resize({window.replace("x", ", ")}); wait(250ms); tab.screenshot("{name}")',
+                f'tab.resize({window.replace("x", ", ")}); tab.hover("Return to Goats and smoke")',
+                f'wait(250ms); tab.screenshot("{name}")',
                 f'found += "<{name}" + word_boxes(tab)'
                 '.flat_map(box => [box.x, box.y, box.x + box.width, box.y + box.height])'
                 '.map(edge => " {edge.to_fixed(0)}").join("") + ">"',
