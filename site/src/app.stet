@@ -9,8 +9,10 @@ import ./clocks { BrowserClocks, Clocks }
 import ./scene { Scene }
 import ./stopwatch { Stopwatch }
 import ./visit { Press, Time, Visit }
+import ./wake_lock { BrowserWakeLocks, WakeLocks }
 
 with Clocks = BrowserClocks {}
+with WakeLocks = BrowserWakeLocks {}
 
 // A GPU is `missing` only if the page has never had one, and is otherwise just `away`.
 type GpuState = seeking | missing | present | away

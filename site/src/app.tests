@@ -10,6 +10,7 @@ import ./pupil
 import ./sight
 import ./sky
 import ./valley { Valley }
+import ./wake_lock { WakeLocks }
 
 with test_tabs
 
@@ -757,4 +758,49 @@ test "in any layout, each dot that's pointed at or tabbed to has its name, clear
   }
 
   expect faults == []
+}
+
+// A browser that gives the same answer to every request for a wake lock.
+data FakeWakeLocks { is_willing: Bool = true }
+
+FakeWakeLocks is WakeLocks {
+  fn request(self) -> WakeLocks.request {
+    if @is_willing { :granted } else { :refused }
+  }
+
+  fn release(self) -> WakeLocks.release { :ok }
+}
+
+fn locks_held() -> Int { WakeLocks.request.calls.size - WakeLocks.release.calls.size }
+
+test "the screen is kept awake while the tab shows and the pupil widens"
+    with WakeLocks = FakeWakeLocks {} {
+  set_time_limit(5m)
+  tab = enter_unpainted_cave()
+  expect locks_held() == 0
+  for (button, locks) in [("Put out the lamp", 1), ("Stay here", 0), ("Go deeper", 1)] {
+    tab.click(button)
+    wait(1s)
+    expect locks_held() == locks
+  }
+
+  tab.hide()
+  expect locks_held() == 0
+  tab.show()
+  expect locks_held() == 1
+
+  linger(tab, 1797s)
+  expect locks_held() == 1
+  wait(1250ms)
+  expect locks_held() == 0
+}
+
+test "if the browser won't keep the screen awake, nothing is said and the wait goes on"
+    with WakeLocks = FakeWakeLocks { is_willing: false } {
+  set_time_limit(5m)
+  tab = wait_in_the_dark(210s)
+  expect WakeLocks.request.calls.size > 0 and tab.browser_messages() == []
+  expect tab.texts(css("body")) == [
+    "The deer forest 9,000 years ago Before the axes, the trees came down to the river. Stay here Light the lamp",
+  ]
 }
