@@ -10,6 +10,7 @@ import ./pupil
 import ./sight
 import ./sky
 import ./valley { Valley }
+import ./visit { Lamp, Press, Visit }
 import ./wake_lock { WakeLocks }
 
 with test_tabs
@@ -803,4 +804,37 @@ test "if the browser won't keep the screen awake, nothing is said and the wait g
   expect tab.texts(css("body")) == [
     "The deer forest 9,000 years ago Before the axes, the trees came down to the river. Stay here Light the lamp",
   ]
+}
+
+fn label_of(press: Press, lamp: Lamp) -> Text {
+  match press {
+    :toggle_lamp => if lamp == :lit { "Put out the lamp" } else { "Light the lamp" }
+    :toggle_ember => if lamp == :out { "Stay here" } else { "Go deeper" }
+    :return_to(age) => "Return to {age.title}"
+  }
+}
+
+test "after any two presses, there's one lock just while the pupil is about to be wider"
+    with WakeLocks = FakeWakeLocks {} {
+  set_time_limit(10m)
+  tab = wait_in_the_dark(10m)
+  var model = Visit(0)
+  model.press(:toggle_lamp, 0)
+  model.catch_up(10m.ms())
+  presses: List<Press> = [:toggle_lamp, :toggle_ember, :return_to(:goats), :return_to(:horses)]
+  for press in presses.flat_map(first => presses.flat_map(second => [first, second])) {
+    if press == :toggle_ember and model.lamp == :lit { continue }
+    tab.click(label_of(press, model.lamp))
+    model.press(press, model.time)
+    for pause in [500ms, 40s] {
+      tab.hide()
+      wait(pause)
+      expect locks_held() == 0
+      tab.show()
+      model.catch_up(model.time + pause.ms())
+      var later = copy model
+      later.catch_up(model.time + 1)
+      expect locks_held() == if later.pupil.width > model.pupil.width { 1 } else { 0 }
+    }
+  }
 }
