@@ -22,6 +22,8 @@ var gpu_state = GpuState.seeking
 var stopwatch = Stopwatch(Clocks.read())
 var visit = Visit(0)
 var pressed_at: Vec2? = none
+var is_visible = Window.is_visible()
+live needs_screen = @is_visible and @visit.is_widening()
 live caption = caption_for(@visit)
 
 fn now() -> Time {
@@ -65,6 +67,23 @@ task keep_time {
     _ = await Window.next_frame()
     @visit.catch_up(now())
   }
+}
+
+// Each answer is waited for, so a lock that's granted late is still let go of.
+task keep_screen_awake {
+  loop {
+    await until @needs_screen
+    _ = await WakeLocks.request()
+    await until not @needs_screen
+    _ = await WakeLocks.release()
+  }
+}
+
+task watch_tab {
+  document.on_visibilitychange(_ => {
+    @visit.catch_up(now())
+    @is_visible = Window.is_visible()
+  })
 }
 
 // Each number in an address such as /?valley=7 is another valley.

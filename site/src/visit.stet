@@ -44,6 +44,8 @@ pub fn Visit.new(now: Time) -> Visit {
 
 pub fn Visit.years(self) -> Years { ages.years_at(@pupil.width) }
 
+pub fn Visit.is_widening(self) -> Bool { @pupil.width < @lamp.goal() }
+
 pub type Press = toggle_lamp | toggle_ember | return_to(Age)
 
 // The time before a press was spent in the old light, even if no frame has counted it yet.
@@ -132,6 +134,12 @@ pub proof fn looking_changes_nothing(visit: Visit, frame: Time, press: Press?, n
     and watched.time == hidden.time
 
   pupil.waits_add_up(visit.pupil, visit.lamp.goal(), frame - visit.time, now - visit.time)
+}
+
+// The screen is kept awake by this, so it has to hold just as long as there's more to wait for.
+pub proof fn widening_means_wider_soon(visit: Visit, now: Time) {
+  require visit.time < now
+  claim visit.is_widening() == (visit.after(none, now).pupil.width > visit.pupil.width)
 }
 
 // A press only changes the light, so the picture never jumps at one.
