@@ -339,3 +339,93 @@ test "while the GPU is away the page says that the wait is kept, and so it is" {
   stay(undisturbed)
   expect places.map(at => color_at(undisturbed, at)) == after_loss
 }
+
+// A small window, since every frame is drawn.
+fn enter_calm_cave() -> BrowserTab {
+  tab = enter_cave()
+  tab.set_reduced_motion(true)
+  tab.resize(192, 192)
+  wait(500ms)
+  tab
+}
+
+// The brightness at each place, in a window that `enter_calm_cave` opened.
+fn levels_at(tab: BrowserTab, places: [Vec2]) -> List<Int> {
+  places.map(at => brightness(tab.color_at(css("canvas"), F64(at.x + 1) * 96, F64(at.y + 1) * 96)))
+}
+
+// A flash is a rise and a fall, in either order, each of over a tenth of full brightness.
+fn count_flashes(levels: [Int]) -> Int {
+  var swings = 0, is_rising: Bool? = none, low = levels[0], high = levels[0]
+  for level in levels {
+    (low, high) = (min(low, level), max(high, level))
+    if (is_rising != true and level - low > 25) or (is_rising != false and high - level > 25) {
+      is_rising = level == high
+      (swings, low, high) = (swings + 1, level, level)
+    }
+  }
+
+  swings / 2
+}
+
+expect count_flashes([118, 247, 110, 120, 100, 130, 140, 100, 200]) == 2
+
+// The most flashes that any of these places has in a second, watched at 20 frames a second.
+fn most_flashes(tab: BrowserTab, places: [Vec2], seconds: Int) -> Int {
+  tab.set_frame_rate(20)
+  var frames = List<List<Int>>(), most = 0
+  for _ in 0..=seconds * 20 {
+    frames.push(levels_at(tab, places))
+    wait(50ms)
+  }
+
+  for end in 21..=frames.size {
+    for k, _ in places {
+      most = max(most, count_flashes(frames[end - 21..end].map(frame => frame[k])))
+    }
+  }
+
+  tab.set_frame_rate(4)
+  most
+}
+
+// The village's smoke is repainted more often than anything else that stays in one place.
+fn places_in_smoke() -> List<Vec2> { List.filled_by(6, k => vec2(-0.425, -0.45 + F32(k) * 0.047)) }
+
+// slow/flashes.py watches every spot, all the way.
+test "with reduced motion, no spot flashes over three times a second as the years rush either way" {
+  set_time_limit(30m)
+  tab = enter_calm_cave()
+  tab.click("Put out the lamp")
+  linger(tab, 30m)
+  tab.click("Light the lamp")
+  linger(tab, 3s)
+  expect tab.texts(css(".date")) == ["25,100 years ago"]
+  linger(tab, 5500ms)
+  expect most_flashes(tab, places_in_smoke(), 2) <= 3
+  linger(tab, 4s)
+  expect tab.texts(css(".date")) == ["By lamplight"]
+
+  tab.click("Put out the lamp")
+  linger(tab, 5s)
+  expect most_flashes(tab, places_in_smoke(), 2) <= 3
+  linger(tab, 52s)
+  expect tab.texts(css(".date")) == ["36,000 years ago"]
+}
+
+test "the flame, dust and fibers keep still just while reduced motion is asked for" {
+  set_time_limit(20m)
+  tab = enter_calm_cave()
+
+  // These go across the flame's tip, the lit rock, and the fringe.
+  places = List.filled_by(16, k => vec2(0.12 + F32(k) * 0.01, 0.39))
+    + List.filled_by(16, k => shading.direction(F32(k)) * 0.3)
+    + List.filled_by(32, k => shading.direction(F32(k)) * 0.7)
+  for is_reduced in [true, false, true] {
+    tab.set_reduced_motion(is_reduced)
+    wait(500ms)
+    earlier = levels_at(tab, places)
+    wait(1s)
+    expect (levels_at(tab, places) == earlier) == is_reduced
+  }
+}
