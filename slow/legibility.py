@@ -118,4 +118,5 @@ def main(windows=WINDOWS, moments=SECONDS_IN_THE_DARK):
     return 0 if is_legible else 1
 
 
-sys.exit(main(*sys.argv[1:]))
+if __name__ == "__main__":
+    sys.exit(main(*sys.argv[1:]))
