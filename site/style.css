@@ -65,6 +65,10 @@ button:focus-visible { outline: 2px solid #f3c06b; outline-offset: 2px; }
 .ages button:hover, .ages .current { color: #f3c06b; opacity: 1; }
 .ages .unseen { opacity: 0.35; }
 
+@media (prefers-reduced-motion: reduce) {
+  .rushing span { display: inline-block; width: 3.4ch; filter: blur(0.25em); opacity: 0.6; }
+}
+
 /* The opening grows to 108% of the window's shorter side. So each limit below is a share of that
    side, for the eye, and some rems, for the words. */
 

@@ -97,7 +97,7 @@ view Page(valley: u32 = 1) at "/" {
     loop {
       _ = await Window.next_frame()
       graphics.resize_to_display(canvas)
-      scene.draw(canvas, @visit)
+      scene.draw(canvas, @visit, Window.matches_media("(prefers-reduced-motion: reduce)"))
     }
   }
 
@@ -119,7 +119,7 @@ view Page(valley: u32 = 1) at "/" {
     } else {
       <header class="caption">
         <h1 aria-live="polite">{@caption.title}</h1>
-        <p class="date">{@caption.date}</p>
+        <Dateline/>
         <p class="line">{@caption.line}</p>
       </header>
       <div class="notice" role="status">
@@ -129,6 +129,20 @@ view Page(valley: u32 = 1) at "/" {
       <Controls/>
     }
   </main>
+}
+
+// In a rush the hundreds spin fast enough to flash, so the styles blur them for reduced motion.
+view Dateline() {
+  <p class="date" class.rushing={@visit.is_rushing()}>
+    match @caption.date.cut(',') {
+      (thousands, some(rest)) => {
+        "{thousands},"
+        <span>{rest[..3]}</span>
+        {rest[3..]}
+      }
+      (words, none) => "{words}"
+    }
+  </p>
 }
 
 view Controls() {

@@ -1,17 +1,19 @@
 // All that's kept on the GPU, and the order in which it's drawn.
 import browser
 import gpu
-import graphics { Frame, Texture }
+import graphics { Frame, RenderPass, Texture }
 import shading { Camera2d, Rgb, Vec2, black, exp, gray, log2, rgb, smoothstep, vec2 }
+import ./calm
 import ./iris { Fiber }
 import ./lamp
 import ./paintings
 import ./picture { Picture }
 import ./rock
 import ./sight { Sight }
-import ./visit { Visit }
+import ./visit { Time, Visit }
 
-pub type Scene { picture: Picture, fibers: gpu.Buffer<Fiber> }
+// `calm_frame_at` is the time of the last frame, if that was drawn for reduced motion.
+pub type Scene { picture: Picture, fibers: gpu.Buffer<Fiber>, calm_frame_at: Time? = none }
 
 pub fn Scene.new(canvas: HTMLCanvasElement, seed: u32) -> Scene {
   Scene { picture: Picture(paintings.paint(seed), detail_for(canvas)), fibers: iris.grow() }
@@ -22,31 +24,40 @@ fn detail_for(canvas: HTMLCanvasElement) -> graphics.Extent {
   (Int(min(canvas.width, canvas.height)).ceil_div(192) * 256).clamp(256, 2048)
 }
 
-pub fn Scene.draw(edit self, canvas: HTMLCanvasElement, visit: Visit) {
+pub fn Scene.draw(edit self, canvas: HTMLCanvasElement, visit: Visit, is_calm: Bool) {
   // Every frame brings the picture to the date that the pupil sees.
   claim Picture.show called
   claim before Picture.show(_, date) { date == visit.years() }
+  claim if is_calm { calm.render called }
 
   @picture.resize(detail_for(canvas))
   @picture.show(visit.years())
-  (relief, paint, underpaint, glare) =
-    (@picture.relief, @picture.paint, @picture.underpaint, @picture.glare)
-
   frame = Frame.new(canvas)
-  sight = Sight(visit, 2 / F32(min(frame.width, frame.height)))
+  sight = Sight(visit, 2 / F32(min(frame.width, frame.height)), is_calm: is_calm)
   size = vec2(F32(frame.width), F32(frame.height)) * sight.pixel
-  frame.render_to_screen(black, (edit pass) => {
-    pass.camera = Camera2d { top_left: size * -0.5, size }
-    pass.fill(pixel => {
-      at = pixel.position_2d()
-      backing = iris.backing(at, sight)
-      if backing.a >= 1 { return backing.rgb() }
-      wall_color(relief, paint, underpaint, glare, at, sight).mix(backing.rgb(), backing.a)
-    })
+  if is_calm {
+    step = calm.step_for(visit, @calm_frame_at)
+    calm.render(frame, step, (edit pass) => @draw_view(edit pass, size, sight))
+  } else {
+    frame.render_to_screen(black, (edit pass) => @draw_view(edit pass, size, sight))
+  }
 
-    iris.draw(edit pass, @fibers, sight)
-    lamp.draw(edit pass, sight)
+  @calm_frame_at = if is_calm { visit.time } else { none }
+}
+
+fn Scene.draw_view(self, edit pass: RenderPass, size: Vec2, sight: Sight) {
+  (relief, glare) = (@picture.relief, @picture.glare)
+  (paint, underpaint) = (@picture.paint, @picture.underpaint)
+  pass.camera = Camera2d { top_left: size * -0.5, size }
+  pass.fill(pixel => {
+    at = pixel.position_2d()
+    backing = iris.backing(at, sight)
+    if backing.a >= 1 { return backing.rgb() }
+    wall_color(relief, paint, underpaint, glare, at, sight).mix(backing.rgb(), backing.a)
   })
+
+  iris.draw(edit pass, @fibers, sight)
+  lamp.draw(edit pass, sight)
 }
 
 fn wall_color(

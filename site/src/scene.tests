@@ -429,3 +429,40 @@ test "the flame, dust and fibers keep still just while reduced motion is asked f
     expect (levels_at(tab, places) == earlier) == is_reduced
   }
 }
+
+test "with reduced motion, nothing flashes at the eye's own pace, or as the lamp is waved about" {
+  set_time_limit(30m)
+  tab = enter_calm_cave()
+  tab.set_frame_rate(20)
+  var levels = List<Int>()
+  for frame in 0..=20 {
+    tab.point_at(css("canvas"), if frame / 2 % 2 == 0 { 70.0 } else { 122.0 }, 110.0)
+    wait(50ms)
+    levels += levels_at(tab, [vec2(0, 0.2)])
+  }
+
+  expect count_flashes(levels) <= 3
+  tab.click("Put out the lamp")
+  linger(tab, 20s)
+
+  // The last is a bird's.
+  expect most_flashes(tab, places_in_smoke() + [vec2(-0.06, -0.7)], 2) <= 3
+}
+
+test "with reduced motion, the same width shows the same picture as without it" {
+  set_time_limit(20m)
+  var descent = Descent { tab: enter_cave() }
+  places = List.filled_by(60, k => vec2(F32(k) / 59 - 0.5, F32(k * 11 % 60) / 59 - 0.5))
+  descent.go_to(3000)
+  usual = descent.colors(places)
+  descent.go_to(3400)
+  descent.tab.set_reduced_motion(true)
+  descent.tab.click("Return to Goats and smoke")
+  wait(3s)
+
+  // It passes through two more textures, and each may round it.
+  for k, color in descent.colors(places) {
+    gaps = [color.r - usual[k].r, color.g - usual[k].g, color.b - usual[k].b]
+    expect gaps.all(gap => gap.abs() <= 1)
+  }
+}

@@ -29,9 +29,12 @@ const clock_period = 4h.ms()
 const out_of_sight = vec2(0, 99)
 pub const lamplight = rgb(1, 0.62, 0.28)
 
-// `pixel` is the size of one of the screen's pixels.
-pub fn Sight.new(visit: Visit, pixel: F32) -> Sight {
-  time = F32(visit.time % clock_period) / 1000
+// `pixel` is the size of one of the screen's pixels. All that flickers, drifts or sways goes by
+// `time`, so that stands still for reduced motion.
+pub fn Sight.new(visit: Visit, pixel: F32, is_calm: Bool = false) -> Sight {
+  claim if is_calm { result.time == 0 }
+
+  time: F32 = if is_calm { 0 } else { F32(visit.time % clock_period) / 1000 }
   flicker = 0.88 + noise(vec2(time * 2.3, 0)) * 0.16 + noise(vec2(time * 7, 5)) * 0.07
   adjusted = 1 - exp(F32(visit.pupil.width) / -5000) * 0.93
   Sight {

@@ -26,9 +26,10 @@ pub type Time = Size
 
 // A visit is as things stood at `time`. `flame` follows the lamp smoothly, from 0.0 when it's out
 // to 1.0 when it's lit. `pointers` has the place of each finger or mouse that's on the rock, by its
-// id.
+// id. `stirred_at` is the time of the last press, move or rush.
 pub type Visit {
   pub readonly time: Time,
+  pub readonly stirred_at: Time = 0,
   pub readonly pupil: Pupil = Pupil(),
   pub readonly lamp: Lamp = :lit,
   pub readonly flame: F32 = 1,
@@ -46,12 +47,15 @@ pub fn Visit.years(self) -> Years { ages.years_at(@pupil.width) }
 
 pub fn Visit.is_widening(self) -> Bool { @pupil.width < @lamp.goal() }
 
+// Whether the pupil is tightening, or is on its way back to a width that it remembers.
+pub fn Visit.is_rushing(self) -> Bool { @pupil.width != min(@lamp.goal(), @pupil.remembered) }
+
 pub type Press = toggle_lamp | toggle_ember | return_to(Age)
 
 // The time before a press was spent in the old light, even if no frame has counted it yet.
 pub fn Visit.press(edit self, press: Press, now: Time) {
   require now >= @time
-  claim @time == now
+  claim @time == now and @stirred_at == now
   claim old @pupil.remembered <= @pupil.remembered <= old @pupil.remembered + now - old @time
 
   claim match (press, old @lamp) {
@@ -63,6 +67,7 @@ pub fn Visit.press(edit self, press: Press, now: Time) {
   }
 
   @catch_up(now)
+  @stirred_at = now
   @lamp = match press {
     :toggle_lamp => if @lamp == :lit { :out } else { :lit }
     :toggle_ember => if @lamp is :ember(_) { :out } else { :ember(@pupil.width) }
@@ -86,6 +91,7 @@ pub fn Visit.count_seen(self) -> Int {
 // `at` is a place on the wall. A pointer that's outside the opening touches nothing.
 pub fn Visit.point(edit self, id: Int, at: Vec2?) {
   claim @time == old @time and @pupil == old @pupil and @lamp == old @lamp
+  claim @stirred_at == @time
 
   // A finger lets go when it's lifted, and nothing that it does moves or lifts another.
   claim if at is none { not @pointers.has(id) }
@@ -93,6 +99,7 @@ pub fn Visit.point(edit self, id: Int, at: Vec2?) {
     if other != id { identical(@pointers.get(other), (old @pointers).get(other)) }
   }
 
+  @stirred_at = @time
   if at is some(place) and place.length() < radius_at(@pupil.width) {
     @pointers[id] = place
   } else {
@@ -114,6 +121,12 @@ pub fn Visit.catch_up(edit self, now: Time) {
   claim if @lamp == :ember(old @pupil.width) { @pupil.width == old @pupil.width }
   claim old @pupil.remembered <= @pupil.remembered <= old @pupil.remembered + waited
 
+  // Any pace but the eye's own, which is the clock's, counts as a rush.
+  claim if not (old @pupil.width <= @pupil.width <= old @pupil.width + waited) {
+    @stirred_at == now
+  }
+
+  if @is_rushing() { @stirred_at = now }
   milliseconds = now - @time
   @time = now
   @pupil.adjust(@lamp.goal(), milliseconds)
