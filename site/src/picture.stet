@@ -2,12 +2,11 @@
 // but the date can change it.
 import gpu
 import graphics { Extent, Output, PipelineOptions, Sampler, Texture }
-import shading { Rgb, Rgba, Vec2, gray, mix, noise, saturate, smoothstep, transparent, white }
+import shading { Rgb, Vec2, gray, mix, noise, saturate, smoothstep, transparent, white }
 import ./ages { Years }
 import ./boldness { age_under }
 import ./fading
 import ./rock
-import ./sight { Sight }
 import ./spans { Date, Strength, fraction, full }
 import ./wall { Corner, Mark, Wall }
 
@@ -60,6 +59,7 @@ pub fn Picture.show(edit self, date: Years) {
   // It's drawn afresh whenever the date differs at all from the last one.
   claim @date == date
   claim if old @date != date { graphics.redraw_textures called }
+  claim if old @date != date { Picture.draw_on(date: i32(date)) called }
 
   if @date == date { return }
   under = age_under(date)
@@ -67,18 +67,6 @@ pub fn Picture.show(edit self, date: Years) {
   @draw_on(@paint, i32(date))
   @date = date
 }
-
-// What the eye finds on the rock, from a texel of each painting. Its alpha is the share that's
-// hidden. The older painting only shows where the newer leaves room, so it spoils no figure.
-pub fn pigment_of(paint: Rgba, underpaint: Rgba, sight: Sight) -> Rgba {
-  // The older one loses its thinnest washes, which would blur its shapes.
-  older = coat_of(underpaint * smoothstep(0.1, 0.7, underpaint.a))
-  newer = coat_of(paint)
-  newer * sight.boldness + older * ((1 - newer.a) * sight.boldness_under)
-}
-
-// Thin paint hides more of the rock than its alpha says, which keeps its color rich.
-fn coat_of(paint: Rgba) -> Rgba { paint.rgb().with_alpha(1 - max(1 - paint.a, 0).pow(1.6)) }
 
 const layering = PipelineOptions {
   blend: :premultiplied,

@@ -1,10 +1,12 @@
-import shading { vec2 }
+import shading { Rgba, vec2 }
 import ./ages { Age }
 import ./first_painter
 import ./herds
 import ./luck { Luck }
 import ./paintings
 import ./river
+import ./scene
+import ./sight
 import ./spans { Span }
 import ./wall { Brush, offset_in }
 
@@ -118,7 +120,7 @@ fn mean_hidden(wall: Wall, age: Age, places: [Vec2]) -> F32 {
   var sum: F32 = 0
   for at in places {
     underpaint = paint_at(wall, older_marks, older_date, at)
-    sum += pigment_of(paint_at(wall, marks, date, at), underpaint, light).a
+    sum += scene.pigment_of(paint_at(wall, marks, date, at), underpaint, light).a
   }
 
   sum / F32(places.size)

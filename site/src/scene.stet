@@ -2,7 +2,7 @@
 import browser
 import gpu
 import graphics { Frame, RenderPass, Texture }
-import shading { Camera2d, Rgb, Vec2, black, exp, gray, log2, rgb, smoothstep, vec2 }
+import shading { Camera2d, Rgb, Rgba, Vec2, black, exp, gray, log2, rgb, smoothstep, vec2 }
 import ./calm
 import ./iris { Fiber }
 import ./lamp
@@ -70,7 +70,7 @@ fn wall_color(
 ) -> Rgb {
   stone = rock.stone_at(relief, at)
   uv = rock.uv_of(at)
-  pigment = picture.pigment_of(paint.sample(uv), underpaint.sample(uv), sight)
+  pigment = pigment_of(paint.sample(uv), underpaint.sample(uv), sight)
   lamplight = stone.lamplight(at, sight)
 
   // The eye makes more of the pigments than of the stone, so they keep their colors as it darkens.
@@ -81,6 +81,18 @@ fn wall_color(
   shadow = smoothstep(-0.32, 0.04, at.length() - sight.radius).powi(2)
   (lit * (1 - shadow * 0.85)).map(film_curve)
 }
+
+// What the eye finds on the rock, from a texel of each painting. Its alpha is the share that's
+// hidden. The older painting only shows where the newer leaves room, so it spoils no figure.
+pub fn pigment_of(paint: Rgba, underpaint: Rgba, sight: Sight) -> Rgba {
+  // The older one loses its thinnest washes, which would blur its shapes.
+  older = coat_of(underpaint * smoothstep(0.1, 0.7, underpaint.a))
+  newer = coat_of(paint)
+  newer * sight.boldness + older * ((1 - newer.a) * sight.boldness_under)
+}
+
+// Thin paint hides more of the rock than its alpha says, which keeps its color rich.
+fn coat_of(paint: Rgba) -> Rgba { paint.rgb().with_alpha(1 - max(1 - paint.a, 0).pow(1.6)) }
 
 // Blurred copies of the glare make a halo, which is the same size however fine the texture is.
 fn glow_at(glare: Texture, at: Vec2) -> Rgb {

@@ -45,8 +45,8 @@ pub fn Valley.ridge(self) -> List<Vec2> {
   })
 }
 
-// The middle of the river's bed, from under the peak, where `along` is 0.0, to the bottom of
-// the wall. Its bends creep downstream over the centuries, as real ones do.
+// The middle of the river's bed, from under the peak, where `along` is 0.0, to the bottom of the
+// wall. Its bends creep downstream over the centuries, as real ones do.
 pub fn Valley.river(self, along: F32, years: F32) -> Vec2 {
   bend = sin(sqrt(along + 0.03) * 15 + years / 1500 + @terrain)
   swing =
