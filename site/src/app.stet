@@ -79,11 +79,13 @@ task keep_screen_awake {
   }
 }
 
+// The pupil may have stopped widening while the tab was hidden, so the visit catches up at once.
 task watch_tab {
-  document.on_visibilitychange(_ => {
-    @visit.catch_up(now())
+  loop {
+    await Window.wait_for(["visibilitychange"])
     @is_visible = Window.is_visible()
-  })
+    if @is_visible { @visit.catch_up(now()) }
+  }
 }
 
 // Each number in an address such as /?valley=7 is another valley.
