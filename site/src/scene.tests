@@ -433,12 +433,14 @@ test "the flame, dust and fibers keep still just while reduced motion is asked f
 test "with reduced motion, nothing flashes at the eye's own pace, or as the lamp is waved about" {
   set_time_limit(30m)
   tab = enter_calm_cave()
+  tab.point_at(css("canvas"), 96.0, 110.0)
+  linger(tab, 2s)
   tab.set_frame_rate(20)
   var levels = List<Int>()
   for frame in 0..=20 {
     tab.point_at(css("canvas"), if frame / 2 % 2 == 0 { 70.0 } else { 122.0 }, 110.0)
     wait(50ms)
-    levels += levels_at(tab, [vec2(0, 0.2)])
+    levels += levels_at(tab, [vec2(0.11, 0.185)])  // The edge of the lamp's bowl.
   }
 
   expect count_flashes(levels) <= 3
