@@ -3,7 +3,12 @@
 A cave wall, seen through the pupil of an eye. Put out the lamp and wait. Over half an hour the pupil widens, the newer paintings dissolve into glare, and older ones of the same valley surface: goats and smoke, a forest of deer, horses in the grass, bison at the edge of the ice, and mammoths on it. Under them all, the first painter left the line of the peak, the stars that wheel around it, and two hands.
 
 - **Tap the wall,** or press the button, to put out the lamp or light it. Lighting it brings the years rushing back. A tap is one finger on its own, or a click that stays put.
-- **The dark remembers** how far you got. Put the lamp out again, and you're back there within a minute. Anything older has to be waited for. Time counts the same whether the tab is watched, hidden or drawn slowly, or the device is asleep. Setting the device's clock forward looks just like a sleep, so that counts too. A reload starts the wait afresh.
+- **The dark remembers** how far you got. Put the lamp out again, and you're back there within a minute. Anything older has to be waited for. Time counts the same whether the tab is watched, hidden or drawn slowly, or the device is asleep. Setting the device's clock forward looks just like a sleep, so that counts too.
+- **Each valley remembers.** This browser keeps the widest that your pupil has been in each valley. A reload or a closed tab loses five seconds at most, and time while the page is closed, or in another valley, counts for nothing. You always arrive by lamplight, with the pupil at its narrowest.
+- **"Valleys"** is offered at rest, which is with the lamp lit and the pupil at its narrowest. It lists the current valley and every remembered one, in order of number. "A new valley" goes to the next higher number that isn't remembered, and after 4294967295 comes 0. The address follows, and Back and Forward work, even in the dark. "Forget valley 7" asks first, and then gives you the current valley's half hour again.
+- **Tabs don't fight.** Of two waits in one valley the deeper is kept, and they never add up. A tab at rest takes up within five seconds what another has reached or forgotten. Any other tab goes on with its own wait, and keeps that again if it goes deeper.
+- **If the browser won't keep a wait,** it lasts until the page closes, and the list says so. Whatever is kept but unreadable or impossible counts as never visited.
+- **Each valley is its own place,** with its own peak, its own arrangement of the herd and its own site for the village. By lamplight each shows its summit, river, smoke and at least two whole goats. No animal stands on a hut.
 - **Move the pointer,** or drag a finger, to carry the lamp across the rock. In the dark, calcite glitters where you point.
 - **Stay here** holds the picture still, and the list of ages takes you back to any that you've seen. It stops at the age's height, where every mark is whole.
 - **The screen is kept awake** while the tab is visible and the pupil is widening, if the browser is willing.
@@ -19,6 +24,11 @@ It's written in Stet, and needs a browser that has WebGPU.
     stet test     # runs the tests, some of them in Chromium. Add --scripts for test/legibility.sh
     slow/legibility.py    # checks the words' contrast in more windows, which takes over a minute
     slow/flashes.py       # films both rushes with reduced motion, which takes about half an hour
+
+Three rules must always hold:
+- No valley shows a date that you haven't waited for in that valley, whatever you reload, open twice or switch between.
+- A kept wait never shrinks unless you forget it.
+- In a valley, the same pupil width always reveals the same picture, on every visit.
 
 ## How it works
 No paint ever moves. A seed puts about 80,000 marks on the wall, once, and each has a span of years in which it shows. The pupil's width gives a date, and the date picks the marks. Whatever seems to wander, graze or fly was painted many times over.
