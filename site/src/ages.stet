@@ -34,9 +34,10 @@ pub fn years_at(width: Width) -> Years {
   oldest
 }
 
+// The goats' age ends early, as their smoke goes.
 pub table age_at(years: Years) -> Age {
-  0..=5999        => :goats
-  6000..=11_999   => :deer
+  0..=5099        => :goats
+  5100..=11_999   => :deer
   12_000..=17_999 => :horses
   18_000..=23_999 => :bison
   24_000..=31_999 => :mammoths

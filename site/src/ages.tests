@@ -10,3 +10,8 @@ test "half an hour in the dark passes through every age" {
 }
 
 expect years_at(10_000) == 2700
+
+test "the deer forest begins at 5,100 years" {
+  expect years_at(84_000) == 5021 and age_at(5099) == :goats
+  expect years_at(87_000) == 5115 and age_at(5100) == :deer
+}

@@ -38,7 +38,7 @@ test "each press counts from its own moment, though no frame is drawn between th
 test "an age is seen from the millisecond that it's named, and the lamp doesn't undo that" {
   var visit = Visit(0)
   visit.press(:toggle_lamp, 0)
-  for seen, named_at in [115_000, 375_000, 735_000, 1_125_000, 1_586_667] {
+  for seen, named_at in [86_500, 375_000, 735_000, 1_125_000, 1_586_667] {
     visit.catch_up(named_at - 1)
     expect visit.count_seen() == seen + 1
     visit.catch_up(named_at)
