@@ -45,3 +45,22 @@ test "the wall is never bare, and something changes in every two centuries" {
     expect showing.size > 200 and showing != wall.showing(i32(years + 200))
   }
 }
+
+// It changes with any bit of any corner, and with any mark's brush.
+fn fingerprint(wall: Wall) -> u32 {
+  var words = wall.corners.flat_map(corner => [corner.at.x.bits(), corner.at.y.bits()])
+  for mark in wall.marks {
+    (brush, surfaces, dissolves) = (mark.brush, mark.brush.span.surfaces, mark.brush.span.dissolves)
+    words += [mark.end, u32(Int(brush.pigment))]
+    words += [brush.opacity, brush.softness, brush.thinning].map(number => number.bits())
+    words += [surfaces.from, surfaces.to, dissolves.from, dissolves.to].map(date => u32.wrap(date))
+  }
+
+  var sum: u32 = 0
+  for word in words { sum = (sum ^ word) *% 16_777_619 +% (sum >> 15) }
+  sum
+}
+
+test "valley 1 has the very marks that it had before the valleys differed" {
+  expect fingerprint(paint(1)) == 3_528_927_047
+}
