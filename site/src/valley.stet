@@ -2,6 +2,7 @@
 import shading { Vec2, abs, mix, noise, sin, smoothstep, sqrt, vec2 }
 import ./curves
 import ./luck { Luck }
+import ./outline
 
 // Where the valley's floor meets the hills.
 pub const horizon: F32 = -0.1
@@ -9,22 +10,18 @@ pub const horizon: F32 = -0.1
 const source_y = horizon - 0.05
 const mouth_y: F32 = 1.15
 
-// The peak's height at even steps across it. It has a long shoulder, a horn, a notch and a lesser
-// horn, so that it's easy to know again.
-const profile: [F32; _] = [
-  0, 0.1, 0.22, 0.38, 0.43, 0.47, 0.66, 0.86, 1, 0.66, 0.6, 0.78, 0.52, 0.33, 0.22, 0.1, 0,
-]
-
 const peak_reach: F32 = 0.48
 
-// `facing` is 1.0 if the lesser horn is on the right, and -1.0 if it's on the left.
-pub data Valley { summit: Vec2, facing: F32, terrain: F32 }
+// `profile` is the peak's outline. It runs from left to right if `facing` is 1.0, and the other way
+// if that's -1.0.
+pub data Valley { summit: Vec2, facing: F32, terrain: F32, profile: List<F32> }
 
 pub fn Valley.new(seed: u32) -> Valley {
   var luck = Luck(seed)
   summit = vec2(0, -0.54) + luck.within(1) * vec2(0.12, 0.02)
   facing: F32 = if luck.chance(0.5) { 1 } else { -1 }
-  Valley { summit, facing, terrain: luck.between(0, 200) }
+  terrain = luck.between(0, 200)
+  Valley { summit, facing, terrain, profile: outline.heights(seed, edit luck) }
 }
 
 pub fn Valley.skyline(self, x: F32) -> F32 {
@@ -34,7 +31,7 @@ pub fn Valley.skyline(self, x: F32) -> F32 {
     - abs(sin(x * 7 + noise(vec2(x * 3, @terrain)) * 4)) * 0.09
     - smoothstep(0.5, 1.1, abs(x)) * 0.1
   foot = mix(horizon - 0.07, hills, smoothstep(0.6, 1, abs(across)))
-  mix(foot, @summit.y, curves.value_on(profile, across / 2 + 0.5))
+  mix(foot, @summit.y, curves.value_on(@profile, across / 2 + 0.5))
 }
 
 // Points along the skyline from one side of the wall to the other. The middle one is the summit.
