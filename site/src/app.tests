@@ -4,8 +4,8 @@ import test_tabs { BoundingBox, BrowserTab, TestColor, css, open_blank_tab, open
 import ./ages { Age }
 import ./clocks { BrowserClocks, Clocks }
 import ./first_painter
+import ./haunts { Haunt, first_herd }
 import ./helpers { brightness, color_at, enter_cave, linger }
-import ./herds { Haunt }
 import ./pupil
 import ./sight
 import ./sky
@@ -106,16 +106,16 @@ test "goats turn into deer, horses, bison and mammoths" {
   tab = enter_cave()
   tab.click("Put out the lamp")
   linger(tab, 20s)
-  goats = herds.haunts.filter(haunt => haunt.newest < 3000)
+  goats = first_herd.filter(haunt => haunt.newest < 3000)
   expect count_coats(tab, goats, is_brown) == 6
   linger(tab, 190s)
-  expect count_coats(tab, herds.haunts, is_red) >= 7
+  expect count_coats(tab, first_herd, is_red) >= 7
   linger(tab, 330s)
-  expect count_coats(tab, herds.haunts, is_yellow) >= 7
+  expect count_coats(tab, first_herd, is_yellow) >= 7
   linger(tab, 390s)
-  expect count_coats(tab, herds.haunts, is_faded_red) >= 7
+  expect count_coats(tab, first_herd, is_faded_red) >= 7
   linger(tab, 390s)
-  expect count_coats(tab, herds.haunts, is_faded_brown) >= 7
+  expect count_coats(tab, first_herd, is_faded_brown) >= 7
 }
 
 // How many of 48 points, spread over a rectangle, have a kind of color.

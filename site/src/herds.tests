@@ -6,7 +6,7 @@ test "at the height of an age, every animal is of that age's kind" (temper: u8) 
   kinds = [anatomy.goat, anatomy.deer, anatomy.horse, anatomy.bison, anatomy.mammoth]
   for k, kind in kinds {
     years = ages.Age.all[k].years
-    expect animal_at(haunts[0], F32(temper), Span(years, years, 0)).body == kind
+    expect animal_at(haunts.first_herd[0], F32(temper), Span(years, years, 0)).body == kind
   }
 }
 
@@ -31,22 +31,38 @@ pub fn coats_by_haunt(wall: Wall) -> List<List<Mark>> {
 }
 
 test "on the real wall, no animal blinks out, and each is alone for three quarters of the time" {
-  lines = coats_by_haunt(paintings.paint(u32(each(1, 2))))
-  expect lines.size == haunts.size
+  seed = u32(each(1, 2))
+  (lines, herd) = (coats_by_haunt(paintings.paint(seed)), haunts.herd_of(seed))
+  expect lines.size == herd.size
   for k, coats in lines {
-    expect broken_dates(coats, haunts[k].newest, 29_800) == []
+    expect broken_dates(coats, herd[k].newest, 29_800) == []
     dates = List.filled_by(2240, step => 7000 + step * 10)
     expect dates.count(date => count_showing(coats, date) == 1) * 4 >= dates.size * 3
   }
 }
 
 test "at an age's height, each of its animals is one whole painting" {
-  lines = coats_by_haunt(paintings.paint(u32(each(1, 2, 7, 10))))
+  seed = u32(each(1, 2, 7, 10))
+  (lines, herd) = (coats_by_haunt(paintings.paint(seed)), haunts.herd_of(seed))
   for age in ages.Age.all[..5] {
     for k, coats in lines {
       strengths =
         coats.map(coat => Int(coat.brush.span.strength(i32(age.years)))).filter(part => part > 0)
-      expect strengths == if haunts[k].newest <= age.years { [1000] } else { [] }
+      expect strengths == if herd[k].newest <= age.years { [1000] } else { [] }
+    }
+  }
+}
+
+// The huts have gone by 5,250 years ago, so the last painting that can meet one begins at 5,380.
+test "in any pose, an animal keeps to the room that it's given while the village stands" {
+  set_time_limit(2m)
+  (scale, horns) = (F32(each(0.0013, 0.004)), F32(each(0.0, 1.15)))
+  haunt = Haunt { feet: vec2(0.3, 0.2), scale, horns, newest: 2100 }
+  for step in 0..400 {
+    for newest in [2100, 2250, 2400, 3500, 4500, 5380] {
+      var wall = Wall(), luck = Luck(1)
+      animal_at(haunt, F32(step) / 4, Span(newest, newest + 430, 130)).paint(edit wall, edit luck)
+      expect haunts.has_kept_to(wall, haunt, newest <= ages.newest)
     }
   }
 }

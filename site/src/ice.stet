@@ -10,7 +10,7 @@ const oldest = 31_800
 const lanes = 9
 
 // The glacier as one generation painted it.
-data Glacier { valley: Valley, span: Span }
+data Glacier { valley: read Valley, span: Span }
 
 pub fn paint_glacier(edit wall: Wall, valley: Valley, edit luck: Luck) {
   for span in spans.succession(newest, oldest, 450, 250) {

@@ -1,5 +1,6 @@
 // Paints the whole wall, once, from a seed. Later marks cover earlier ones.
 import ./first_painter
+import ./haunts
 import ./herds
 import ./ice
 import ./luck { Luck }
@@ -8,12 +9,14 @@ import ./plants
 import ./river
 import ./sky
 import ./valley { Valley }
-import ./village
+import ./village { Village }
 import ./wall { Wall }
 
 pub fn paint(seed: u32) -> Wall {
   var wall = Wall(), luck = Luck(seed)
   valley = Valley(seed)
+  village = Village()
+  herd = haunts.find(valley, village, seed)
   first_painter.paint(edit wall, valley, seed)
   sky.paint(edit wall, seed)
   plants.paint_ground(edit wall, edit luck)
@@ -22,9 +25,9 @@ pub fn paint(seed: u32) -> Wall {
   ice.paint_drifts(edit wall, edit luck)
   river.paint(edit wall, valley, edit luck)
   ice.paint_glacier(edit wall, valley, edit luck)
-  plants.paint_forest(edit wall, valley, edit luck)
+  plants.paint_forest(edit wall, valley, village, herd, edit luck)
   village.paint(edit wall, seed)
-  herds.paint(edit wall, seed)
+  herds.paint(edit wall, herd, seed)
   ice.paint_snowfall(edit wall, edit luck)
   wall
 }

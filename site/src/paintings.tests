@@ -1,6 +1,9 @@
-import shading { Vec2 }
+import shading { Vec2, vec2 }
 import ./ages { Age }
-import ./wall { Mark }
+import ./patch { Patch }
+import ./sight
+import ./visit { Visit }
+import ./wall { Mark, lies_on }
 
 fn passes_near(wall: Wall, mark: Mark, at: Vec2, reach: F32) -> Bool {
   wall.corners[mark.first..mark.end].any(corner => (corner.at - at).length() < reach)
@@ -63,4 +66,86 @@ fn fingerprint(wall: Wall) -> u32 {
 
 test "valley 1 has the very marks that it had before the valleys differed" {
   expect fingerprint(paint(1)) == 3_528_927_047
+}
+
+// The marks of each of a valley's animals that's painted at a date. A painting of one is a run of
+// marks that have the same span.
+fn animals_at(herd: Wall, date: Int) -> List<List<Mark>> {
+  var animals = List<List<Mark>>(), last: Mark? = none
+  for mark in herd.showing(i32(date)) {
+    if last?.end != mark.first { animals.push([]) }
+    animals[animals.size - 1].push(mark)
+    last = mark
+  }
+
+  animals
+}
+
+// The least patch that holds these marks.
+fn extent_of(wall: Wall, marks: [Mark]) -> Patch {
+  var top_left = vec2(9, 9), bottom_right = vec2(-9, -9)
+  for mark in marks {
+    for corner in wall.corners[mark.first..mark.end] {
+      (top_left, bottom_right) = (top_left.min(corner.at), bottom_right.max(corner.at))
+    }
+  }
+
+  Patch { top_left, bottom_right }
+}
+
+// The herd and the village, each on a wall of its own. Nothing that's painted later shows with
+// them.
+fn herd_and_village(seed: u32) -> (Wall, Wall) {
+  var herd = Wall(), homes = Wall()
+  herds.paint(edit herd, haunts.herd_of(seed), seed)
+  Village().paint(edit homes, seed)
+  (herd, homes)
+}
+
+// Whether the iris's fringe or the lamp leaves this place in view as a visit begins.
+fn is_in_view(at: Vec2) -> Bool {
+  from_wick = at - Visit(0).lamp_at
+  is_behind_bowl = (from_wick.x - 0.012).abs() < 0.12 and from_wick.y > -0.02
+  is_behind_flame = from_wick.x.abs() < 0.05 and from_wick.y > -0.19
+  at.length() < sight.radius_at(0) - 0.03 and not is_behind_bowl and not is_behind_flame
+}
+
+fn count_whole_goats(herd: Wall) -> Int {
+  goats = animals_at(herd, 2400)
+  extents = goats.map(goat => extent_of(herd, goat))
+  goats.count(goat => {
+    extents.count(other => other.overlaps(extent_of(herd, goat))) == 1
+      and goat.all(mark => mark.brush.span.strength(2400) == 1000)
+      and goat.all(mark => herd.corners[mark.first..mark.end].all(corner => is_in_view(corner.at)))
+  })
+}
+
+// The dates at which some part of an animal lies on a hut.
+fn dates_on_huts(herd: Wall, homes: Wall) -> List<Int> {
+  // Each hut is 15 marks, and they're painted first.
+  huts = homes.marks[..45].chunks(15)
+  List.filled_by(300, k => 2400 + k * 10).filter(date => {
+    marks = herd.showing(i32(date))
+    huts.filter(hut => hut[0].brush.span.strength(i32(date)) > 0).any(hut => {
+      extent = extent_of(homes, hut)
+      marks
+        .filter(mark => extent_of(herd, [mark]).overlaps(extent))
+        .flat_map(mark => herd.corners[mark.first..mark.end].map(corner => corner.at))
+        .any(at => hut.any(part => lies_on(homes, part, at)))
+    })
+  })
+}
+
+fn check_first_sight(seed: u32) {
+  (herd, homes) = herd_and_village(seed)
+  expect count_whole_goats(herd) >= 2
+  expect dates_on_huts(herd, homes) == []
+}
+
+test "the first valleys and the last have two whole goats by lamplight, and no animal on a hut" {
+  check_first_sight(u32(each(0, 1, 2, 3, 4, 5, 6, 7, 8, 10, 744, 4_294_967_295)))
+}
+
+test "any valley has two whole goats by lamplight, and no animal on a hut" (seed: u32) {
+  check_first_sight(seed)
 }

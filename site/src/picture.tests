@@ -1,6 +1,7 @@
 import shading { Rgba, vec2 }
 import ./ages { Age }
 import ./first_painter
+import ./haunts
 import ./herds
 import ./luck { Luck }
 import ./paintings
@@ -130,7 +131,7 @@ test "in valley after valley, each finished painting hides a tenth less under it
   set_time_limit(5m)
   seed = u32(each(1..=12))
   var herd = Wall()
-  herds.paint(edit herd, seed)
+  herds.paint(edit herd, haunts.herd_of(seed), seed)
   wall = paintings.paint(seed)
   shares = Age.all.map(age => mean_hidden(wall, age, figure_places(herd, age)))
   for k in 1..shares.size { expect shares[k] <= shares[k - 1] * 0.9 }

@@ -1,17 +1,23 @@
 // What grows in the valley. Each plant has its own span, so the forest thickens tree by tree as the
 // eye looks back, and then thins into grassland, which withers before the ice.
 import shading { Vec2, direction, mix, noise, sin, vec2 }
-import ./herds
+import ./haunts { Haunt }
 import ./luck { Luck }
 import ./spans { Span }
 import ./valley { Valley, horizon }
-import ./village
+import ./village { Village }
 import ./wall { Brush, Pigment, Wall }
 
 data Tree { foot: Vec2, height: F32, is_pine: Bool, span: Span }
 
-pub fn paint_forest(edit wall: Wall, valley: Valley, edit luck: Luck) {
-  for tree in plant_forest(valley, edit luck) {
+pub fn paint_forest(
+  edit wall: Wall,
+  valley: Valley,
+  village: Village,
+  herd: [Haunt],
+  edit luck: Luck,
+) {
+  for tree in plant_forest(valley, village, herd, edit luck) {
     if tree.is_pine {
       paint_pine(edit wall, tree, edit luck)
     } else {
@@ -21,7 +27,7 @@ pub fn paint_forest(edit wall: Wall, valley: Valley, edit luck: Luck) {
 }
 
 // The trees come sorted from the farthest to the nearest.
-fn plant_forest(valley: Valley, edit luck: Luck) -> List<Tree> {
+fn plant_forest(valley: Valley, village: Village, herd: [Haunt], edit luck: Luck) -> List<Tree> {
   var trees = List<Tree>()
   for _ in 0..1500 {
     foot = vec2(luck.between(-1, 1), luck.between(horizon - 0.05, 0.98))
@@ -31,7 +37,7 @@ fn plant_forest(valley: Valley, edit luck: Luck) -> List<Tree> {
     if is_crowded
         or is_in_river(valley, foot)
         or is_in_river(valley, crown)
-        or hides_an_animal(crown) {
+        or hides_an_animal(herd, crown) {
       continue
     }
 
@@ -51,8 +57,8 @@ fn is_in_river(valley: Valley, at: Vec2) -> Bool {
   [5000, 7000, 9000, 11_000].any(years => valley.distance_to_river(at, F32(years)) < 0.035)
 }
 
-fn hides_an_animal(crown: Vec2) -> Bool {
-  herds.haunts.any(
+fn hides_an_animal(herd: [Haunt], crown: Vec2) -> Bool {
+  herd.any(
     haunt => (crown - haunt.feet + vec2(0, haunt.scale * 68)).length() < haunt.scale * 68 + 0.015
   )
 }

@@ -2,20 +2,52 @@
 import shading { Vec2, sin, vec2 }
 import ./ages
 import ./luck { Luck }
+import ./patch { Patch }
 import ./spans { Span }
 import ./wall { Brush, Wall }
 
-pub const hearth = vec2(-0.4, 0.02)
+// The village's fire is lit this many years ago, and its first hut is as old.
+const founded = 5000
 
-pub fn paint(edit wall: Wall, seed: u32) {
+data Hut { door: Vec2, height: F32 }
+
+// The huts run from the one that stands the longest to the one that stands the least long.
+pub type Village { pub readonly hearth: Vec2, huts: [Hut; 3], herder: Vec2 }
+
+pub fn Village.new() -> Village {
+  Village {
+    hearth: vec2(-0.4, 0.02),
+    huts: [
+      Hut { door: vec2(-0.54, 0), height: 0.14 },
+      Hut { door: vec2(-0.28, -0.04), height: 0.11 },
+      Hut { door: vec2(-0.69, 0.1), height: 0.16 },
+    ],
+    herder: vec2(-0.2, 0.14),
+  }
+}
+
+fn Hut.room(self) -> Patch {
+  Patch.above(@door, @height * 0.57, @height).grown_by(vec2(0.01, 0.01))
+}
+
+fn Village.herders_room(self) -> Patch { Patch.above(@herder + vec2(0.02, 0), 0.055, 0.165) }
+
+// Whether something there would cover a hut, the herder, the fire or the thick of its smoke.
+pub fn Village.is_in_the_way_of(self, patch: Patch) -> Bool {
+  @huts.any(hut => hut.room().overlaps(patch))
+    or @herders_room().overlaps(patch)
+    or Patch.above(@hearth, 0.06, 0.5).overlaps(patch)
+}
+
+pub fn Village.paint(self, edit wall: Wall, seed: u32) {
   var luck = Luck(seed)
-  paint_hut(edit wall, vec2(-0.54, 0), 0.14, Span(2400, 5000, 250))
-  paint_hut(edit wall, vec2(-0.28, -0.04), 0.11, Span(2600, 4600, 250))
-  paint_hut(edit wall, vec2(-0.69, 0.1), 0.16, Span(2850, 4200, 250))
-  paint_herder(edit wall, vec2(-0.2, 0.14), Span(2700, 4400, 250))
-  for span in spans.succession(ages.newest, 5000, 45, 40) {
-    paint_smoke(edit wall, span)
-    paint_fire(edit wall, span, edit luck)
+  paint_hut(edit wall, @huts[0].door, @huts[0].height, Span(2400, founded, 250))
+  paint_hut(edit wall, @huts[1].door, @huts[1].height, Span(2600, 4600, 250))
+  paint_hut(edit wall, @huts[2].door, @huts[2].height, Span(2850, 4200, 250))
+  paint_herder(edit wall, @herder, Span(2700, 4400, 250))
+  for span in spans.succession(ages.newest, founded, 45, 40) {
+    paint_smoke(edit wall, @hearth, span)
+    paint_fire(edit wall, @hearth, span, edit luck)
   }
 }
 
@@ -58,7 +90,7 @@ fn paint_herder(edit wall: Wall, feet: Vec2, span: Span) {
 }
 
 // Each painting has the coils a little lower, so in the dark the smoke sinks back into its fire.
-fn paint_smoke(edit wall: Wall, span: Span) {
+fn paint_smoke(edit wall: Wall, hearth: Vec2, span: Span) {
   for strand in 0..3 {
     coil = List.filled_by(14, k => {
       up = F32(k) / 13
@@ -71,7 +103,7 @@ fn paint_smoke(edit wall: Wall, span: Span) {
   }
 }
 
-fn paint_fire(edit wall: Wall, span: Span, edit luck: Luck) {
+fn paint_fire(edit wall: Wall, hearth: Vec2, span: Span, edit luck: Luck) {
   for k in -2..=2 {
     root = hearth + vec2(F32(k) * 0.009, 0)
     tip = root + vec2(0, F32(k * k) * 0.007 - 0.065) + luck.within(0.01)

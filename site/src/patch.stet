@@ -1,0 +1,31 @@
+// A rectangle of the wall, for keeping one figure clear of another.
+import shading { Vec2, vec2 }
+
+pub data Patch { top_left: Vec2, bottom_right: Vec2 }
+
+// The room that a figure takes, if it stands at `foot` and reaches this far to each side and up.
+pub fn Patch.above(foot: Vec2, reach: F32, height: F32) -> Patch {
+  Patch { top_left: foot - vec2(reach, height), bottom_right: foot + vec2(reach, 0) }
+}
+
+pub fn Patch.grown_by(self, margin: Vec2) -> Patch {
+  Patch { top_left: @top_left - margin, bottom_right: @bottom_right + margin }
+}
+
+pub fn Patch.overlaps(self, other: Patch) -> Bool {
+  @top_left.x < other.bottom_right.x
+    and other.top_left.x < @bottom_right.x
+    and @top_left.y < other.bottom_right.y
+    and other.top_left.y < @bottom_right.y
+}
+
+// The lamp on its ledge, with its flame.
+const lamp = Patch { top_left: vec2(0.08, 0.31), bottom_right: vec2(0.34, 0.6) }
+
+// Whether all of it shows as a visit begins, inside the iris's fringe and clear of the lamp.
+pub fn Patch.is_lamplit(self) -> Bool { @is_within(0.64) and not @overlaps(lamp) }
+
+// Whether all of it is this near the middle of the opening.
+pub fn Patch.is_within(self, radius: F32) -> Bool {
+  @top_left.abs().max(@bottom_right.abs()).length() < radius
+}
