@@ -33,10 +33,15 @@ pub const first_herd: List<Haunt> = [
 // A valley's haunts, from the farthest to the nearest.
 pub fn find(valley: Valley, village: Village, seed: u32) -> List<Haunt> {
   if seed == 1 { return first_herd }
-  var luck = Luck(seed)
+  var luck = Luck(seed), growth: F32 = 1
   pasture = Pasture { valley, village, count: 6 + Int(seed) * 3 % 5 }
   loop {
-    if pasture.gather(edit luck) is some(herd) { return herd.sorted_by(haunt => haunt.feet.y) }
+    if pasture.gather(growth, edit luck) is some(herd) {
+      return herd.sorted_by(haunt => haunt.feet.y)
+    }
+
+    // Each herd that's tried is a little smaller than the last, so that one is sure to fit.
+    growth *= 0.997
   }
 }
 
@@ -44,12 +49,12 @@ pub fn find(valley: Valley, village: Village, seed: u32) -> List<Haunt> {
 data Pasture { valley: Valley, village: Village, count: Int }
 
 // The herd keeps as near as it can to one trail. Gives none if it has left itself no room.
-fn Pasture.gather(self, edit luck: Luck) -> List<Haunt>? {
+fn Pasture.gather(self, growth: F32, edit luck: Luck) -> List<Haunt>? {
   (from, to) = (place_on_the_ground(edit luck), place_on_the_ground(edit luck))
   var herd = List<Haunt>()
   for k in 0..@count {
     // The two goats that show by lamplight choose first, and then the herd's leader.
-    size = if k == 2 { 1.4 } else { luck.between(0.72, 1.12) }
+    size = growth * (if k == 2 { 1.4 } else { luck.between(0.75, 1.15) })
     places = List.filled_by(200, _ => @propose(size, herd, edit luck)).filter(haunt => {
       (k >= 2 or haunt.newest <= ages.newest) and @has_room_for(haunt, herd)
     })
@@ -72,7 +77,10 @@ fn distance_to_trail(at: Vec2, from: Vec2, to: Vec2) -> F32 {
 fn Pasture.propose(self, size: F32, herd: [Haunt], edit luck: Luck) -> Haunt {
   feet = place_on_the_ground(edit luck)
   scale = mix(0.0019, 0.0029, feet.y) * size
-  haunt = Haunt { feet, scale, horns: saturate(size * 3 - 2.1) * 1.15, newest: before_the_village }
+
+  // The first goat has full horns, so that it's known for one at a glance.
+  horns = (if herd.is_empty() { 1 } else { saturate(size * 3 - 2) }) * 1.15
+  haunt = Haunt { feet, scale, horns, newest: before_the_village }
   if @village.is_in_the_way_of(haunt.room()) { return haunt }
 
   // A goat that the iris, the lamp or another goat would cut waits for the dark.

@@ -1,6 +1,6 @@
 import ./wall { Wall }
 
-pub fn herd_of(seed: u32) -> List<Haunt> { find(Valley(seed), Village(), seed) }
+pub fn herd_of(seed: u32) -> List<Haunt> { find(Valley(seed), Village(Valley(seed), seed), seed) }
 
 // How far an animal is, on average, from the nearest one of the other herd.
 fn mean_gap(places: [Vec2], others: [Vec2]) -> F32 {

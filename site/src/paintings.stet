@@ -15,7 +15,7 @@ import ./wall { Wall }
 pub fn paint(seed: u32) -> Wall {
   var wall = Wall(), luck = Luck(seed)
   valley = Valley(seed)
-  village = Village()
+  village = Village(valley, seed)
   herd = haunts.find(valley, village, seed)
   first_painter.paint(edit wall, valley, seed)
   sky.paint(edit wall, seed)

@@ -98,7 +98,7 @@ fn extent_of(wall: Wall, marks: [Mark]) -> Patch {
 fn herd_and_village(seed: u32) -> (Wall, Wall) {
   var herd = Wall(), homes = Wall()
   herds.paint(edit herd, haunts.herd_of(seed), seed)
-  Village().paint(edit homes, seed)
+  Village(Valley(seed), seed).paint(edit homes, seed)
   (herd, homes)
 }
 
@@ -136,16 +136,31 @@ fn dates_on_huts(herd: Wall, homes: Wall) -> List<Int> {
   })
 }
 
+// How many tenths of these places are in view, and behind no goat.
+fn tenths_in_view(places: [Vec2], herd: Wall) -> Int {
+  goats = herd.showing(2400)
+  places.count(at => is_in_view(at) and not goats.any(mark => lies_on(herd, mark, at))) * 10
+    / places.size
+}
+
 fn check_first_sight(seed: u32) {
-  (herd, homes) = herd_and_village(seed)
+  (valley, (herd, homes)) = (Valley(seed), herd_and_village(seed))
+  smoke = homes.showing(2400)
+    .filter(mark => mark.brush.opacity == 0.65)
+    .flat_map(mark => homes.corners[mark.first..mark.end].map(corner => corner.at))
+  expect tenths_in_view([valley.summit], herd) == 10
+  expect tenths_in_view(smoke, herd) >= 7
+  expect tenths_in_view(List.filled_by(20, k => valley.river(F32(k) * 0.02, 2480)), herd) >= 7
   expect count_whole_goats(herd) >= 2
   expect dates_on_huts(herd, homes) == []
 }
 
-test "the first valleys and the last have two whole goats by lamplight, and no animal on a hut" {
+test "the first valleys show a summit, river, smoke and two whole goats, and no animal on a hut" {
   check_first_sight(u32(each(0, 1, 2, 3, 4, 5, 6, 7, 8, 10, 744, 4_294_967_295)))
 }
 
-test "any valley has two whole goats by lamplight, and no animal on a hut" (seed: u32) {
+test "any valley shows a summit, river, smoke and two whole goats, and no animal on a hut" (
+  seed: u32,
+) {
   check_first_sight(seed)
 }

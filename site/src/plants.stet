@@ -41,9 +41,10 @@ fn plant_forest(valley: Valley, village: Village, herd: [Haunt], edit luck: Luck
       continue
     }
 
-    // Pines stand the cold, so they're there long before the oaks. The herders spared a few.
+    // Pines stand the cold, so they're there long before the oaks. The herders spared a few,
+    // across the river.
     is_pine = luck.chance(if foot.y < 0 { 0.85 } else { 0.25 })
-    is_spared = foot.y < horizon and foot.x > 0 and luck.chance(0.7)
+    is_spared = foot.y < horizon and foot.x * village.hearth.x < 0 and luck.chance(0.7)
     felled = if (foot - village.hearth).length() < 0.36 { 5200 } else { 3500 }
     newest = if is_spared { luck.whole(2000, 3000) } else { luck.whole(felled, 7500) }
     oldest = if is_pine { luck.whole(11_000, 14_000) } else { luck.whole(10_000, 12_000) }

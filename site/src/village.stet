@@ -4,6 +4,7 @@ import ./ages
 import ./luck { Luck }
 import ./patch { Patch }
 import ./spans { Span }
+import ./valley { Valley, horizon }
 import ./wall { Brush, Wall }
 
 // The village's fire is lit this many years ago, and its first hut is as old.
@@ -12,30 +13,80 @@ const founded = 5000
 data Hut { door: Vec2, height: F32 }
 
 // The huts run from the one that stands the longest to the one that stands the least long.
-pub type Village { pub readonly hearth: Vec2, huts: [Hut; 3], herder: Vec2 }
+pub type Village { pub readonly hearth: Vec2, huts: List<Hut>, herder: Vec2 }
 
-pub fn Village.new() -> Village {
-  Village {
-    hearth: vec2(-0.4, 0.02),
-    huts: [
-      Hut { door: vec2(-0.54, 0), height: 0.14 },
-      Hut { door: vec2(-0.28, -0.04), height: 0.11 },
-      Hut { door: vec2(-0.69, 0.1), height: 0.16 },
-    ],
-    herder: vec2(-0.2, 0.14),
+// Valley 1's village was placed by hand.
+const first_village = Village {
+  hearth: vec2(-0.4, 0.02),
+  huts: [
+    Hut { door: vec2(-0.54, 0), height: 0.14 },
+    Hut { door: vec2(-0.28, -0.04), height: 0.11 },
+    Hut { door: vec2(-0.69, 0.1), height: 0.16 },
+  ],
+  herder: vec2(-0.2, 0.14),
+}
+
+// The valleys take these in turn: down the left bank, under the left hills, and the same on the
+// right.
+const sites = [vec2(-0.42, 0.3), vec2(-0.38, 0.04), vec2(0.44, 0.28), vec2(0.4, 0.02)]
+
+pub fn Village.new(valley: Valley, seed: u32) -> Village {
+  if seed == 1 { return first_village }
+  var luck = Luck(seed), tries = 0
+  loop {
+    // If the river leaves no room at one site, the village moves on to the next.
+    site = sites[(seed + tries / 200) % sites.size]
+    if settle(valley, site, edit luck) is some(village) { return village }
+    tries += 1
   }
+}
+
+// The fire and the first hut show by lamplight. Gives none if there's no room for something.
+fn settle(valley: Valley, site: Vec2, edit luck: Luck) -> Village? {
+  hearth = site + luck.within(0.09)
+  fire = Patch.above(hearth, 0.04, 0.2)
+  if not (fire.is_lamplit() and is_free(fire, [], valley)) { return none }
+  var taken: List<Patch> = [fire], huts = List<Hut>()
+  for k in 0..3 {
+    size = luck.between(0.11, 0.15)
+    hut = try places_around(hearth, edit luck)
+      .map(door => Hut { door, height: size + door.y * 0.08 })
+      .first_where(hut => (k > 0 or hut.room().is_lamplit()) and is_free(hut.room(), taken, valley))
+    taken.push(hut.room())
+    huts.push(hut)
+  }
+
+  herder = try places_around(hearth, edit luck)
+    .first_where(feet => is_free(herders_room(feet), taken, valley))
+  Village { hearth, huts, herder }
+}
+
+fn places_around(hearth: Vec2, edit luck: Luck) -> List<Vec2> {
+  List.filled_by(60, _ => hearth + luck.within(0.3) * vec2(1, 0.7))
+}
+
+// Whether it's on the valley's floor, shows at the goats' height, and is never in the river.
+fn is_free(room: Patch, taken: [Patch], valley: Valley) -> Bool {
+  reach = (room.bottom_right.x - room.top_left.x) / 2
+  foot = room.bottom_right - vec2(reach, 0)
+  foot.y > horizon + 0.06
+    and room.is_within(0.8)
+    and not taken.any(other => other.overlaps(room))
+    and [2400, 3000, 3600, 4200, 4800, 5400].all(years => {
+      [foot, foot - vec2(0, 0.1)].all(at => valley.distance_to_river(at, F32(years)) > reach + 0.03)
+    })
 }
 
 fn Hut.room(self) -> Patch {
   Patch.above(@door, @height * 0.57, @height).grown_by(vec2(0.01, 0.01))
 }
 
-fn Village.herders_room(self) -> Patch { Patch.above(@herder + vec2(0.02, 0), 0.055, 0.165) }
+fn herders_room(feet: Vec2) -> Patch { Patch.above(feet + vec2(0.02, 0), 0.055, 0.165) }
 
 // Whether something there would cover a hut, the herder, the fire or the thick of its smoke.
 pub fn Village.is_in_the_way_of(self, patch: Patch) -> Bool {
   @huts.any(hut => hut.room().overlaps(patch))
-    or @herders_room().overlaps(patch)
+    or herders_room(@herder).overlaps(patch)
     or Patch.above(@hearth, 0.06, 0.5).overlaps(patch)
 }
 
