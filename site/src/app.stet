@@ -6,7 +6,9 @@ import shading { Vec2, vec2 }
 import ./ages { Age }
 import ./captions { caption_for }
 import ./clocks { BrowserClocks, Clocks }
+import ./memory { Memory }
 import ./scene { Scene }
+import ./shelf { Wait }
 import ./stopwatch { Stopwatch }
 import ./visit { Press, Time, Visit }
 import ./wake_lock { BrowserWakeLocks, WakeLocks }
@@ -21,6 +23,7 @@ var screen: HTMLCanvasElement? = none
 var gpu_state = GpuState.seeking
 var stopwatch = Stopwatch(Clocks.read())
 var visit = Visit(0)
+var memory = Memory()
 var pressed_at: Vec2? = none
 var is_visible = Window.is_visible()
 live needs_screen = @is_visible and @visit.is_widening()
@@ -31,7 +34,26 @@ fn now() -> Time {
   @stopwatch.time
 }
 
-fn press(pressed: Press) { @visit.press(pressed, now()) }
+// Brings the visit up to now, keeps its wait, and takes in what other tabs have kept.
+fn sync() {
+  @visit.catch_up(now())
+  @memory.refresh(shelf.waits())
+  @visit.confer(edit @memory)
+  if @memory.unkept.is_empty() { return }
+  for valley, width in @memory.unkept { shelf.keep(Wait { valley, width }) }
+  @memory.refresh(shelf.waits())
+}
+
+fn press(pressed: Press) {
+  sync()
+  @visit.press(pressed, @visit.time)
+}
+
+fn arrive_in(valley: u32) {
+  sync()
+  @visit = Visit(@visit.time, valley: valley)
+  @visit.confer(edit @memory)
+}
 
 fn place_of(event: PointerEvent) -> Vec2 {
   unit = max(min(event.width, event.height), 1.0) / 2.0
@@ -79,17 +101,40 @@ task keep_screen_awake {
   }
 }
 
-// The pupil may have stopped widening while the tab was hidden, so the visit catches up at once.
+// A tab may be ended without warning, so its wait is kept as it goes.
+task keep_wait {
+  loop {
+    await sleep(2s)
+    sync()
+  }
+}
+
+// A hidden tab's timers may stop, so it syncs as it's hidden, and again at once when it's shown.
 task watch_tab {
   loop {
     await Window.wait_for(["visibilitychange"])
     @is_visible = Window.is_visible()
-    if @is_visible { @visit.catch_up(now()) }
+    sync()
+  }
+}
+
+// The browser may bring a closed page back just as it was. It's left by lamplight, so that the time
+// between counts for nothing.
+task watch_closing {
+  loop {
+    await Window.wait_for(["pagehide"])
+    arrive_in(@visit.valley)
   }
 }
 
 // Each number in an address such as /?valley=7 is another valley.
 view Page(valley: u32 = 1) at "/" {
+  task follow_address {
+    restart on valley
+
+    arrive_in(valley)
+  }
+
   task draw {
     run while @gpu_state == :present and @screen is some(canvas)
     restart on valley

@@ -5,7 +5,9 @@ import ./ages { Age }
 import ./clocks { BrowserClocks, Clocks }
 import ./first_painter
 import ./haunts { Haunt, first_herd }
-import ./helpers { brightness, color_at, enter_cave, linger }
+import ./helpers {
+  brightness, color_at, enter_cave, enter_unpainted_cave, heading, linger, wait_in_the_dark,
+}
 import ./pupil
 import ./sight
 import ./sky
@@ -200,8 +202,6 @@ test "a drag carries the lamp and its light, and a tap puts it out" {
   expect tab.is_visible("Light the lamp") and not is_flame(color_at(tab, vec2(-0.1, -0.15)))
 }
 
-fn heading(tab: BrowserTab) -> List<Text> { tab.texts(css("h1")) + tab.texts(css(".date")) }
-
 fn glimpse(tab: BrowserTab) -> List<TestColor> {
   colors_along(tab, vec2(-0.6, -0.5), vec2(0.5, 0.6))
     + colors_along(tab, vec2(-0.7, 0.2), vec2(0.7, 0.1))
@@ -286,25 +286,6 @@ test "the peak's last coat dissolves into glare, and the picture follows the win
   wait(500ms)
   pole_star = (Valley(1).summit - vec2(0, 0.15)) * 200 + vec2(200, 250)
   expect is_faded_white(tab.color_at(css("canvas"), F64(pole_star.x), F64(pole_star.y)))
-}
-
-// Nothing is drawn, for tests that only read the words.
-fn enter_unpainted_cave() -> BrowserTab {
-  tab = open_blank_tab()
-  tab.add_gpu()
-  tab.resize(640, 380)
-  tab.set_frame_rate(4)
-  tab.visit("/")
-  tab.set_gpu_drawing(false)
-  wait(500ms)
-  tab
-}
-
-fn wait_in_the_dark(time: Duration) -> BrowserTab {
-  tab = enter_unpainted_cave()
-  tab.click("Put out the lamp")
-  linger(tab, time)
-  tab
 }
 
 fn relight(tab: BrowserTab) {
@@ -428,8 +409,8 @@ const hurried_presses: List<(Text, Duration)> = [
   ("Go deeper", 25s),
 ]
 
-fn dates_after_presses(spend: fn(BrowserTab, Duration)) -> List<Text> {
-  tab = wait_in_the_dark(10m)
+fn dates_after_presses(browser: Str, spend: fn(BrowserTab, Duration)) -> List<Text> {
+  tab = wait_in_the_dark(10m, browser: browser)
   var dates = List<Text>()
   for (button, time) in hurried_presses {
     tab.click(button)
@@ -437,16 +418,17 @@ fn dates_after_presses(spend: fn(BrowserTab, Duration)) -> List<Text> {
     dates += tab.texts(css(".date"))
   }
 
-  tab.close()
+  // A page reads the clocks as it closes, and a test's own clock can't answer then.
+  tab.hide()
   dates
 }
 
 test "the same presses reach the same dates in a tab that's watched, slow or hidden" {
   set_time_limit(10m)
-  hidden = dates_after_presses(linger)
+  hidden = dates_after_presses("hidden", linger)
   expect Set.of(hidden).size == 5
   for frames_a_second in [60, 1] {
-    watched = dates_after_presses((tab, time) => {
+    watched = dates_after_presses("watched at {frames_a_second}", (tab, time) => {
       tab.set_frame_rate(frames_a_second)
       wait(time)
     })
@@ -460,17 +442,17 @@ test "the same presses reach the same dates if the device sleeps, or its date is
   set_time_limit(10m)
 
   // Each wait ends with a frame of a millisecond, so that the caption is no further behind.
-  awake = dates_after_presses((tab, time) => {
+  awake = dates_after_presses("awake", (tab, time) => {
     linger(tab, time - 1ms)
     wait(1ms)
   })
 
-  asleep = dates_after_presses((_, time) => {
+  asleep = dates_after_presses("asleep", (_, time) => {
     Clock.jump_after(0s, time - 1ms)
     wait(1ms)
   })
 
-  set_back = dates_after_presses((tab, time) => {
+  set_back = dates_after_presses("set back", (tab, time) => {
     Clock.jump_after(100ms, -1h)
     linger(tab, time - 1ms)
     wait(1ms)

@@ -13,10 +13,10 @@ pub const widest: Width = half_hour
 pub type Pupil { pub readonly width: Width, pub readonly remembered: Width }
   claim @width <= @remembered
 
-pub fn Pupil.new() -> Pupil {
-  claim result.width == 0 and result.remembered == 0
+pub fn Pupil.new(remembered: Width = narrowest) -> Pupil {
+  claim result.width == 0 and result.remembered == remembered
 
-  Pupil { width: narrowest, remembered: narrowest }
+  Pupil { width: narrowest, remembered }
 }
 
 // Moves toward `goal`, which is the width that suits the light.

@@ -74,7 +74,7 @@ test "the same width shows the same picture whether it's reached by tightening o
   tightening.close()
   expect Set.of(pictures).size == stops.size
 
-  widening = enter_cave()
+  widening = enter_cave(browser: "fresh")
   var width = 0
   for k, stop in reverse stops {
     widening.click(if width == 0 { "Put out the lamp" } else { "Go deeper" })
@@ -333,7 +333,7 @@ test "while the GPU is away the page says that the wait is kept, and so it is" {
   after_loss = places.map(at => color_at(tab, at))
   tab.close()
 
-  undisturbed = enter_cave()
+  undisturbed = enter_cave(browser: "fresh")
   undisturbed.click("Put out the lamp")
   pass_time(undisturbed, 560_000)
   stay(undisturbed)

@@ -1,8 +1,10 @@
-// One person's stay in the cave: their lamp and their eye. None of it is kept on the GPU, so the
+// One person's stay in one valley: their lamp and their eye. None of it is kept on the GPU, so the
 // wait isn't lost if the browser takes the GPU away.
 import shading { Vec2, exp, mix, vec2 }
 import ./ages { Age, Years }
+import ./memory { Memory }
 import ./pupil { Pupil, Width }
+import ./shelf { Wait }
 import ./sight { radius_at }
 
 // Where the lamp stands when nobody is carrying it, and how far from the middle it can be carried.
@@ -26,8 +28,10 @@ pub type Time = Size
 
 // A visit is as things stood at `time`. `flame` follows the lamp smoothly, from 0.0 when it's out
 // to 1.0 when it's lit. `pointers` has the place of each finger or mouse that's on the rock, by its
-// id. `stirred_at` is the time of the last press, move or rush.
+// id. `stirred_at` is the time of the last press, move or rush. `shared` is what the pupil
+// remembered when the visit last conferred with the memory.
 pub type Visit {
+  pub readonly valley: u32,
   pub readonly time: Time,
   pub readonly stirred_at: Time = 0,
   pub readonly pupil: Pupil = Pupil(),
@@ -35,12 +39,40 @@ pub type Visit {
   pub readonly flame: F32 = 1,
   pub readonly lamp_at: Vec2 = ledge,
   pointers: Map<Int, Vec2> = Map(),
+  shared: Width = pupil.narrowest,
 }
 
-pub fn Visit.new(now: Time) -> Visit {
+// Nothing is carried over from another valley.
+pub fn Visit.new(now: Time, valley: u32 = 1) -> Visit {
   claim result.time == now and result.lamp == :lit and result.pupil.remembered == 0
+  claim result.valley == valley and result.stirred_at == now and result.shared == 0
 
-  Visit { time: now }
+  Visit { valley, time: now, stirred_at: now }
+}
+
+pub fn Visit.is_at_rest(self) -> Bool { @lamp == :lit and @pupil.width == pupil.narrowest }
+
+// Tells the memory if the wait has gone deeper, and at rest takes up what the memory has.
+pub fn Visit.confer(edit self, edit memory: Memory) {
+  spec known = (old memory).widest_in(old @valley)
+  spec own = old @pupil.remembered
+  claim @valley == old @valley and @time == old @time and @lamp == old @lamp
+  claim @pupil.width == old @pupil.width and @shared == @pupil.remembered
+
+  // A wait that has gone no deeper isn't told again, so it can't undo another tab's forgetting.
+  claim memory.widest_in(@valley) == if own > old @shared { max(known, own) } else { known }
+  claim every other: u32 {
+    if other != @valley { memory.widest_in(other) == (old memory).widest_in(other) }
+  }
+
+  claim @pupil.remembered == if (old self).is_at_rest() { memory.widest_in(@valley) } else { own }
+
+  if @pupil.remembered > @shared {
+    memory.note(Wait { valley: @valley, width: @pupil.remembered })
+  }
+
+  if @is_at_rest() { @pupil = Pupil(remembered: memory.widest_in(@valley)) }
+  @shared = @pupil.remembered
 }
 
 pub fn Visit.years(self) -> Years { ages.years_at(@pupil.width) }
@@ -55,7 +87,7 @@ pub type Press = toggle_lamp | toggle_ember | return_to(Age)
 // The time before a press was spent in the old light, even if no frame has counted it yet.
 pub fn Visit.press(edit self, press: Press, now: Time) {
   require now >= @time
-  claim @time == now and @stirred_at == now
+  claim @time == now and @stirred_at == now and @valley == old @valley and @shared == old @shared
   claim old @pupil.remembered <= @pupil.remembered <= old @pupil.remembered + now - old @time
 
   claim match (press, old @lamp) {
@@ -91,7 +123,7 @@ pub fn Visit.count_seen(self) -> Int {
 // `at` is a place on the wall. A pointer that's outside the opening touches nothing.
 pub fn Visit.point(edit self, id: Int, at: Vec2?) {
   claim @time == old @time and @pupil == old @pupil and @lamp == old @lamp
-  claim @stirred_at == @time
+  claim @stirred_at == @time and @valley == old @valley and @shared == old @shared
 
   // A finger lets go when it's lifted, and nothing that it does moves or lifts another.
   claim if at is none { not @pointers.has(id) }
@@ -113,7 +145,7 @@ pub fn Visit.pointer(self) -> Vec2? { @pointers.values().last() }
 pub fn Visit.catch_up(edit self, now: Time) {
   require now >= @time
   spec waited = now - old @time
-  claim @time == now and @lamp == old @lamp
+  claim @time == now and @lamp == old @lamp and @valley == old @valley and @shared == old @shared
   claim if @lamp == :out { @pupil.width >= min(old @pupil.width + waited, pupil.widest) }
 
   claim if @lamp == :out and waited >= 60_000 { @pupil.width >= old @pupil.remembered }
