@@ -35,8 +35,9 @@ main:has(.notice p) canvas { opacity: 0; }
 button { font: inherit; color: inherit; cursor: pointer; }
 button:focus-visible { outline: 2px solid #f3c06b; outline-offset: 2px; }
 
-.controls button {
-  min-width: 10.5rem;
+.controls > button { min-width: 10.5rem; }
+
+.controls > button, .actions button {
   padding: 0.6rem 1rem;
   border: 1px solid #eadfc855;
   border-radius: 2rem;
@@ -44,7 +45,7 @@ button:focus-visible { outline: 2px solid #f3c06b; outline-offset: 2px; }
   transition: border-color 0.3s;
 }
 
-.controls button:hover:enabled { border-color: #f3c06b; }
+.controls > button:hover:enabled, .actions button:hover { border-color: #f3c06b; }
 
 .ages { position: fixed; left: 1.5rem; bottom: 1.5rem; display: grid; justify-items: start; }
 
@@ -65,6 +66,57 @@ button:focus-visible { outline: 2px solid #f3c06b; outline-offset: 2px; }
 .ages button:hover, .ages .current { color: #f3c06b; opacity: 1; }
 .ages .unseen { opacity: 0.35; }
 
+/* A dialog always leaves a margin, for a tap outside it. */
+dialog {
+  box-sizing: border-box;
+  width: 27rem;
+  max-width: calc(100vw - 1.5rem);
+  max-height: min(32rem, 100dvh - 1.5rem);
+  padding: clamp(0.5rem, 2.5vmin, 1rem);
+  border: 1px solid #eadfc855;
+  border-radius: 1rem;
+  font-size: clamp(0.9375rem, 4.5vmin, 1rem);
+  color: inherit;
+  color-scheme: dark;
+  background: #120d09;
+}
+
+dialog::backdrop { background: #0006; }
+
+/* Only the rows scroll, so the other buttons are always in reach. */
+.valleys[open] { display: flex; flex-direction: column; }
+.actions { display: flex; flex-wrap: wrap; gap: 0.375rem; }
+.actions button { min-height: 2.75rem; padding: 0 0.75rem; }
+.actions button:last-child { margin-left: auto; }
+.valleys p { margin: 0; font-style: italic; }
+.valleys p:not(:empty) { padding: 0.5rem 0.75rem 0; }
+
+.valleys ul {
+  margin: 0.5rem 0 0;
+  padding: 0;
+  border-top: 1px solid #eadfc833;
+  list-style: none;
+  overflow-y: auto;
+  overscroll-behavior: contain;
+}
+
+.valleys li button {
+  display: flex;
+  align-items: center;
+  gap: 0.6rem;
+  width: 100%;
+  min-height: 2.75rem;
+  padding: 0 0.75rem;
+  border: 0;
+  background: none;
+  text-align: left;
+  outline-offset: -2px;
+}
+
+.valleys li button::before { content: ""; flex: none; width: 0.55rem; height: 0.55rem; border-radius: 50%; }
+.valleys li button:hover, .valleys [aria-current] { color: #f3c06b; }
+.valleys li [aria-current]::before { background: currentColor; }
+
 @media (prefers-reduced-motion: reduce) {
   .rushing span { display: inline-block; width: 3.4ch; filter: blur(0.25em); opacity: 0.6; }
 }
@@ -77,7 +129,7 @@ button:focus-visible { outline: 2px solid #f3c06b; outline-offset: 2px; }
   .caption { right: 1.5rem; justify-items: center; text-align: center; }
   .caption .line { max-width: none; }
   .controls, .ages { left: 0; right: 0; grid-auto-flow: column; justify-content: center; }
-  .controls button { min-width: min(9rem, 45vw); }
+  .controls > button { min-width: min(9rem, 45vw); }
   .ages { bottom: 4.75rem; }
   .ages > * { width: 2.75rem; height: 2.75rem; justify-content: center; }
   .ages span { left: 50%; bottom: 7.875rem; translate: -50%; }
@@ -98,7 +150,7 @@ button:focus-visible { outline: 2px solid #f3c06b; outline-offset: 2px; }
     box-shadow: 0 0 0.6rem 0.3rem #000b;
   }
 
-  .controls button { background: #000c; }
+  .controls > button { background: #000c; }
 }
 
 /* There's no room on any side of the opening, so the words go into the four corners. */
@@ -116,7 +168,7 @@ button:focus-visible { outline: 2px solid #f3c06b; outline-offset: 2px; }
   .caption .line { grid-area: 1 / 2 / 3; justify-self: end; margin: 0; max-width: 10em; text-align: right; }
 
   .controls { right: 0.5rem; bottom: 0.5rem; gap: 0.375rem; justify-items: end; }
-  .controls button { min-width: 0; padding: 0.5em 0.85em; }
+  .controls > button { min-width: 0; padding: 0.5em 0.85em; }
 
   .ages { left: 0.25rem; bottom: 0.25rem; }
   .ages > * { padding: 0 0.55rem; }

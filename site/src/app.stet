@@ -10,6 +10,7 @@ import ./memory { Memory }
 import ./scene { Scene }
 import ./shelf { Wait }
 import ./stopwatch { Stopwatch }
+import ./valley_list { Valleys }
 import ./visit { Press, Time, Visit }
 import ./wake_lock { BrowserWakeLocks, WakeLocks }
 
@@ -137,10 +138,9 @@ view Page(valley: u32 = 1) at "/" {
 
   task draw {
     run while @gpu_state == :present and @screen is some(canvas)
-    restart on valley
 
     graphics.resize_to_display(canvas)
-    var scene = Scene(canvas, valley)
+    var scene = Scene(canvas, @visit.valley)
     loop {
       _ = await Window.next_frame()
       graphics.resize_to_display(canvas)
@@ -194,6 +194,7 @@ view Dateline() {
 
 view Controls() {
   <div class="controls">
+    if @visit.is_at_rest() { <Valleys memory={@memory} current={@visit.valley}/> }
     if @visit.lamp != :lit {
       <button on.click={press(:toggle_ember)}>
         if @visit.lamp == :out { "Stay here" } else { "Go deeper" }

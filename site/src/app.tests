@@ -355,7 +355,8 @@ test "each button leaves the light that it names, and the ages stay on offer by 
   set_time_limit(5m)
   tab = wait_in_the_dark(9m)
   tab.click("Stay here")
-  (lit, held, dark) = ("Put out the lamp", "Go deeper, Light the lamp", "Stay here, Light the lamp")
+  (lit, held, dark) =
+    ("Valleys, Put out the lamp", "Go deeper, Light the lamp", "Stay here, Light the lamp")
   for (button, controls, date, current) in [
     ("Return to The deer forest", held, "9,000 years ago", Age.deer),
     ("Light the lamp", lit, "By lamplight", Age.goats),

@@ -1,6 +1,7 @@
 // The few words that go with the picture.
-import ./ages { Age }
+import ./ages { Age, Years }
 import ./pupil
+import ./shelf { Wait }
 import ./visit { Visit }
 
 pub data Caption { title: Text, date: Text, line: Text }
@@ -15,12 +16,16 @@ pub fn caption_for(visit: Visit) -> Caption {
   }
 
   age = ages.age_at(visit.years())
-  Caption {
-    title: age.title,
-    date: "{(visit.years() / 100 * 100).with_commas()} years ago",
-    line: line_for(age),
-  }
+  Caption { title: age.title, date: in_words(visit.years()), line: line_for(age) }
 }
+
+// A valley's row in the list.
+pub fn label_for(wait: Wait) -> Text {
+  if wait.width == pupil.narrowest { return "Valley {wait.valley}, by lamplight" }
+  "Valley {wait.valley}, {in_words(ages.years_at(wait.width))}"
+}
+
+fn in_words(years: Years) -> Text { "{(years / 100 * 100).with_commas()} years ago" }
 
 fn invitation(visit: Visit) -> Text {
   if visit.pupil.remembered == pupil.narrowest {

@@ -43,3 +43,49 @@ fn deepest_of(waits: [Wait]) -> Map<u32, Width> {
 
   widths
 }
+
+pub fn Memory.has(self, valley: u32) -> Bool { @widest_in(valley) > pupil.narrowest }
+
+// The current valley and every remembered one, once each and in order of number.
+pub fn Memory.list(self, current: u32) -> List<Wait> {
+  claim every valley: u32 {
+    result.any(wait => wait.valley == valley) == (valley == current or @has(valley))
+  }
+
+  claim every wait in result { wait.width == @widest_in(wait.valley) }
+  claim every k in 1..result.size { result[k - 1].valley < result[k].valley }
+
+  var valleys = Set.of([current])
+  for valley, _ in @kept {
+    if @has(valley) { valleys.add(valley) }
+  }
+
+  for valley, _ in @unkept {
+    if @has(valley) { valleys.add(valley) }
+  }
+
+  valleys.keys().sorted().map(valley => Wait { valley, width: @widest_in(valley) })
+}
+
+const valley_count = 4_294_967_296
+
+// The next higher valley that isn't remembered. After the last comes 0.
+pub fn Memory.next_new(self, current: u32) -> u32 {
+  claim result != current and not @has(result)
+  claim every valley: u32 {
+    is_between = if current < result {
+      current < valley < result
+    } else {
+      valley > current or valley < result
+    }
+
+    if is_between { @has(valley) }
+  }
+
+  for step in 1..valley_count {
+    valley = u32((current + step) % valley_count)
+    if not @has(valley) { return valley }
+  }
+
+  panic("no browser has room to remember every valley")
+}

@@ -13,10 +13,19 @@ import ./sight { Sight }
 import ./visit { Time, Visit }
 
 // `calm_frame_at` is the time of the last frame, if that was drawn for reduced motion.
-pub type Scene { picture: Picture, fibers: gpu.Buffer<Fiber>, calm_frame_at: Time? = none }
+pub type Scene {
+  valley: u32,
+  picture: Picture,
+  fibers: gpu.Buffer<Fiber>,
+  calm_frame_at: Time? = none,
+}
 
-pub fn Scene.new(canvas: HTMLCanvasElement, seed: u32) -> Scene {
-  Scene { picture: Picture(paintings.paint(seed), detail_for(canvas)), fibers: iris.grow() }
+pub fn Scene.new(canvas: HTMLCanvasElement, valley: u32) -> Scene {
+  Scene { valley, picture: picture_of(valley, canvas), fibers: iris.grow() }
+}
+
+fn picture_of(valley: u32, canvas: HTMLCanvasElement) -> Picture {
+  Picture(paintings.paint(valley), detail_for(canvas))
 }
 
 // How many pixels wide the wall's textures are. It goes in steps, so that they're seldom remade.
@@ -29,6 +38,15 @@ pub fn Scene.draw(edit self, canvas: HTMLCanvasElement, visit: Visit, is_calm: B
   claim Picture.show called
   claim before Picture.show(_, date) { date == visit.years() }
   claim if is_calm { calm.render called }
+
+  // That's the picture of the visit's own valley, so no frame has one valley at another's date.
+  claim @valley == visit.valley
+  claim if old @valley != visit.valley { picture_of(valley: visit.valley) called }
+
+  // The scene outlasts a change of valley, and so does its limit on flashes.
+  if @valley != visit.valley {
+    (@valley, @picture) = (visit.valley, picture_of(visit.valley, canvas))
+  }
 
   @picture.resize(detail_for(canvas))
   @picture.show(visit.years())

@@ -468,3 +468,60 @@ test "with reduced motion, the same width shows the same picture as without it" 
     expect gaps.all(gap => gap.abs() <= 1)
   }
 }
+
+test "a valley has the same picture on a later visit, after a reload or a stay in another" {
+  set_time_limit(20m)
+  places = List.filled_by(60, k => vec2(F32(k) / 59 - 0.5, F32(k * 11 % 60) / 59 - 0.5) * 1.1)
+  var descent = Descent { tab: enter_cave() }
+  descent.go_to(15_000)
+  (tab, first_look) = (descent.tab, descent.colors(places))
+  tab.reload()
+  wait(500ms)
+  tab.click("Return to The sea of grass")
+  linger(tab, 1m)
+  expect descent.colors(places) == first_look
+
+  helpers.rest(tab)
+  tab.click("Valleys")
+  tab.click("A new valley")
+  tab.click("Put out the lamp")
+  pass_time(tab, 540_000)
+  stay(tab)
+  second_valley = descent.colors(places)
+  expect differing_points(second_valley, first_look).size > 15
+
+  tab.back()
+  tab.click("Return to The sea of grass")
+  linger(tab, 1m)
+  expect descent.colors(places) == first_look
+  tab.visit("/?valley=2")
+  wait(500ms)
+  tab.click("Return to The sea of grass")
+  linger(tab, 1m)
+  expect descent.colors(places) == second_valley
+}
+
+test "with reduced motion, nothing flashes however fast Back and Forward change the valley" {
+  set_time_limit(30m)
+  tab = enter_calm_cave()
+
+  // These go across valley 1's goats, and then across its peak.
+  places = List.filled_by(8, k => vec2(-0.52 + F32(k) * 0.13, 0.24))
+    + List.filled_by(4, k => vec2(-0.2 + F32(k) * 0.13, -0.4))
+  first_valley = levels_at(tab, places)
+  tab.click("Valleys")
+  tab.click("A new valley")
+  linger(tab, 4s)
+  second_valley = levels_at(tab, places)
+  expect List.filled_by(12, k => (first_valley[k] - second_valley[k]).abs()).any(gap => gap > 60)
+
+  tab.set_frame_rate(8)
+  var frames: List<List<Int>> = [second_valley]
+  for frame in 0..8 {
+    if frame % 2 == 0 { tab.back() } else { tab.forward() }
+    wait(125ms)
+    frames.push(levels_at(tab, places))
+  }
+
+  for k, _ in places { expect count_flashes(frames.map(levels => levels[k])) == 0 }
+}

@@ -1,0 +1,216 @@
+import test_tabs { BoundingBox, BrowserTab, css, role, wait }
+import ./helpers {
+  count_ages, enter_unpainted_cave, first_invitation, heading, invitation, linger, rest,
+  second_invitation, wait_in_the_dark,
+}
+
+with test_tabs
+
+const not_kept = "This browser isn't keeping your wait."
+
+fn rows(tab: BrowserTab) -> List<Text> { tab.texts(css(".valleys li")) }
+
+fn choose(tab: BrowserTab, button: Str) {
+  tab.click("Valleys")
+  tab.click(button)
+  wait(250ms)
+}
+
+fn wait_for(tab: BrowserTab, time: Duration) {
+  tab.click("Put out the lamp")
+  linger(tab, time)
+}
+
+test "the list is only offered at rest" {
+  set_time_limit(5m)
+  tab = enter_unpainted_cave()
+  tab.click("Valleys")
+  expect rows(tab) == ["Valley 1, by lamplight"] and not tab.is_visible(not_kept)
+  tab.click("Close")
+  tab.click("Put out the lamp")
+  expect tab.count(role(:dialog)) == 0 and not tab.is_visible("Valleys")
+  linger(tab, 546s)
+  expect not tab.is_visible("Valleys")
+  tab.click("Stay here")
+  expect not tab.is_visible("Valleys")
+  tab.click("Light the lamp")
+  linger(tab, 2s)
+  expect not tab.is_visible("Valleys")
+  linger(tab, 13s)
+  expect tab.is_visible("Valleys") and tab.count(role(:dialog)) == 0
+}
+
+test "a new valley starts afresh, and Back and Forward arrive by lamplight from the dark" {
+  set_time_limit(10m)
+  tab = wait_in_the_dark(546s)
+  rest(tab)
+  choose(tab, "A new valley")
+  expect tab.address() == "/?valley=2" and tab.is_focused("Valleys")
+  expect count_ages(tab) == 1 and invitation(tab) == first_invitation
+
+  wait_for(tab, 215s)
+  always(() => heading(tab)[1] is "9,000 years ago" | "By lamplight", () => tab.back())
+  expect tab.address() == "/" and heading(tab)[1] == "By lamplight" and count_ages(tab) == 3
+  linger(tab, 10m)
+  tab.click("Valleys")
+  expect rows(tab) == ["Valley 1, 15,000 years ago", "Valley 2, 9,000 years ago"]
+  expect tab.texts(css("[aria-current]")) == ["Valley 1, 15,000 years ago"]
+
+  tab.forward()
+  expect tab.count(role(:dialog)) == 0 and count_ages(tab) == 2
+  expect invitation(tab) == second_invitation
+  choose(tab, "Valley 1, 15,000 years ago")
+  expect tab.address() == "/?valley=1" and count_ages(tab) == 3
+  choose(tab, "A new valley")
+  expect tab.address() == "/?valley=3" and count_ages(tab) == 1
+
+  // Choosing the current valley only closes the list.
+  choose(tab, "Valley 3, by lamplight")
+  expect tab.count(role(:dialog)) == 0
+  tab.back()
+  expect tab.address() == "/?valley=1"
+}
+
+test "after the last valley comes valley 0" {
+  set_time_limit(5m)
+  tab = enter_unpainted_cave("/?valley=4294967295")
+  choose(tab, "A new valley")
+  tab.click("Valleys")
+  expect tab.address() == "/?valley=0" and rows(tab) == ["Valley 0, by lamplight"]
+}
+
+test "with the storage full, the list says so, and the wait lasts until the page closes" {
+  set_time_limit(5m)
+  tab = enter_unpainted_cave()
+  tab.set_storage_full(true)
+  wait_for(tab, 546s)
+  rest(tab)
+  expect not tab.is_visible(not_kept)
+  choose(tab, "A new valley")
+  expect count_ages(tab) == 1
+  tab.click("Valleys")
+  expect tab.is_visible(not_kept)
+  expect rows(tab) == ["Valley 1, 15,000 years ago", "Valley 2, by lamplight"]
+  tab.click("Valley 1, 15,000 years ago")
+  expect count_ages(tab) == 3 and tab.stored_keys(:local) == []
+
+  tab.click("Valleys")
+  tab.set_storage_full(false)
+  wait(2s)
+  expect not tab.is_visible(not_kept)
+}
+
+fn enter_with_a_hundred_valleys() -> BrowserTab {
+  tab = enter_unpainted_cave()
+  for valley in 1..=100 {
+    tab.store(:local, "valley/{valley}/546000", "546000", is_heard: false)
+  }
+
+  wait(2s)
+  tab
+}
+
+fn is_inside(inner: BoundingBox, outer: BoundingBox) -> Bool {
+  outer.x <= inner.x
+    and outer.y <= inner.y + 1
+    and inner.x + inner.width <= outer.x + outer.width
+    and inner.y + inner.height <= outer.y + outer.height + 1
+}
+
+const last_row = "Valley 100, 15,000 years ago"
+
+fn shows_last_row(tab: BrowserTab) -> Bool {
+  is_inside(tab.bounding_box(last_row), tab.bounding_box(css(".valleys ul")))
+}
+
+fn is_at_rest_with_no_list(tab: BrowserTab) -> Bool {
+  tab.count(role(:dialog)) == 0 and tab.is_visible("Valleys") and tab.is_visible("Put out the lamp")
+}
+
+test "a keyboard reaches all of a long list in a small window, and Escape gives the focus back" {
+  set_time_limit(10m)
+  tab = enter_with_a_hundred_valleys()
+  for (width, height) in [(390, 760), (400, 240)] {
+    tab.resize(width, height)
+    tab.press_in("Valleys", "enter")
+    expect rows(tab) == List.filled_by(100, k => "Valley {k + 1}, 15,000 years ago")
+    for button in ["A new valley", "Close", "Valley 1, 15,000 years ago"] {
+      expect tab.is_focused(button)
+      tab.press("tab")
+    }
+
+    tab.press("down")
+    expect tab.is_focused("Valley 3, 15,000 years ago") and not shows_last_row(tab)
+    tab.press("end")
+    expect tab.is_focused(last_row) and shows_last_row(tab)
+    tab.press("escape")
+    expect tab.is_focused("Valleys") and is_at_rest_with_no_list(tab)
+  }
+
+  tab.key_down("enter")
+  for _ in 0..3 {
+    tab.key_repeat("enter")
+    expect tab.is_focused("A new valley")
+  }
+
+  tab.key_up("enter")
+  tab.press_in(last_row, "enter")
+  expect tab.address() == "/?valley=100" and tab.is_focused("Valleys")
+  tab.press("enter")
+  expect shows_last_row(tab)
+}
+
+test "a finger scrolls a long list and closes it, and never puts out the lamp" {
+  set_time_limit(10m)
+  (tab, list) = (enter_with_a_hundred_valleys(), css(".valleys ul"))
+  for (width, height) in [(390, 760), (400, 240)] {
+    tab.resize(width, height)
+    lamp = tab.bounding_box("Put out the lamp")
+    tab.tap("Valleys")
+    for _ in 0..40 {
+      if shows_last_row(tab) { break }
+      tab.finger_down(list, 100.0, tab.bounding_box(list).height - 5)
+      tab.finger_move(list, 100.0, -60.0)
+      tab.finger_up()
+    }
+
+    expect shows_last_row(tab)
+    tab.tap("Close")
+    expect is_at_rest_with_no_list(tab)
+
+    // One tap is over the wall, and the other is over the lamp's button.
+    for (x, y) in [(4.0, F64(height) / 2), (lamp.x + lamp.width / 2, lamp.y + lamp.height - 2)] {
+      tab.tap("Valleys")
+      sheet = tab.bounding_box(role(:dialog))
+      tab.finger_down(role(:dialog), x - sheet.x, y - sheet.y)
+      tab.finger_up()
+      expect is_at_rest_with_no_list(tab)
+    }
+  }
+}
+
+test "in any window the longest words fit the list, which leaves room for two rows and a tap outside" {
+  set_time_limit(10m)
+  tab = enter_unpainted_cave("/?valley=4294967295")
+  for valley in 1..=20 {
+    tab.store(:local, "valley/{valley}/546000", "546000", is_heard: false)
+  }
+
+  tab.set_storage_full(true)
+  wait_for(tab, 546s)
+  rest(tab)
+  tab.click("Valleys")
+  for height in [240, 320, 400, 520, 640, 760, 1000] {
+    for width in [280, 400, 520, 640, 700, 850, 1000, 1280] {
+      if max(width, height) < 400 { continue }
+      tab.resize(width, height)
+      window = BoundingBox { x: 10, y: 10, width: F64(width - 20), height: F64(height - 20) }
+      sheet = tab.bounding_box(role(:dialog))
+      parts = tab.bounding_boxes(css(".actions button, .valleys p, .valleys ul"))
+      expect is_inside(sheet, window) and parts.all(part => is_inside(part, sheet))
+      expect parts.all(part => parts.count(other => other.overlaps(part)) == 1)
+      expect parts[parts.size - 1].height >= 88
+      expect not tab.overflows_horizontally(css(".valleys, .valleys *"))
+    }
+  }
+}
