@@ -37,7 +37,7 @@ button:focus-visible { outline: 2px solid #f3c06b; outline-offset: 2px; }
 
 .controls > button { min-width: 10.5rem; }
 
-.controls > button, .actions button {
+.controls > button, .actions button, .confirm-buttons button {
   padding: 0.6rem 1rem;
   border: 1px solid #eadfc855;
   border-radius: 2rem;
@@ -45,7 +45,7 @@ button:focus-visible { outline: 2px solid #f3c06b; outline-offset: 2px; }
   transition: border-color 0.3s;
 }
 
-.controls > button:hover:enabled, .actions button:hover { border-color: #f3c06b; }
+.controls > button:hover:enabled, .actions button:hover, .confirm-buttons button:hover { border-color: #f3c06b; }
 
 .ages { position: fixed; left: 1.5rem; bottom: 1.5rem; display: grid; justify-items: start; }
 
@@ -71,7 +71,7 @@ dialog {
   box-sizing: border-box;
   width: 27rem;
   max-width: calc(100vw - 1.5rem);
-  max-height: min(32rem, 100dvh - 1.5rem);
+  max-height: min(31rem, 100dvh - 1.5rem);
   padding: clamp(0.5rem, 2.5vmin, 1rem);
   border: 1px solid #eadfc855;
   border-radius: 1rem;
@@ -86,7 +86,7 @@ dialog::backdrop { background: #0006; }
 /* Only the rows scroll, so the other buttons are always in reach. */
 .valleys[open] { display: flex; flex-direction: column; }
 .actions { display: flex; flex-wrap: wrap; gap: 0.375rem; }
-.actions button { min-height: 2.75rem; padding: 0 0.75rem; }
+.actions button { min-height: 2.75rem; padding: 0 clamp(0.5rem, 3vmin, 0.875rem); }
 .actions button:last-child { margin-left: auto; }
 .valleys p { margin: 0; font-style: italic; }
 .valleys p:not(:empty) { padding: 0.5rem 0.75rem 0; }
@@ -116,6 +116,12 @@ dialog::backdrop { background: #0006; }
 .valleys li button::before { content: ""; flex: none; width: 0.55rem; height: 0.55rem; border-radius: 50%; }
 .valleys li button:hover, .valleys [aria-current] { color: #f3c06b; }
 .valleys li [aria-current]::before { background: currentColor; }
+
+.confirm { width: 20rem; padding: 1rem; }
+.confirm h2 { margin: 0; font-size: 1.25em; font-weight: normal; }
+.confirm p { margin: 0.5rem 0 0; font-style: italic; }
+.confirm-buttons { display: flex; justify-content: end; gap: 0.5rem; margin-top: 1rem; }
+.confirm-buttons button { min-width: 5.5rem; min-height: 2.75rem; }
 
 @media (prefers-reduced-motion: reduce) {
   .rushing span { display: inline-block; width: 3.4ch; filter: blur(0.25em); opacity: 0.6; }

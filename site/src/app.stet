@@ -3,6 +3,7 @@ import browser
 import gpu
 import graphics
 import shading { Vec2, vec2 }
+import widgets/dialog
 import ./ages { Age }
 import ./captions { caption_for }
 import ./clocks { BrowserClocks, Clocks }
@@ -16,6 +17,11 @@ import ./wake_lock { BrowserWakeLocks, WakeLocks }
 
 with Clocks = BrowserClocks {}
 with WakeLocks = BrowserWakeLocks {}
+
+// The page only changes what's kept by keeping a wait, or by forgetting one with the viewer's
+// leave.
+claim never uses Storage.set except [shelf.keep, shelf.forget]
+claim before shelf.forget(_) { dialog.confirm returned true }
 
 // A GPU is `missing` only if the page has never had one, and is otherwise just `away`.
 type GpuState = seeking | missing | present | away
@@ -54,6 +60,24 @@ fn arrive_in(valley: u32) {
   sync()
   @visit = Visit(@visit.time, valley: valley)
   @visit.confer(edit @memory)
+}
+
+action ask_to_forget(valley: u32) {
+  skip if running
+
+  is_sure = await dialog.confirm(
+    "Forget valley {valley}?",
+    detail: "Your eyes will take the whole half hour to open here again.",
+    accept: "Forget",
+    decline: "Keep",
+    is_destructive: true,
+  )
+
+  if not is_sure { return }
+  shelf.forget(valley)
+  @memory.forget(valley)
+  sync()
+  valley_list.focus_row(valley)
 }
 
 fn place_of(event: PointerEvent) -> Vec2 {
@@ -174,6 +198,7 @@ view Page(valley: u32 = 1) at "/" {
       </div>
       <Ages/>
       <Controls/>
+      <dialog.ConfirmDialog/>
     }
   </main>
 }
@@ -194,7 +219,9 @@ view Dateline() {
 
 view Controls() {
   <div class="controls">
-    if @visit.is_at_rest() { <Valleys memory={@memory} current={@visit.valley}/> }
+    if @visit.is_at_rest() {
+      <Valleys memory={@memory} current={@visit.valley} on.forget={ask_to_forget(@visit.valley)}/>
+    }
     if @visit.lamp != :lit {
       <button on.click={press(:toggle_ember)}>
         if @visit.lamp == :out { "Stay here" } else { "Go deeper" }

@@ -26,6 +26,16 @@ pub fn Memory.note(edit self, wait: Wait) {
   if wait.width > @widest_in(wait.valley) { @unkept[wait.valley] = wait.width }
 }
 
+pub fn Memory.forget(edit self, valley: u32) {
+  claim not @has(valley)
+  claim every other: u32 {
+    if other != valley { @widest_in(other) == (old self).widest_in(other) }
+  }
+
+  _ = @kept.swap_remove(valley)
+  _ = @unkept.swap_remove(valley)
+}
+
 // Takes in all that the browser now has.
 pub fn Memory.refresh(edit self, waits: [Wait]) {
   kept = deepest_of(waits)

@@ -41,3 +41,12 @@ pub fn keep(wait: Wait) {
     if other.valley == wait.valley and other.width < wait.width { erase(other) }
   }
 }
+
+pub fn forget(valley: u32) {
+  claim before erase(wait) { wait.valley == valley }
+  claim never uses Storage.set except [erase]
+
+  for wait in waits() {
+    if wait.valley == valley { erase(wait) }
+  }
+}

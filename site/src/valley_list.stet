@@ -6,7 +6,7 @@ import ./captions
 import ./memory { Memory }
 
 // The list goes when this view does, so it's closed by leaving rest.
-pub view Valleys(memory: Memory, current: u32) {
+pub view Valleys(memory: Memory, current: u32, on.forget) {
   var is_open = false
 
   fn open() {
@@ -37,6 +37,9 @@ pub view Valleys(memory: Memory, current: u32) {
     >
       <div class="actions">
         <button on.click={go_to(memory.next_new(current))}>"A new valley"</button>
+        if memory.has(current) {
+          <button on.click={on.forget()}>"Forget valley {current}"</button>
+        }
         <button on.click={@is_open = false}>"Close"</button>
       </div>
       <p role="status">
@@ -47,6 +50,8 @@ pub view Valleys(memory: Memory, current: u32) {
   }
 }
 
+pub fn focus_row(valley: u32) { Window.focus("valley-{valley}") }
+
 view Rows(memory: Memory, current: u32, on.choose: u32) {
   live waits = memory.list(current)
 
@@ -54,7 +59,7 @@ view Rows(memory: Memory, current: u32, on.choose: u32) {
     move = list_keys.move_for(event.key, :column) else return
     to = list_keys.item_after(move, from, @waits.size, :stop, _ => true) else return
     event.prevent_default()
-    Window.focus("valley-{@waits[to].valley}")
+    focus_row(@waits[to].valley)
   }
 
   <ul>

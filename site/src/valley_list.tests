@@ -100,6 +100,88 @@ test "with the storage full, the list says so, and the wait lasts until the page
   expect not tab.is_visible(not_kept)
 }
 
+test "forgetting asks first, reaches a tab at rest, and leaves the other valleys alone" {
+  set_time_limit(10m)
+  tab = enter_unpainted_cave("/?valley=2")
+  wait_for(tab, 215s)
+  tab.visit("/")
+  wait(500ms)
+  wait_for(tab, 30m)
+  rest(tab)
+  other = enter_unpainted_cave()
+  choose(tab, "Forget valley 1")
+  tab.click("Keep")
+  tab.click("Forget valley 1")
+  tab.press("escape")
+  expect rows(tab) == ["Valley 1, 36,000 years ago", "Valley 2, 9,000 years ago"]
+  expect count_ages(tab) == 6 and count_ages(other) == 6
+
+  tab.click("Forget valley 1")
+  tab.click("Forget")
+  expect rows(tab) == ["Valley 1, by lamplight", "Valley 2, 9,000 years ago"]
+  expect tab.texts(css(".actions button")) == ["A new valley", "Close"]
+  expect count_ages(tab) == 1 and tab.is_focused("Valley 1, by lamplight")
+  wait(5s)
+  expect count_ages(other) == 1
+  other.close()
+  tab.reload()
+  wait(500ms)
+  expect count_ages(tab) == 1 and invitation(tab) == first_invitation
+
+  wait_for(tab, 84s)
+  expect heading(tab) == ["Goats and smoke", "5,000 years ago"]
+  linger(tab, 3s)
+  expect heading(tab) == ["The deer forest", "5,100 years ago"]
+}
+
+test "Back drops the question, and forgets neither valley" {
+  set_time_limit(5m)
+  tab = wait_in_the_dark(546s)
+  rest(tab)
+  choose(tab, "A new valley")
+  wait_for(tab, 215s)
+  rest(tab)
+  choose(tab, "Forget valley 2")
+  tab.back()
+  expect tab.count(css("dialog")) == 0
+  expect tab.stored_keys(:local) == ["valley/1/546000", "valley/2/215000"]
+}
+
+test "a tab in the dark goes on with a wait that another forgets, and keeps it if it goes deeper" {
+  set_time_limit(5m)
+  tab = wait_in_the_dark(540s)
+  tab.click("Stay here")
+  other = enter_unpainted_cave()
+  choose(other, "Forget valley 1")
+  other.click("Forget")
+  wait(5s)
+  expect heading(tab)[1] == "15,000 years ago" and count_ages(tab) == 3 and count_ages(other) == 1
+  tab.click("Go deeper")
+  wait(5s)
+  expect rows(other) == ["Valley 1, 15,000 years ago"]
+}
+
+test "a wait that the browser wouldn't keep can be forgotten too, here or by another tab" {
+  set_time_limit(5m)
+  tab = wait_in_the_dark(215s)
+  tab.set_storage_full(true)
+  linger(tab, 331s)
+  rest(tab)
+  other = enter_unpainted_cave()
+  choose(other, "Forget valley 1")
+  other.click("Forget")
+  wait(5s)
+  expect count_ages(tab) == 1
+
+  wait_for(tab, 215s)
+  rest(tab)
+  choose(tab, "Forget valley 1")
+  tab.click("Forget")
+  tab.set_storage_full(false)
+  wait(5s)
+  expect rows(tab) == ["Valley 1, by lamplight"] and tab.stored_keys(:local) == []
+}
+
 fn enter_with_a_hundred_valleys() -> BrowserTab {
   tab = enter_unpainted_cave()
   for valley in 1..=100 {
@@ -134,7 +216,7 @@ test "a keyboard reaches all of a long list in a small window, and Escape gives 
     tab.resize(width, height)
     tab.press_in("Valleys", "enter")
     expect rows(tab) == List.filled_by(100, k => "Valley {k + 1}, 15,000 years ago")
-    for button in ["A new valley", "Close", "Valley 1, 15,000 years ago"] {
+    for button in ["A new valley", "Forget valley 1", "Close", "Valley 1, 15,000 years ago"] {
       expect tab.is_focused(button)
       tab.press("tab")
     }
@@ -175,6 +257,8 @@ test "a finger scrolls a long list and closes it, and never puts out the lamp" {
     }
 
     expect shows_last_row(tab)
+    tab.tap("Forget valley 1")
+    tab.tap("Keep")
     tab.tap("Close")
     expect is_at_rest_with_no_list(tab)
 
