@@ -38,6 +38,27 @@ pub fn Memory.forget(edit self, valley: u32) {
 
 // Takes in all that the browser now has.
 pub fn Memory.refresh(edit self, waits: [Wait]) {
+  claim every wait in waits { @widest_in(wait.valley) >= wait.width }
+
+  // No wait is made up, added to another or moved to another valley.
+  claim every valley: u32 {
+    not @has(valley)
+      or waits.has(Wait { valley, width: @widest_in(valley) })
+      or @widest_in(valley) == width_in(old @unkept, valley)
+  }
+
+  // Nothing shrinks, even if the browser won't keep it, unless the browser has less than it had.
+  claim every valley: u32 {
+    if width_in(@kept, valley) >= width_in(old @kept, valley) {
+      @widest_in(valley) >= (old self).widest_in(valley)
+    } else {
+      @widest_in(valley) == width_in(@kept, valley)
+    }
+  }
+
+  // A wait only counts as unkept while the browser has less.
+  claim every valley, width in @unkept { width > width_in(@kept, valley) }
+
   kept = deepest_of(waits)
 
   // The browser only has less than it had if the valley has been forgotten.
@@ -46,6 +67,9 @@ pub fn Memory.refresh(edit self, waits: [Wait]) {
 }
 
 fn deepest_of(waits: [Wait]) -> Map<u32, Width> {
+  claim every wait in waits { width_in(result, wait.valley) >= wait.width }
+  claim every valley, width in result { waits.has(Wait { valley, width }) }
+
   var widths = Map<u32, Width>()
   for wait in waits {
     if wait.width > width_in(widths, wait.valley) { widths[wait.valley] = wait.width }
@@ -65,16 +89,11 @@ pub fn Memory.list(self, current: u32) -> List<Wait> {
   claim every wait in result { wait.width == @widest_in(wait.valley) }
   claim every k in 1..result.size { result[k - 1].valley < result[k].valley }
 
-  var valleys = Set.of([current])
-  for valley, _ in @kept {
-    if @has(valley) { valleys.add(valley) }
-  }
-
-  for valley, _ in @unkept {
-    if @has(valley) { valleys.add(valley) }
-  }
-
-  valleys.keys().sorted().map(valley => Wait { valley, width: @widest_in(valley) })
+  remembered = (@kept.keys() + @unkept.keys()).filter(valley => @has(valley))
+  prove every valley: u32 { remembered.has(valley) == @has(valley) }
+  valleys = Set.of(remembered + [current]).keys().sorted()
+  prove every valley: u32 { valleys.has(valley) == (valley == current or @has(valley)) }
+  valleys.map(valley => Wait { valley, width: @widest_in(valley) })
 }
 
 const valley_count = 4_294_967_296

@@ -27,6 +27,9 @@ table corners_of(flank: Flank) -> List<Vec2> {
 }
 
 fn flanks_of(seed: u32) -> (Flank, Flank) {
+  claim Int(result.0) == seed % 9
+  claim (Int(result.1) + 9 - Int(result.0)) % 9 == 1 + seed % 4
+
   first = Int(seed) % 9
   (Flank.all[first], Flank.all[(first + 1 + Int(seed) % 4) % 9])
 }
@@ -38,6 +41,8 @@ pub proof fn neighbors_have_other_flanks(one: u32, other: u32) {
 
   spec flanks = flanks_of(one)
   claim flanks_of(other) != flanks and flanks_of(other) != (flanks.1, flanks.0)
+
+  prove one % 9 != other % 9 or one % 4 != other % 4
 }
 
 // The peak's height at even steps across it. The middle one is the summit's, which is 1.0.

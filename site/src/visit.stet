@@ -181,6 +181,30 @@ pub proof fn looking_changes_nothing(visit: Visit, frame: Time, press: Press?, n
   pupil.waits_add_up(visit.pupil, visit.lamp.goal(), frame - visit.time, now - visit.time)
 }
 
+// Whatever came before, a valley is entered by lamplight, with just the wait that it has had.
+// What's shown there later is no deeper than that and the time since.
+pub proof fn a_valley_shows_only_its_own_wait(
+  memory: Memory,
+  valley: u32,
+  arrived: Time,
+  press: Press,
+  now: Time,
+) {
+  require arrived <= now
+
+  spec visit = arrival(memory, valley, arrived)
+  claim visit.is_at_rest() and visit.valley == valley
+  claim visit.pupil.remembered == memory.widest_in(valley)
+  claim visit.after(press, arrived).after(none, now).pupil.width
+    <= memory.widest_in(valley) + now - arrived
+}
+
+spec fn arrival(memory: Memory, valley: u32, now: Time) -> Visit {
+  var visit = Visit(now, valley: valley), known = memory
+  visit.confer(edit known)
+  visit
+}
+
 // The screen is kept awake by this, so it has to hold just as long as there's more to wait for.
 pub proof fn widening_means_wider_soon(visit: Visit, now: Time) {
   require visit.time < now
