@@ -1,8 +1,9 @@
 #!/usr/bin/env python3
-"""Films a relight and the way back with reduced motion, and counts each spot's flashes.
+"""Films a relight, the way back and three changes of valley with reduced motion, and counts each
+spot's flashes.
 
-It reads screenshots, so the words count too. To film less, pass the seconds of each part, as in
-`slow/flashes.py 12 5`.
+It reads screenshots, so the words count too. To film less, pass the seconds of the first two parts,
+as in `slow/flashes.py 12 5`.
 """
 import multiprocessing
 import subprocess
@@ -22,17 +23,21 @@ def film(relit, dark):
     counts = [relit * FRAMES_A_SECOND, (relit + dark) * FRAMES_A_SECOND]
     shoot = f'{{ tab.screenshot("film-{{k}}"); wait({1000 // FRAMES_A_SECOND}ms) }}'
     steps = [
-        f"tab = enter_cave(); tab.set_reduced_motion(true); tab.resize({WIDTH}, {HEIGHT})",
+        f'tab = enter_cave("/?valley=0"); tab.set_reduced_motion(true); tab.resize({WIDTH}, {HEIGHT})',
+        'tab.click("Valleys"); tab.click("A new valley"); wait(500ms)',
         f'tab.click("Put out the lamp"); linger(tab, 30m); tab.set_frame_rate({FRAMES_A_SECOND})',
         f'tab.click("Light the lamp"); for k in 0..{counts[0]} {shoot}',
         f'tab.click("Put out the lamp"); for k in {counts[0]}..{counts[1]} {shoot}',
     ]
+    for move, frames in [("back", 5), ("forward", 5), ("back", 2 * FRAMES_A_SECOND)]:
+        counts.append(counts[-1] + frames)
+        steps.append(f"tab.{move}(); for k in {counts[-2]}..{counts[-1]} {shoot}")
     done = subprocess.run(
         ["stet", "eval", "site/src/app.stet", "--for", "60m"],
         input="; ".join(steps) + "\n", capture_output=True, text=True,
     )
     assert done.returncode == 0 and "=> ok" in done.stdout, done.stdout + done.stderr[-2000:]
-    return counts[1]
+    return counts[-1]
 
 
 def levels_in(frame):

@@ -56,6 +56,16 @@ test "a day with the page closed counts for nothing, and nor does a wait in anot
   expect count_ages(other) == 1 and invitation(other) == first_invitation
 }
 
+test "Back to a page that was left in the dark arrives by lamplight, and the time away is lost" {
+  set_time_limit(5m)
+  tab = wait_in_the_dark(215s)
+  tab.visit("/?valley=7")
+  linger(tab, 10m)
+  tab.back()
+  wait(500ms)
+  expect heading(tab)[1] == "By lamplight" and tab.stored_keys(:local) == ["valley/1/215000"]
+}
+
 fn kept_width(tab: BrowserTab) -> Int {
   tab.stored_keys(:local).filter_map(key => tab.stored(:local, key)?.to_int()).max() else 0
 }
