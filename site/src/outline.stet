@@ -49,8 +49,25 @@ pub proof fn neighbors_have_other_flanks(one: u32, other: u32) {
 pub fn heights(seed: u32, edit luck: Luck) -> List<F32> {
   if seed == 1 { return first_outline }
   (left, right) = flanks_of(seed)
-  descend(left, edit luck).reversed() + [1] + descend(right, edit luck)
+  var profile = descend(left, edit luck).reversed() + [1] + descend(right, edit luck)
+  if seed >= 36 { add_crag(edit profile, seed / 36) }
+
+  profile
 }
+
+// Each time that the shapes come round again, a crag stands on another of the gentlest stretches,
+// or a cleft if that's high up. On a steep one it would only look like a wider flank.
+fn add_crag(edit profile: List<F32>, round: Int) {
+  steps = List.filled_by(27, k => k + 3).filter(step => (step - steps_per_flank).abs() > 2)
+  gentlest = steps.sorted_by(step => roughness(profile[step - 2..=step + 2]))[..8].sorted()
+  step = gentlest[round * 3 % 8]
+  tip = profile[step] + (if profile[step] < 0.5 { 0.44 } else { -0.44 })
+  for k in step - 1..=step + 1 {
+    profile[k] = mix(profile[k], tip, if k == step { 1 } else { 0.6 })
+  }
+}
+
+fn roughness(heights: [F32]) -> F32 { heights.sum(height => (height - heights[2]).abs()) }
 
 fn descend(flank: Flank, edit luck: Luck) -> List<F32> {
   stretch = luck.between(0.82, 1.18)

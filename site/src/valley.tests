@@ -32,3 +32,10 @@ test "no two of valleys 1 to 36 have one peak, even if it's shifted or mirrored"
   expect least_outline_gap(List.filled_by(36, k => u32(k + 1))) > 0.022
   expect outline_gap(Valley(1), Valley { ..Valley(1), facing: 1, summit: vec2(0.1, -0.55) }) < 0.008
 }
+
+test "when a pair of flanks comes round again, the peak still differs somewhere" {
+  for seed in 2..400 {
+    (one, other) = (Valley(u32(seed)).profile, Valley(u32(seed + 36)).profile)
+    expect List.filled_by(one.size, k => abs(one[k] - other[k])).any(gap => gap > 0.25)
+  }
+}
