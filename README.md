@@ -5,14 +5,14 @@ A cave wall, seen through the pupil of an eye. Put out the lamp and wait. Over h
 - **Tap the wall,** or press the button, to put out the lamp or light it. Lighting it brings the years rushing back. A tap is one finger on its own, or a click that stays put.
 - **The dark remembers** how far you got. Put the lamp out again, and you're back there within a minute. Anything older has to be waited for. Time counts the same whether the tab is watched, hidden or drawn slowly, or the device is asleep. Setting the device's clock forward looks just like a sleep, so that counts too.
 - **Each valley remembers.** This browser keeps the widest that your pupil has been in each valley. A reload or a closed tab loses five seconds at most, and time while the page is closed, or in another valley, counts for nothing. You always arrive by lamplight, with the pupil at its narrowest.
-- **"Valleys"** is offered at rest, which is with the lamp lit and the pupil at its narrowest. It lists the current valley and every remembered one, in order of number. "A new valley" goes to the next higher number that isn't remembered, and after 4294967295 comes 0. The address follows, and Back and Forward work, even in the dark. "Forget valley 7" asks first, and then gives you the current valley's half hour again.
+- **"Valleys"** is offered at rest, which is with the lamp lit and the pupil at its narrowest. It lists the current valley and every remembered one, in order of number. "A new valley" goes to the next higher number that isn't remembered, and after 4294967295 comes 0. The address follows, and Back and Forward work, even in the dark. The list closes by "Close", Escape, a tap outside or a change of valley, and the arrows, Home and End move through its rows. "Forget valley 7" asks first, and then gives you the current valley's half hour again.
 - **Tabs don't fight.** Of two waits in one valley the deeper is kept, and they never add up. A tab at rest takes up within five seconds what another has reached or forgotten. Any other tab goes on with its own wait, and keeps that again if it goes deeper.
-- **If the browser won't keep a wait,** it lasts until the page closes, and the list says so. Whatever is kept but unreadable or impossible counts as never visited.
+- **If the browser won't keep a wait,** it lasts until the page closes, and the list says so for as long as it has a wait that isn't kept. It's kept after all if room turns up. Whatever is kept but unreadable or impossible counts as never visited.
 - **Each valley is its own place,** with its own peak, its own arrangement of the herd and its own site for the village. By lamplight each shows its summit, river, smoke and at least two whole goats. No animal stands on a hut.
 - **Move the pointer,** or drag a finger, to carry the lamp across the rock. In the dark, calcite glitters where you point.
 - **Stay here** holds the picture still, and the list of ages takes you back to any that you've seen. It stops at the age's height, where every mark is whole.
 - **The screen is kept awake** while the tab is visible and the pupil is widening, if the browser is willing.
-- **With reduced motion,** the flame, dust, glitter and iris keep still, and no spot flashes more than three times in a second. A rush blurs like a long exposure, and so do the date's hundreds. The dates and times are the same, and a change of the preference needs no reload.
+- **With reduced motion,** the flame, dust, glitter and iris keep still, and no spot flashes more than three times in a second. A rush or a change of valley blurs like a long exposure, and so do the date's hundreds in a rush. Words change at once, so they keep the pace of your own presses. The dates and times are the same, and a change of the preference needs no reload.
 - **If the GPU goes away,** the caption and controls go on working, and the page says that the picture will be back and the wait is kept.
 - **The words keep out of the way.** They stand beside the opening in a wide window, above and below it in a tall one, and otherwise in the four corners. Any that may lie on the painting or the lit iris have a dark shade. Where there's no room for names, the ages are dots, and a dot shows its name when you point at it or tab to it: beside a column of dots, or above a row.
 - Add `?valley=7`, or another whole number from 0 to 4294967295, to the address for another valley. Anything else gives valley 1.
@@ -23,7 +23,7 @@ It's written in Stet, and needs a browser that has WebGPU.
     stet prove    # proves the claims
     stet test     # runs the tests, some of them in Chromium. Add --scripts for test/legibility.sh
     slow/legibility.py    # checks the words' contrast in more windows, which takes over a minute
-    slow/flashes.py       # films both rushes with reduced motion, which takes about half an hour
+    slow/flashes.py       # films both rushes and a change of valley with reduced motion, which takes about half an hour
 
 Three rules must always hold:
 - No valley shows a date that you haven't waited for in that valley, whatever you reload, open twice or switch between.
@@ -39,36 +39,52 @@ The older the painting, the fainter it is. The finished painting is faded as a w
 
 The next older painting lies under the current one, wherever that leaves room, and is at most half as bold. It rises while its own height is 6,600 to 6,000 years away, and has gone when that's 1,500 away. So it shows at the first four heights, and the first painter's doesn't show at the mammoths'.
 
-With reduced motion, each pixel may change by only one level of 255 in 8 milliseconds during a rush, and for three seconds after a rush, a press or a move of the pointer. At other times the screen has the exact picture.
+With reduced motion, each pixel may change by only one level of 255 in 8 milliseconds during a rush, and for three seconds after a rush, a press, a move of the pointer or a change of valley. At other times the screen has the exact picture.
+
+Valley 1's peak, village and herd were placed by hand. In any other, the peak has two of nine shapes of flank, which chance stretches and roughens. A pair comes round again after 36 valleys, and then has a crag or a cleft too, so valleys whose numbers are far apart can have a family likeness. The village takes one of four sites in turn, with its own plan, and six to ten animals gather along a trail. Chance proposes each place, and one is only taken if it's clear of the river and the other figures. An animal that would be in the village's way isn't painted until the village has gone.
+
+A wait is kept every two seconds, at each press, and as the tab is hidden or closed or changes valley. It's in the browser's local storage, where a wait of 546 seconds in valley 7 is the key `valley/7/546000` with the value `546000`. That storage has no lock, so no wait is ever overwritten: the deepest counts, and shallower ones are cleared away afterward. A browser that's killed outright may lose what it hadn't yet written to its disk.
 
 The code is in site/src.
 
 | | |
 |-|-|
-| The rules | pupil, ages, spans, fading, boldness, visit, stopwatch |
+| The rules | pupil, ages, spans, fading, boldness, visit, memory, stopwatch |
+| The land | valley, with outline for its peak, haunts for its herd, and patch to keep figures apart |
 | The marks | wall holds them, and paintings calls each painter: first_painter, sky, peak, plants, ice, river, village and herds |
 | The drawing | picture turns a date into pigment, and scene lights it, with rock, iris and lamp. calm keeps it from flashing |
-| The page | app, captions, clocks, wake_lock |
+| The page | app, captions, valley_list, clocks, wake_lock, and shelf for the browser's storage |
 
-The page has only a caption and plain buttons over a canvas, so it uses none of Stet's ready-made parts. The tooltips widget was left because each dot's name is already in its button, where the styles show it if there's room, and a tooltip would say it twice.
+Of Stet's ready-made parts, the list of valleys uses dialog and list_keys. data_table was left because each row is one button, with no columns and a fixed order, and menus because the list also holds a notice and has to stay open under the question. storage's slots were left because two tabs can overwrite each other's, and its records because they make the browser ask before a tab closes. The page keeps its own dark styles in place of the starter's look. The tooltips widget was left because each dot's name is already in its button, where the styles show it if there's room, and a tooltip would say it twice.
 
 ## The rules that it keeps
 **Proved, about the eye and the lamp**
 - In the dark the pupil only widens, and by lamplight it only tightens, at least ten times as fast as it first opened. It never stalls on the way.
-- A visit begins with the lamp lit. The lamp's press puts it out if it's lit, and otherwise lights it, which brings the newest date back within 15 seconds. "Stay here" holds the pupil at the width of that moment, and "Go deeper" lets it go on in the dark. No press makes the pupil jump, and pointing changes neither the pupil nor which light is on. One finger never moves or lifts another's place on the rock.
+- A visit to a valley begins with the lamp lit. The lamp's press puts it out if it's lit, and otherwise lights it, which brings the newest date back within 15 seconds. "Stay here" holds the pupil at the width of that moment, and "Go deeper" lets it go on in the dark. No press makes the pupil jump, and pointing changes neither the pupil nor which light is on. One finger never moves or lifts another's place on the rock.
 - An age counts as seen exactly when it shows at some width up to the widest that the pupil has been.
 - Choosing an age that's been seen brings the eye into it within a minute. The eye is at its height by then if it has been that far before, and otherwise within five minutes. It stays there until the next press.
 - The same presses at the same times bring the pupil to exactly the same width, however many frames are drawn between them, and whenever.
 - After a minute with the lamp out, and no age or date held, the pupil is at least as wide as it has ever been.
-- The widest that it has been is never forgotten, and grows no faster than the clock. So the oldest date takes the full half hour to reach.
+- No frame or press lessens the widest that it has been, and that grows no faster than the clock. So the oldest date takes the full half hour to reach.
 - Each gap between frames or presses counts for all of the time that the device was awake, even if its clock is set back. A sleep of over a quarter of a second counts too, as its clock measures it, and nothing else does.
 - A visit counts as widening, which is what keeps the screen awake, exactly when its pupil will be wider a moment later.
 - A wider pupil never sees a newer date or a newer age. Every age is reached, and on the first way down each second is worth 15 to 32 years.
 
 Those proofs stop at the page. Which press a button or a tap makes, what the captions and the list of ages show, when the wake lock is asked for, and that the clocks are read for each frame and press are only tested.
 
+**Proved, about what's remembered**
+- You arrive at rest, with exactly the wait that the page knows of for that valley. After a press, the pupil is never wider than that wait and the time since.
+- Of two waits in a valley the deeper is remembered. Reading the browser's waits never makes one up, adds two together or moves one to another valley, and never lessens one unless the browser has less than it had.
+- A visit at rest takes up exactly what's remembered for its valley, and any other keeps its own wait. It only passes on a wait that has gone deeper, and only for its own valley.
+- The page only removes a kept wait once it has kept a deeper one in the same valley, or when that valley is forgotten, which only follows a "yes" to a question. Forgetting leaves every other valley as it was.
+- Nothing is read as a wait unless it's above zero, at most half an hour, and under its own key.
+- The list has the current valley and every remembered one, once each, in order, and with the right wait. A new valley is the next one up that isn't remembered, round past the last.
+
+When the page keeps and reads the waits, that a kept one reads back, that forgetting removes all of a valley's, which valley the address and the question stand for, and the list's words are only tested.
+
 **Proved, about the picture**
-- The width alone sets the date, the size of the opening, the light in the dark and how bold both paintings are. Each drawing of the scene asks for the picture of that date, which is redrawn whenever the date has changed or its textures have been remade.
+- The width alone sets the date, the size of the opening, the light in the dark and how bold both paintings are. Each drawing of the scene asks for the picture of that date, which is redrawn whenever the date has changed or its textures have been remade. The wall is painted afresh whenever the visit's valley has changed.
+- Two valleys whose numbers are less than 36 apart are never given the same pair of flanks, either way about. That they look different is only tested.
 - A painting's boldness, which is the number that the shader scales it by, never rises with its age and never jumps. It falls in every 200 years, and by at least a tenth from each height to the next, and is still at least 45% at the oldest.
 - At each of the first four heights the very next age lies underneath, with a boldness of at least 30%. What lies underneath is never more than half as bold as what's on top, and changes by at most a thousandth in a year. One age only takes another's place there when neither shows.
 - Every mark, in any valley, finishes surfacing before it begins to dissolve. At an age's height it has all of its strength or none.
@@ -83,17 +99,22 @@ Those proofs are about dates and the fade, which is in whole numbers so that the
 **Only tested**
 - The same width shows the same picture, on about 450 points, whether it's reached by tightening or by widening. That's tried at seven widths, five of them in the middle of a change of age. At one more, on 24 points, it's the same after the way back and after the GPU is lost. With reduced motion it's the same to one level, on 60 points. The lamp's light, the glitter and the sway of the iris lie over the picture, and do change.
 - The shaders' code, run on the CPU, draws just as much of a mark as is present. On the screen, one deer stays solid through a handover, and only its older painting is left.
-- In two valleys, the river and all nine animals are unbroken successions, and each animal is in a single painting for three quarters of the time. The river and the animals' bodies change only a little from one painting to the next.
+- In two valleys, the river and all of the animals are unbroken successions, and each animal is in a single painting for three quarters of the time. The river and the animals' bodies change only a little from one painting to the next.
 - At each height, the figures hide at most nine tenths as much of the rock as at the one before. That's read from the screen in two valleys, and worked out by the shaders' code on the CPU in twelve.
 - Before that fading, the same brush covers at least 1% less of the rock in each age than in the one before, and 8% less in the oldest than in the newest. That's worked out on the CPU too.
 - Each age's painting but the newest reaches the screen faintly before its time, which is tried on one part of each. At the first four heights it hides at least a fifth of the rock under its thick paint, and is the same after "Return to". That its shapes can be made out, and that each faded animal can be recognized, was judged by eye.
 - In four valleys, each animal is one whole painting at every height. In generated valleys, the river starts in the glacier's cliff at both heights that have one.
+- Valley 1's marks are, bit for bit, those that it had before the valleys differed. In valleys 1 and 2, a width shows the same 60 points after a reload or a stay in the other.
+- No two of valleys 1 to 36 have one outline or one arrangement of the herd, however they're shifted or mirrored. In valleys 1 to 8 the village has at least three places, and the first painter's line is that valley's peak. That any two of those eight can be told apart at a glance was judged by eye.
+- In eleven chosen valleys and in generated ones, lamplight shows the summit, two whole goats, and at least seven tenths of the smoke and of the upper river, and no part of an animal lies on a hut. That's worked out from the marks, on the CPU. The search for a village and a herd has no proved end, but it moves to another site or tries smaller animals until they fit.
+- A wait survives a reload, a closed tab and Back, and is never more than two seconds behind. Two tabs wait in one valley at once, a tab at rest follows another, and storage is tried full and spoiled. The browser's cache of closed pages hasn't been tried on purpose.
+- A finger and a keyboard each reach all of a list of 100 valleys, at 390 by 760 and at 400 by 240. Its longest words fit in all 54 windows that are named below.
 - A seed always gives the same wall, with one line over the summit that lasts through every age, and the wall is never bare.
 - Every age before the long winter has clouds, which keep clear of the sun. Snow falls all through that winter, and each flake moves down as the years come forward. Both reach the screen.
 - The iris, lamp, peak, river, ice, herds, plants, village, sky and hands are drawn where and when they should be, and the captions and controls work.
 - The controls work through losses of the GPU from a tenth of a second to twenty minutes, and the picture comes back at the right date.
 - The wake lock is held just while the tab shows and the pupil widens, after every pair of four presses, and a refusal changes nothing. Those tests fake the browser's lock. The real one was tried by hand, in Chromium.
-- With reduced motion, frames a second apart by lamplight are alike. The village's smoke, which is the busiest place, has at most three flashes a second in either rush and at the eye's own pace, and so does a spot that the lamp is waved over. slow/flashes.py watches a quarter of a small window's pixels, words and all, through a whole relight and the way back.
+- With reduced motion, frames a second apart by lamplight are alike. The village's smoke, which is the busiest place, has at most three flashes a second in either rush and at the eye's own pace, and so does a spot that the lamp is waved over. Twelve spots don't flash at all as the valley changes eight times in a second. slow/flashes.py watches a quarter of a small window's pixels, words and all, through a whole relight, the way back and three changes of valley.
 - In every order in which two fingers can tap or drag, only a lone tap changes the light. A thumb on the iris doesn't take the lamp from the finger that carries it.
 - The page gives each frame and press the right time, so that watched, slow, hidden and sleeping tabs show the same dates. The sleep is simulated. The exact pace of tightening, and of the way back, is only tested too.
 - The flame and all else that sways keep their pace however long the page has been open. Their clock starts over every four hours, with one small hop.
