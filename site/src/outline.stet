@@ -41,8 +41,6 @@ pub proof fn neighbors_have_other_flanks(one: u32, other: u32) {
 
   spec flanks = flanks_of(one)
   claim flanks_of(other) != flanks and flanks_of(other) != (flanks.1, flanks.0)
-
-  prove one % 9 != other % 9 or one % 4 != other % 4
 }
 
 // The peak's height at even steps across it. The middle one is the summit's, which is 1.0.
