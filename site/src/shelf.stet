@@ -22,9 +22,18 @@ pub fn waits() -> List<Wait> {
   Storage.keys(:local).filter_map(key => parse(key, try Storage.get(:local, key)))
 }
 
-fn write(wait: Wait) -> Bool { Storage.set(:local, key_of(wait), "{wait.width}") }
+fn write(wait: Wait) -> Bool {
+  claim before Storage.set(_, key, value) { key == key_of(wait) and value is not none }
+  claim if result { Storage.set returned true }
 
-fn erase(wait: Wait) { _ = Storage.set(:local, key_of(wait), none) }
+  Storage.set(:local, key_of(wait), "{wait.width}")
+}
+
+fn erase(wait: Wait) {
+  claim before Storage.set(_, key, _) { key == key_of(wait) }
+
+  _ = Storage.set(:local, key_of(wait), none)
+}
 
 pub fn keep(wait: Wait) {
   // Whatever other tabs do meanwhile, a wait only goes once a deeper one is kept in its valley.
