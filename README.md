@@ -23,7 +23,7 @@ It's written in Stet, and needs a browser that has WebGPU.
     stet prove    # proves the claims
     stet test     # runs the tests, some of them in Chromium. Add --scripts for test/legibility.sh
     slow/legibility.py    # checks the words' contrast in more windows, which takes over a minute
-    slow/flashes.py       # films both rushes and a change of valley with reduced motion, which takes about half an hour
+    slow/flashes.py       # films both rushes and a change of valley with reduced motion, which takes about 40 minutes
 
 Three rules must always hold:
 - No valley shows a date that you haven't waited for in that valley, whatever you reload, open twice or switch between.
