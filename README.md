@@ -11,6 +11,9 @@ A cave wall, seen through the pupil of an eye. Put out the lamp and wait. Over h
 - **Each valley is its own place,** with its own peak, its own arrangement of the herd and its own site for the village. By lamplight each shows its summit, river, smoke and at least two whole goats. No animal stands on a hut.
 - **Move the pointer,** or drag a finger, to carry the lamp across the rock. In the dark, calcite glitters where you point.
 - **Stay here** holds the picture still, and the list of ages takes you back to any that you've seen. It stops at the age's height, where every mark is whole.
+- **"Copy link"** is offered whenever "Go deeper" is. It copies the page's full address, ending as `/?valley=7&years=12400`, with the date that the caption has at that press, or 2400 for "By lamplight". For two seconds after the latest press it reads "Copied", or "Not copied" if the browser refuses. The page's own address stays as it is.
+- **Opening a link** puts out the lamp by itself, and the eye goes to exactly that date and stays there, until a press changes the light. `years` must be a multiple of 100 from 2500 to 36000, and with anything else the valley opens by lamplight. Either way `years` drops out of the address on arrival, with no extra step for Back, so a link acts once.
+- **A link skips no waiting.** The eye hurries as far as you've been in that valley, and goes the rest of the way at its own pace, which counts as a wait like any other. So someone who's new to the valley sees 12,400 years after 397 seconds, and 36,000 after half an hour.
 - **The screen is kept awake** while the tab is visible and the pupil is widening, if the browser is willing.
 - **With reduced motion,** the flame, dust, glitter and iris keep still, and no spot flashes more than three times in a second. A rush or a change of valley blurs like a long exposure, and so do the date's hundreds in a rush. Words change at once, so they keep the pace of your own presses. The dates and times are the same, and a change of the preference needs no reload.
 - **If the GPU goes away,** the caption and controls go on working, and the page says that the picture will be back and the wait is kept.
@@ -25,10 +28,12 @@ It's written in Stet, and needs a browser that has WebGPU.
     slow/legibility.py    # checks the words' contrast in more windows, which takes over a minute
     slow/flashes.py       # films both rushes and a change of valley with reduced motion, which takes about 40 minutes
 
-Three rules must always hold:
+Five rules must always hold:
 - No valley shows a date that you haven't waited for in that valley, whatever you reload, open twice or switch between.
 - A kept wait never shrinks unless you forget it.
 - In a valley, the same pupil width always reveals the same picture, on every visit.
+- Left alone, a link always ends at the same picture.
+- Copying a link changes neither the picture nor your wait.
 
 ## How it works
 No paint ever moves. A seed puts about 80,000 marks on the wall, once, and each has a span of years in which it shows. The pupil's width gives a date, and the date picks the marks. Whatever seems to wander, graze or fly was painted many times over.
