@@ -34,6 +34,21 @@ pub fn years_at(width: Width) -> Years {
   oldest
 }
 
+// The narrowest width that shows this date.
+pub fn width_for(years: Years) -> Width {
+  var from_width = 0, from_years = newest
+  for age in Age.all {
+    if years < age.years {
+      return from_width
+        + ((age.width() - from_width) * (years - from_years)).ceil_div(age.years - from_years)
+    }
+
+    (from_width, from_years) = (age.width(), age.years)
+  }
+
+  pupil.widest
+}
+
 // The goats' age ends early, as their smoke goes.
 pub table age_at(years: Years) -> Age {
   0..=5099        => :goats

@@ -10,6 +10,8 @@ test "half an hour in the dark passes through every age" {
 }
 
 expect years_at(10_000) == 2700
+expect width_for(2400) == 0 and width_for(2500) == 3334 and width_for(12_400) == 397_000
+expect width_for(21_000) == 930_000 and width_for(36_000) == 1_800_000
 
 test "the deer forest begins at 5,100 years" {
   expect years_at(84_000) == 5021 and age_at(5099) == :goats

@@ -2,11 +2,13 @@
 import browser
 import gpu
 import graphics
+import router
 import shading { Vec2, vec2 }
 import widgets/dialog
 import ./ages { Age }
 import ./captions { caption_for }
 import ./clocks { BrowserClocks, Clocks }
+import ./link
 import ./memory { Memory }
 import ./scene { Scene }
 import ./shelf { Wait }
@@ -60,6 +62,13 @@ fn arrive_in(valley: u32) {
   sync()
   @visit = Visit(@visit.time, valley: valley)
   @visit.confer(edit @memory)
+}
+
+// A link's date is taken out of the address, good or bad, so that it acts once.
+fn follow_link(valley: u32) {
+  text = router.query("years") else return
+  router.replace("/?valley={valley}")
+  if link.parse_date(text) is some(years) { press(:open_link(years)) }
 }
 
 action ask_to_forget(valley: u32) {
@@ -158,6 +167,7 @@ view Page(valley: u32 = 1) at "/" {
     restart on valley
 
     arrive_in(valley)
+    follow_link(valley)
   }
 
   task draw {

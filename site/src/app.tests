@@ -794,6 +794,7 @@ fn label_of(press: Press, lamp: Lamp) -> Text {
     :toggle_lamp => if lamp == :lit { "Put out the lamp" } else { "Light the lamp" }
     :toggle_ember => if lamp == :out { "Stay here" } else { "Go deeper" }
     :return_to(age) => "Return to {age.title}"
+    :open_link(_) => panic("no button opens a link")
   }
 }
 

@@ -54,6 +54,8 @@ pub fn rest(tab: BrowserTab) {
   linger(tab, 15s)
 }
 
+pub fn controls(tab: BrowserTab) -> Text { tab.texts(css(".controls button")).join(", ") }
+
 pub fn count_ages(tab: BrowserTab) -> Int { tab.count(css(".ages button")) }
 
 pub fn invitation(tab: BrowserTab) -> Text { tab.texts(css(".caption .line")).join("") }

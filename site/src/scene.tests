@@ -86,6 +86,26 @@ test "the same width shows the same picture whether it's reached by tightening o
   }
 }
 
+test "a link ends at a first visit's picture, whether or not its date has been waited for" {
+  set_time_limit(20m)
+  first_visit = enter_cave("/?valley=7")
+  first_visit.click("Put out the lamp")
+  pass_time(first_visit, 397_000)
+  stay(first_visit)
+  picture = survey(first_visit, 397_000)
+  first_visit.click("Go deeper")
+  linger(first_visit, 3s)
+  expect survey(first_visit, 397_000) != picture
+  first_visit.close()
+
+  for (browser, time) in [("tab", 1m), ("a friend's", 397s)] {
+    tab = enter_cave("/?valley=7&years=12400", browser: browser)
+    linger(tab, time)
+    expect differing_points(survey(tab, 397_000), picture) == []
+    tab.close()
+  }
+}
+
 fn differing_points(one: [TestColor], other: [TestColor]) -> List<Int> {
   List.filled_by(one.size, k => k).filter(k => one[k] != other[k])
 }

@@ -82,7 +82,8 @@ pub fn Visit.is_widening(self) -> Bool { @pupil.width < @lamp.goal() }
 // Whether the pupil is tightening, or is on its way back to a width that it remembers.
 pub fn Visit.is_rushing(self) -> Bool { @pupil.width != min(@lamp.goal(), @pupil.remembered) }
 
-pub type Press = toggle_lamp | toggle_ember | return_to(Age)
+// Opening a link counts as a press, so it can no more skip a wait than a button can.
+pub type Press = toggle_lamp | toggle_ember | return_to(Age) | open_link(Years)
 
 // The time before a press was spent in the old light, even if no frame has counted it yet.
 pub fn Visit.press(edit self, press: Press, now: Time) {
@@ -96,6 +97,7 @@ pub fn Visit.press(edit self, press: Press, now: Time) {
     (:toggle_ember, :ember(_)) => @lamp == :out
     (:toggle_ember, :lit | :out) => @lamp == :ember(@pupil.width)
     (:return_to(age), _) => @lamp == :ember(age.width())
+    (:open_link(years), _) => @lamp == :ember(ages.width_for(years))
   }
 
   @catch_up(now)
@@ -104,6 +106,7 @@ pub fn Visit.press(edit self, press: Press, now: Time) {
     :toggle_lamp => if @lamp == :lit { :out } else { :lit }
     :toggle_ember => if @lamp is :ember(_) { :out } else { :ember(@pupil.width) }
     :return_to(age) => :ember(age.width())
+    :open_link(years) => :ember(ages.width_for(years))
   }
 }
 
