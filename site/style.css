@@ -47,6 +47,9 @@ button:focus-visible { outline: 2px solid #f3c06b; outline-offset: 2px; }
 
 .controls > button:hover:enabled, .actions button:hover, .confirm-buttons button:hover { border-color: #f3c06b; }
 
+/* Its words change but its size doesn't, so it stays under a finger. */
+.controls > .copy { width: 6em; padding-inline: 0; white-space: nowrap; }
+
 .ages { position: fixed; left: 1.5rem; bottom: 1.5rem; display: grid; justify-items: start; }
 
 .ages > * {
@@ -136,6 +139,19 @@ dialog::backdrop { background: #0006; }
   .caption .line { max-width: none; }
   .controls, .ages { left: 0; right: 0; grid-auto-flow: column; justify-content: center; }
   .controls > button { min-width: min(9rem, 45vw); }
+
+  /* Three share the row, whose height stays the same even if their words take two lines. */
+  .controls:has(.copy) { inset-inline: 0.5rem; grid-auto-columns: minmax(0, 9rem); gap: 0.375rem; }
+
+  .controls:has(.copy) > button {
+    width: auto;
+    min-width: 0;
+    height: calc(2.6rem + 2px);
+    padding: 0 0.25rem;
+    font-size: clamp(0.875rem, 3.8vw, 1rem);
+    line-height: 1.1;
+  }
+
   .ages { bottom: 4.75rem; }
   .ages > * { width: 2.75rem; height: 2.75rem; justify-content: center; }
   .ages span { left: 50%; bottom: 7.875rem; translate: -50%; }

@@ -34,6 +34,9 @@ pub fn years_at(width: Width) -> Years {
   oldest
 }
 
+// Captions and links give a date in whole hundreds.
+pub fn round_down(years: Years) -> Years { years / 100 * 100 }
+
 // The narrowest width that shows this date.
 pub fn width_for(years: Years) -> Width {
   var from_width = 0, from_years = newest

@@ -8,6 +8,7 @@ import widgets/dialog
 import ./ages { Age }
 import ./captions { caption_for }
 import ./clocks { BrowserClocks, Clocks }
+import ./copy_link { BrowserCopier, Copier, CopyLink }
 import ./link
 import ./memory { Memory }
 import ./scene { Scene }
@@ -18,6 +19,7 @@ import ./visit { Press, Time, Visit }
 import ./wake_lock { BrowserWakeLocks, WakeLocks }
 
 with Clocks = BrowserClocks {}
+with Copier = BrowserCopier {}
 with WakeLocks = BrowserWakeLocks {}
 
 // The page only changes what's kept by keeping a wait, or by forgetting one with the viewer's
@@ -232,6 +234,7 @@ view Controls() {
     if @visit.is_at_rest() {
       <Valleys memory={@memory} current={@visit.valley} on.forget={ask_to_forget(@visit.valley)}/>
     }
+    if @visit.lamp is :ember(_) { <CopyLink path={link.path_to(@visit)}/> }
     if @visit.lamp != :lit {
       <button on.click={press(:toggle_ember)}>
         if @visit.lamp == :out { "Stay here" } else { "Go deeper" }

@@ -355,8 +355,11 @@ test "each button leaves the light that it names, and the ages stay on offer by 
   set_time_limit(5m)
   tab = wait_in_the_dark(9m)
   tab.click("Stay here")
-  (lit, held, dark) =
-    ("Valleys, Put out the lamp", "Go deeper, Light the lamp", "Stay here, Light the lamp")
+  (lit, held, dark) = (
+    "Valleys, Put out the lamp",
+    "Copy link, Go deeper, Light the lamp",
+    "Stay here, Light the lamp",
+  )
   for (button, controls, date, current) in [
     ("Return to The deer forest", held, "9,000 years ago", Age.deer),
     ("Light the lamp", lit, "By lamplight", Age.goats),
@@ -669,10 +672,13 @@ test "the words about a lost GPU keep clear of the others, and let a tap through
   set_time_limit(5m)
   tab = wait_in_the_dark(30m)
   tab.lose_gpu(missing_for: 1h)
-  for (width, height) in [(400, 240), (280, 400), (390, 760), (700, 640), (1280, 720)] {
-    tab.resize(width, height)
-    notice = tab.bounding_box(css(".notice p"))
-    expect not layout_boxes(tab).any(box => box.overlaps(notice))
+  for button in ["Stay here", "Go deeper"] {
+    tab.click(button)
+    for (width, height) in [(400, 240), (280, 400), (390, 760), (700, 640), (1280, 720)] {
+      tab.resize(width, height)
+      notice = tab.bounding_box(css(".notice p"))
+      expect not layout_boxes(tab).any(box => box.overlaps(notice))
+    }
   }
 
   tab.tap(css("canvas"))

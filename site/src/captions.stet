@@ -25,7 +25,7 @@ pub fn label_for(wait: Wait) -> Text {
   "Valley {wait.valley}, {in_words(ages.years_at(wait.width))}"
 }
 
-fn in_words(years: Years) -> Text { "{(years / 100 * 100).with_commas()} years ago" }
+fn in_words(years: Years) -> Text { "{ages.round_down(years).with_commas()} years ago" }
 
 fn invitation(visit: Visit) -> Text {
   if visit.pupil.remembered == pupil.narrowest {

@@ -7,7 +7,7 @@ expect parse_date("2500") == 2500 and parse_date("36000") == 36_000
 expect parse_date(each("0", "2400", "2501", "36100", "9000.0", "9e3", "9,000", " 9000")) is none
 expect parse_date("9".repeat(100) + "00") is none
 
-const held = "Go deeper, Light the lamp"
+const held = "Copy link, Go deeper, Light the lamp"
 const at_rest = "Valleys, Put out the lamp"
 
 fn open(tab: BrowserTab, address: Str) {
