@@ -35,10 +35,17 @@ pub fn years_at(width: Width) -> Years {
 }
 
 // Captions and links give a date in whole hundreds.
-pub fn round_down(years: Years) -> Years { years / 100 * 100 }
+pub fn round_down(years: Years) -> Years {
+  claim result % 100 == 0 and result <= years < result + 100
+
+  years / 100 * 100
+}
 
 // The narrowest width that shows this date.
 pub fn width_for(years: Years) -> Width {
+  claim years_at(result) == years
+  claim result == pupil.narrowest or years_at(result - 1) < years
+
   var from_width = 0, from_years = newest
   for age in Age.all {
     if years < age.years {
@@ -67,6 +74,9 @@ claim years_at(pupil.narrowest) == newest and years_at(pupil.widest) == oldest
 claim every age: Age {
   years_at(age.width()) == age.years and age_at(age.years) == age
 }
+
+// A link to an age's height has the same picture as its place in the list.
+claim every age: Age { width_for(age.years) == age.width() }
 
 pub proof fn a_wider_pupil_sees_further_back(narrow: Width, wide: Width) {
   require narrow <= wide

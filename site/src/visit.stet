@@ -254,6 +254,19 @@ pub proof fn choosing_an_age_leads_there(visit: Visit, age: Age, pressed: Time, 
   ages.a_wider_pupil_sees_further_back(later.pupil.width, age.width())
 }
 
+// Left alone, a link ends at one width and stays there, whatever came before. That takes a minute
+// if its date has been waited for, and otherwise no longer than a first visit takes to get there.
+pub proof fn a_link_ends_at_one_picture(visit: Visit, years: Years, opened: Time, now: Time) {
+  require visit.time <= opened <= now
+
+  spec width = ages.width_for(years)
+  spec later = visit.after(:open_link(years), opened).after(none, now)
+  spec has_waited = visit.pupil.remembered >= width
+  claim if now >= opened + max(width, 15_000) or (has_waited and now >= opened + 60_000) {
+    later.pupil.width == width and later.years() == years
+  }
+}
+
 // The pupil has passed through every width up to the one that it remembers.
 pub proof fn an_age_is_seen_once_it_has_shown(visit: Visit, age: Age) {
   claim visit.has_seen(age)
