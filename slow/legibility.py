@@ -10,7 +10,7 @@ import subprocess
 import sys
 import zlib
 
-WINDOWS = "700x640,640x380,380x420,360x600,390x760"
+WINDOWS = "700x640,640x380,380x420,360x600,390x760,400x240"
 
 # The iris is brightest by lamplight, the rock in the sea of grass, and the paint in the long winter.
 SECONDS_IN_THE_DARK = "0,540,1320"

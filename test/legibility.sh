@@ -1,3 +1,3 @@
 #!/bin/sh
-# All of slow/legibility.py's cases take over a minute, so the gate tries two of its five windows.
+# All of slow/legibility.py's cases take over a minute, so the gate tries two of its six windows.
 exec slow/legibility.py 700x640,380x420

@@ -93,6 +93,9 @@ test "a link ends at a first visit's picture, whether or not its date has been w
   pass_time(first_visit, 397_000)
   stay(first_visit)
   picture = survey(first_visit, 397_000)
+  first_visit.click("Copy link")
+  linger(first_visit, 3s)
+  expect survey(first_visit, 397_000) == picture
   first_visit.click("Go deeper")
   linger(first_visit, 3s)
   expect survey(first_visit, 397_000) != picture
