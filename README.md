@@ -12,7 +12,7 @@ A cave wall, seen through the pupil of an eye. Put out the lamp and wait. Over h
 - **Move the pointer,** or drag a finger, to carry the lamp across the rock. In the dark, calcite glitters where you point.
 - **Stay here** holds the picture still, and the list of ages takes you back to any that you've seen. It stops at the age's height, where every mark is whole.
 - **"Copy link"** is offered whenever "Go deeper" is. It copies the page's full address, ending as `/?valley=7&years=12400`, with the date that the caption has at that press, or 2400 for "By lamplight". For two seconds after the latest press it reads "Copied", or "Not copied" if the browser refuses. The page's own address stays as it is.
-- **Opening a link** puts out the lamp by itself, and the eye goes to exactly that date and stays there, until a press changes the light. `years` must be a multiple of 100 from 2500 to 36000, and with anything else the valley opens by lamplight. Either way `years` drops out of the address on arrival, with no extra step for Back, so a link acts once.
+- **Opening a link** puts out the lamp by itself, and the eye goes to exactly that date and stays there, until a press changes the light. `years` must be a multiple of 100 from 2500 to 36000, and with anything else the valley opens by lamplight. Either way the address becomes just `/?valley=7` on arrival, with no extra step for Back, so a link acts once.
 - **A link skips no waiting.** The eye hurries as far as you've been in that valley, and goes the rest of the way at its own pace, which counts as a wait like any other. So someone who's new to the valley sees 12,400 years after 397 seconds, and 36,000 after half an hour.
 - **The screen is kept awake** while the tab is visible and the pupil is widening, if the browser is willing.
 - **With reduced motion,** the flame, dust, glitter and iris keep still, and no spot flashes more than three times in a second. A rush or a change of valley blurs like a long exposure, and so do the date's hundreds in a rush. Words change at once, so they keep the pace of your own presses. The dates and times are the same, and a change of the preference needs no reload.
@@ -48,19 +48,21 @@ With reduced motion, each pixel may change by only one level of 255 in 8 millise
 
 Valley 1's peak, village and herd were placed by hand. In any other, the peak has two of nine shapes of flank, which chance stretches and roughens. A pair comes round again after 36 valleys, and then has a crag or a cleft too, so valleys whose numbers are far apart can have a family likeness. The village takes one of four sites in turn, with its own plan, and six to ten animals gather along a trail. Chance proposes each place, and one is only taken if it's clear of the river and the other figures. An animal that would be in the village's way isn't painted until the village has gone.
 
-A wait is kept every two seconds, at each press, and as the tab is hidden or closed or changes valley. It's in the browser's local storage, where a wait of 546 seconds in valley 7 is the key `valley/7/546000` with the value `546000`. That storage has no lock, so no wait is ever overwritten: the deepest counts, and shallower ones are cleared away afterward. A browser that's killed outright may lose what it hadn't yet written to its disk.
+A link's date stands for the narrowest width that shows it. A caption rounds its date down to a hundred, so a link's picture can be up to 99 years newer than the one that was held. Opening a link counts as a press.
+
+A wait is kept every two seconds, at each press that changes the light, and as the tab is hidden or closed or changes valley. It's in the browser's local storage, where a wait of 546 seconds in valley 7 is the key `valley/7/546000` with the value `546000`. That storage has no lock, so no wait is ever overwritten: the deepest counts, and shallower ones are cleared away afterward. A browser that's killed outright may lose what it hadn't yet written to its disk.
 
 The code is in site/src.
 
 | | |
 |-|-|
-| The rules | pupil, ages, spans, fading, boldness, visit, memory, stopwatch |
+| The rules | pupil, ages, spans, fading, boldness, visit, link, memory, stopwatch |
 | The land | valley, with outline for its peak, haunts for its herd, and patch to keep figures apart |
 | The marks | wall holds them, and paintings calls each painter: first_painter, sky, peak, plants, ice, river, village and herds |
 | The drawing | picture turns a date into pigment, and scene lights it, with rock, iris and lamp. calm keeps it from flashing |
-| The page | app, captions, valley_list, clocks, wake_lock, and shelf for the browser's storage |
+| The page | app, captions, valley_list, copy_link, clocks, wake_lock, and shelf for the browser's storage |
 
-Of Stet's ready-made parts, the list of valleys uses dialog and list_keys. data_table was left because each row is one button, with no columns and a fixed order, and menus because the list also holds a notice and has to stay open under the question. storage's slots were left because two tabs can overwrite each other's, and its records because they make the browser ask before a tab closes. The page keeps its own dark styles in place of the starter's look. The tooltips widget was left because each dot's name is already in its button, where the styles show it if there's room, and a tooltip would say it twice.
+Of Stet's ready-made parts, the list of valleys uses dialog and list_keys. data_table was left because each row is one button, with no columns and a fixed order, and menus because the list also holds a notice and has to stay open under the question. storage's slots were left because two tabs can overwrite each other's, and its records because they make the browser ask before a tab closes. The page keeps its own dark styles in place of the starter's look. The tooltips widget was left because each dot's name is already in its button, where the styles show it if there's room, and a tooltip would say it twice. toasts was left because "Copy link" gives its answer in its own words.
 
 ## The rules that it keeps
 **Proved, about the eye and the lamp**
@@ -68,6 +70,8 @@ Of Stet's ready-made parts, the list of valleys uses dialog and list_keys. data_
 - A visit to a valley begins with the lamp lit. The lamp's press puts it out if it's lit, and otherwise lights it, which brings the newest date back within 15 seconds. "Stay here" holds the pupil at the width of that moment, and "Go deeper" lets it go on in the dark. No press makes the pupil jump, and pointing changes neither the pupil nor which light is on. One finger never moves or lifts another's place on the rock.
 - An age counts as seen exactly when it shows at some width up to the widest that the pupil has been.
 - Choosing an age that's been seen brings the eye into it within a minute. The eye is at its height by then if it has been that far before, and otherwise within five minutes. It stays there until the next press.
+- Opening a link for a date brings the pupil to the narrowest width that shows exactly that date, whatever came before, and it stays there until the next press. That takes a minute at most if you've been that far, and otherwise no longer than a first visit would, or 15 seconds if that's more. A link to an age's height ends at the same width as choosing that age.
+- A link's text has the visit's valley and the caption's date, or 2400 by lamplight. A link's `years` is taken as a date exactly when it's a multiple of 100 from 2500 to 36000, and then as that date.
 - The same presses at the same times bring the pupil to exactly the same width, however many frames are drawn between them, and whenever.
 - After a minute with the lamp out, and no age or date held, the pupil is at least as wide as it has ever been.
 - No frame or press lessens the widest that it has been, and that grows no faster than the clock. So the oldest date takes the full half hour to reach.
@@ -75,10 +79,10 @@ Of Stet's ready-made parts, the list of valleys uses dialog and list_keys. data_
 - A visit counts as widening, which is what keeps the screen awake, exactly when its pupil will be wider a moment later.
 - A wider pupil never sees a newer date or a newer age. Every age is reached, and on the first way down each second is worth 15 to 32 years.
 
-Those proofs stop at the page. Which press a button or a tap makes, what the captions and the list of ages show, when the wake lock is asked for, and that the clocks are read for each frame and press are only tested.
+Those proofs stop at the page. Which press a button or a tap makes, what the captions and the list of ages show, when the wake lock is asked for, what reaches the clipboard, how a link is read from the address and dropped from it, and that the clocks are read for each frame and press are only tested.
 
 **Proved, about what's remembered**
-- You arrive at rest, with exactly the wait that the page knows of for that valley. After a press, the pupil is never wider than that wait and the time since.
+- You arrive at rest, with exactly the wait that the page knows of for that valley. After a press or the opening of a link, the pupil is never wider than that wait and the time since.
 - Of two waits in a valley the deeper is remembered. Reading the browser's waits never makes one up, adds two together or moves one to another valley, and never lessens one unless the browser has less than it had.
 - A visit at rest takes up exactly what's remembered for its valley, and any other keeps its own wait. It only passes on a wait that has gone deeper, and only for its own valley.
 - The page only removes a kept wait once it has kept a deeper one in the same valley, or when that valley is forgotten, which only follows a "yes" to a question. Forgetting leaves every other valley as it was.
@@ -103,6 +107,8 @@ Those proofs are about dates and the fade, which is in whole numbers so that the
 
 **Only tested**
 - The same width shows the same picture, on about 450 points, whether it's reached by tightening or by widening. That's tried at seven widths, five of them in the middle of a change of age. At one more, on 24 points, it's the same after the way back and after the GPU is lost. With reduced motion it's the same to one level, on 60 points. The lamp's light, the glitter and the sway of the iris lie over the picture, and do change.
+- A link ends at a first visit's picture, on about 450 points, in a browser that has waited for it and in one that hasn't. Copying it changes none of those points, nor the kept wait or the address. A reload, Back and Forward don't make it act again, and another tab's forgetting doesn't stop it.
+- A finger and a keyboard each copy a link in all 54 windows that are named below, and in six more that are 390 wide. The button keeps its size and the focus. The test of a refusal fakes the clipboard, and a real refusal was tried by hand, in Chromium.
 - The shaders' code, run on the CPU, draws just as much of a mark as is present. On the screen, one deer stays solid through a handover, and only its older painting is left.
 - In two valleys, the river and all of the animals are unbroken successions, and each animal is in a single painting for three quarters of the time. The river and the animals' bodies change only a little from one painting to the next.
 - At each height, the figures hide at most nine tenths as much of the rock as at the one before. That's read from the screen in two valleys, and worked out by the shaders' code on the CPU in twelve.
@@ -124,6 +130,6 @@ Those proofs are about dates and the fade, which is in whole numbers so that the
 - The page gives each frame and press the right time, so that watched, slow, hidden and sleeping tabs show the same dates. The sleep is simulated. The exact pace of tightening, and of the way back, is only tested too.
 - The flame and all else that sways keep their pace however long the page has been open. Their clock starts over every four hours, with one small hop.
 - In 54 windows, from 400 by 240 to 1280 by 1000, each age's words and the controls fit and keep apart. They cover at most 2% of the widest opening if the window's shorter side is 640 or more, 4% from 480, and 12% below that. The soft edges of their shades aren't counted. In eight windows, a dot's name shows inside the window and covers nothing else.
-- Each line has a contrast of at least 4.5 with what's behind it, in screenshots of five cramped windows, with a dot pointed at, by lamplight, in the sea of grass and in the long winter. The gate tries two of those windows, and slow/legibility.py all five.
+- Each line has a contrast of at least 4.5 with what's behind it, in screenshots of six cramped windows, with a dot pointed at, by lamplight, in the sea of grass and in the long winter. The gate tries two of those windows, and slow/legibility.py all six.
 
 It has only been run on Chromium's software GPU, so its frame rate on a real one hasn't been measured.
