@@ -108,7 +108,7 @@ Those proofs are about dates and the fade, which is in whole numbers so that the
 **Only tested**
 - The same width shows the same picture, on about 450 points, whether it's reached by tightening or by widening. That's tried at seven widths, five of them in the middle of a change of age. At one more, on 24 points, it's the same after the way back and after the GPU is lost. With reduced motion it's the same to one level, on 60 points. The lamp's light, the glitter and the sway of the iris lie over the picture, and do change.
 - A link ends at a first visit's picture, on about 450 points, in a browser that has waited for it and in one that hasn't. Copying it changes none of those points, nor the kept wait or the address. A reload, Back and Forward don't make it act again, and another tab's forgetting doesn't stop it.
-- A finger and a keyboard each copy a link in all 54 windows that are named below, and in six more that are 390 wide. The button keeps its size and the focus. The test of a refusal fakes the clipboard, and a real refusal was tried by hand, in Chromium.
+- A finger and a keyboard each copy a link in all 54 windows that are named below, and in five more that are 390 wide. The button keeps its size and the focus. The test of a refusal fakes the clipboard, and a real refusal was tried by hand, in Chromium.
 - The shaders' code, run on the CPU, draws just as much of a mark as is present. On the screen, one deer stays solid through a handover, and only its older painting is left.
 - In two valleys, the river and all of the animals are unbroken successions, and each animal is in a single painting for three quarters of the time. The river and the animals' bodies change only a little from one painting to the next.
 - At each height, the figures hide at most nine tenths as much of the rock as at the one before. That's read from the screen in two valleys, and worked out by the shaders' code on the CPU in twelve.
