@@ -65,52 +65,56 @@ The code is in site/src.
 Of Stet's ready-made parts, the list of valleys uses dialog and list_keys. data_table was left because each row is one button, with no columns and a fixed order, and menus because the list also holds a notice and has to stay open under the question. storage's slots were left because two tabs can overwrite each other's, and its records because they make the browser ask before a tab closes. The page keeps its own dark styles in place of the starter's look. The tooltips widget was left because each dot's name is already in its button, where the styles show it if there's room, and a tooltip would say it twice. toasts was left because "Copy link" gives its answer in its own words.
 
 ## The rules that it keeps
+The proofs cover the rules, but little of the page that uses them, so each list is followed by what it leaves out. The proofs trust the browser, its GPU and Stet's model of a page, which is experimental.
+
 **Proved, about the eye and the lamp**
 - In the dark the pupil only widens, and by lamplight it only tightens, at least ten times as fast as it first opened. It never stalls on the way.
-- A visit to a valley begins with the lamp lit. The lamp's press puts it out if it's lit, and otherwise lights it, which brings the newest date back within 15 seconds. "Stay here" holds the pupil at the width of that moment, and "Go deeper" lets it go on in the dark. No press makes the pupil jump, and pointing changes neither the pupil nor which light is on. One finger never moves or lifts another's place on the rock.
-- An age counts as seen exactly when it shows at some width up to the widest that the pupil has been.
-- Choosing an age that's been seen brings the eye into it within a minute. The eye is at its height by then if it has been that far before, and otherwise within five minutes. It stays there until the next press.
-- Opening a link for a date brings the pupil to the narrowest width that shows exactly that date, whatever came before, and it stays there until the next press. That takes a minute at most if you've been that far, and otherwise no longer than a first visit would, or 15 seconds if that's more. A link to an age's height ends at the same width as choosing that age.
-- A link's text has the visit's valley and the caption's date, or 2400 by lamplight. A link's `years` is taken as a date exactly when it's a multiple of 100 from 2500 to 36000, and then as that date.
+- The lamp's button puts it out if it's lit, and otherwise lights it, which brings the newest date back within 15 seconds. "Stay here" holds the pupil at the width of that moment, and "Go deeper" lets it go on in the dark.
+- No press makes the pupil jump. Pointing changes neither the pupil nor which light is on, and what one finger does never moves or lifts another.
+- An age counts as seen exactly when the pupil has been wide enough to show it.
+- Choosing an age that's been seen brings the eye into it within a minute. The eye is at its height by then if it has been that far before, and otherwise within five minutes. It stays there until you change the light.
+- A link brings the eye to exactly its date, always at the same width, and it stays there until you change the light. That takes a minute at most if you've been that far. Otherwise it takes no longer than a first visit would, or 15 seconds if that's more. A link to an age's height ends at the same width as choosing that age.
+- A link's text has the current valley and the caption's date, or 2400 by lamplight. Its `years` is accepted exactly when it's a multiple of 100 from 2500 to 36000.
 - The same presses at the same times bring the pupil to exactly the same width, however many frames are drawn between them, and whenever.
 - After a minute with the lamp out, and no age or date held, the pupil is at least as wide as it has ever been.
-- No frame or press lessens the widest that it has been, and that grows no faster than the clock. So the oldest date takes the full half hour to reach.
-- Each gap between frames or presses counts for all of the time that the device was awake, even if its clock is set back. A sleep of over a quarter of a second counts too, as its clock measures it, and nothing else does.
-- A visit counts as widening, which is what keeps the screen awake, exactly when its pupil will be wider a moment later.
+- Neither time nor a change of light shortens your wait, and it grows no faster than the clock. So the oldest date takes the full half hour to reach.
+- All of the time that the device is awake counts, even if its clock is set back. So does a sleep, or a clock that's set forward, of over a quarter of a second. Nothing else does.
+- The pupil counts as widening, which is what keeps the screen awake, exactly when it's about to be wider.
 - A wider pupil never sees a newer date or a newer age. Every age is reached, and on the first way down each second is worth 15 to 32 years.
 
-Those proofs stop at the page. Which press a button or a tap makes, what the captions and the list of ages show, when the wake lock is asked for, what reaches the clipboard, how a link is read from the address and dropped from it, and that the clocks are read for each frame and press are only tested.
+Only tested: that each button or tap is tied to the right rule, what the captions and the list of ages show, asking the browser to keep the screen awake, reading the clocks for each frame and press, and taking a link from the address. So is all that "Copy link" does with the link's text, and that copying changes neither the picture nor your wait.
 
 **Proved, about what's remembered**
-- You arrive at rest, with exactly the wait that the page knows of for that valley. After a press or the opening of a link, the pupil is never wider than that wait and the time since.
-- Of two waits in a valley the deeper is remembered. Reading the browser's waits never makes one up, adds two together or moves one to another valley, and never lessens one unless the browser has less than it had.
-- A visit at rest takes up exactly what's remembered for its valley, and any other keeps its own wait. It only passes on a wait that has gone deeper, and only for its own valley.
-- The page only removes a kept wait once it has kept a deeper one in the same valley, or when that valley is forgotten, which only follows a "yes" to a question. Forgetting leaves every other valley as it was.
-- Nothing is read as a wait unless it's above zero, at most half an hour, and under its own key.
-- The list has the current valley and every remembered one, once each, in order, and with the right wait. A new valley is the next one up that isn't remembered, round past the last.
+- A fresh visit to a valley begins at rest, with exactly the wait that the page knows of there. After a press or a link, the pupil is never wider than that wait and the time since.
+- Of two waits in a valley the deeper is remembered. Taking in the waits that were read from the browser never makes one up, adds two together or moves one to another valley. It only shortens one if the browser has less than it had.
+- A tab at rest takes up exactly what's remembered for its valley, and any other goes on with its own wait. A tab only records a wait that has gone deeper, and only for its own valley.
+- The page only removes a kept wait once it has written a deeper one in the same valley, or when that valley is forgotten, which only follows a "yes" to a question. Forgetting leaves every other valley as it was.
+- A stored entry only counts as a wait if it's above zero, at most half an hour, and under its own key.
+- The list has the current valley and every remembered one, once each, in order, and with the right wait. A new valley is the next one up that isn't remembered, and after the last comes 0.
 
-When the page keeps and reads the waits, that a kept one reads back, that forgetting removes all of a valley's, which valley the address and the question stand for, and the list's words are only tested.
+Only tested: that the page begins a fresh visit whenever the valley changes, when it writes and reads the waits, that a written one reads back, that forgetting removes all of a valley's, which valley the address and the question stand for, and the list's words. So "no date that you haven't waited for" and "a kept wait never shrinks" rest on tests as well as proofs.
 
 **Proved, about the picture**
-- The width alone sets the date, the size of the opening, the light in the dark and how bold both paintings are. Each drawing of the scene asks for the picture of that date, which is redrawn whenever the date has changed or its textures have been remade. The wall is painted afresh whenever the visit's valley has changed.
-- Two valleys whose numbers are less than 36 apart are never given the same pair of flanks, either way about. That they look different is only tested.
-- A painting's boldness, which is the number that the shader scales it by, never rises with its age and never jumps. It falls in every 200 years, and by at least a tenth from each height to the next, and is still at least 45% at the oldest.
-- At each of the first four heights the very next age lies underneath, with a boldness of at least 30%. What lies underneath is never more than half as bold as what's on top, and changes by at most a thousandth in a year. One age only takes another's place there when neither shows.
-- Every mark, in any valley, finishes surfacing before it begins to dissolve. At an age's height it has all of its strength or none.
-- A mark's presence, which is the number that the shader fades it by, never flickers on any grain of rock: between two dates, it's at least the lesser of theirs. It's nothing when the mark has no strength, and whole from three quarters of its strength.
-- When a thing is painted over and over in a succession, the strengths of its paintings add up to exactly one painting's at every date from its first to its last, and their presences to at least one's. So it never blinks out. At any height between those dates, exactly one of them shows.
-- No more than two of those paintings show at once. Both can be nearly whole in the middle of a handover, but one that has a quarter of its strength or less is at most half there, and the other is then whole.
-- The span that's given to the first painter's line of the peak is at full strength at every date that the eye can see.
-- With reduced motion the shaders' clock stands still, and every frame is drawn through calm. Any pace of the pupil but the clock's counts as a rush. While a pixel is limited, no second has room for three flashes, whatever is drawn and at any frame rate.
+- The width alone sets the date, the size of the opening, the light in the dark, and how bold the painting and the one under it are.
+- Each frame asks for the picture of the current date, and it's redrawn whenever that has changed or the picture has been resized. The wall is painted afresh whenever the valley has changed.
+- Two valleys whose numbers are less than 36 apart never have the same pair of shapes for their peaks' flanks, even mirrored.
+- An older painting is never bolder, and boldness never jumps. It falls in every 200 years, and by at least a tenth from each height to the next, and is still at least 45% at the oldest.
+- At each of the first four heights the very next age is chosen to lie underneath, with a boldness of at least 30%. What lies underneath is never more than half as bold as what's on top, and changes by at most a thousandth in a year. One age only takes another's place there when neither shows.
+- Every mark, in any valley, finishes surfacing before it begins to dissolve. At an age's height it's whole or not there at all.
+- No speck of a mark flickers: between two dates, it shows at least as much as at the fainter of them.
+- A thing that's painted over and over, like the river or an animal, never thins or blinks out between its first date and its last. At any height between those, exactly one of its paintings shows.
+- No more than two of those paintings show at once. Both can be nearly whole in the middle of a handover. In its first and last quarter, one is whole and the other is at most half there.
+- The dates that are given to the first painter's line of the peak cover all that the eye can see.
+- With reduced motion, every frame goes through the step that can limit how fast its pixels change, and any pace of the pupil but the clock's counts as a rush. At the limit's pace, no second has room for three flashes, whatever is drawn and at any frame rate.
 
-Those proofs are about dates and the fade, which is in whole numbers so that they hold on a GPU. They say nothing about where a mark lies, which span it's given, or the floats that turn its presence and boldness into color. That a redraw picks the right marks and gives the shader the right date is only tested, and so are the opening's growth with the width, and that the limit on flashes is in force when it should be. They trust the browser and its GPU.
+Those proofs are about dates and amounts of paint, and not about the colors on the screen. Only tested: where each mark lies and which dates it's given, that the right valley's marks are drawn for the right date, on top and underneath, that the opening grows with the width, and that the peaks look different. So the same width showing the same picture, by a link or otherwise, rests on tests as well as proofs. With reduced motion, it's only tested that the flame, dust, glitter and iris keep still, and that the screen is really held to the limit on flashes.
 
 **Only tested**
 - The same width shows the same picture, on about 450 points, whether it's reached by tightening or by widening. That's tried at seven widths, five of them in the middle of a change of age. At one more, on 24 points, it's the same after the way back and after the GPU is lost. With reduced motion it's the same to one level, on 60 points. The lamp's light, the glitter and the sway of the iris lie over the picture, and do change.
 - A link ends at a first visit's picture, on about 450 points, in a browser that has waited for it and in one that hasn't. Copying it changes none of those points, nor the kept wait or the address. A reload, Back and Forward don't make it act again, and another tab's forgetting doesn't stop it.
 - A finger and a keyboard each copy a link in all 54 windows that are named below, and in five more that are 390 wide. The button keeps its size and the focus. The test of a refusal fakes the clipboard, and a real refusal was tried by hand, in Chromium.
-- The shaders' code, run on the CPU, draws just as much of a mark as is present. On the screen, one deer stays solid through a handover, and only its older painting is left.
-- In two valleys, the river and all of the animals are unbroken successions, and each animal is in a single painting for three quarters of the time. The river and the animals' bodies change only a little from one painting to the next.
+- The shaders' code, run on the CPU, draws just as much of a mark as the proved fade says. On the screen, one deer stays solid through a handover, and only its older painting is left.
+- In two valleys, the river and all of the animals are painted over and over with no break, and each animal is in a single painting for three quarters of the time. The river and the animals' bodies change only a little from one painting to the next.
 - At each height, the figures hide at most nine tenths as much of the rock as at the one before. That's read from the screen in two valleys, and worked out by the shaders' code on the CPU in twelve.
 - Before that fading, the same brush covers at least 1% less of the rock in each age than in the one before, and 8% less in the oldest than in the newest. That's worked out on the CPU too.
 - Each age's painting but the newest reaches the screen faintly before its time, which is tried on one part of each. At the first four heights it hides at least a fifth of the rock under its thick paint, and is the same after "Return to". That its shapes can be made out, and that each faded animal can be recognized, was judged by eye.
