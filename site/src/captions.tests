@@ -1,0 +1,71 @@
+import test_tabs { BrowserTab, wait }
+import ./helpers { controls, enter_unpainted_cave, heading, linger, wait_in_the_dark }
+
+with test_tabs
+
+const waiting = "Stay here, Light the lamp"
+const held = "Copy link, Go deeper, Light the lamp"
+
+fn says_on_the_way(tab: BrowserTab) -> Bool { tab.screen().contains("On the way") }
+
+fn follow_link(address: Str, time: Duration) -> BrowserTab {
+  tab = enter_unpainted_cave(address)
+  tab.resize(1280, 720)
+  linger(tab, time - 500ms)
+  tab
+}
+
+test "a link says where it's going and how long that will take, until it arrives" {
+  set_time_limit(5m)
+  tab = follow_link("/?valley=20&years=12400", 60s)
+  expect heading(tab) == ["Goats and smoke", "4,200 years ago"]
+  expect tab.is_visible("On the way to 12,400 years ago. About 6 minutes to go.")
+  expect controls(tab) == waiting and tab.address() == "/?valley=20"
+  linger(tab, 300s)
+  expect tab.is_visible("On the way to 12,400 years ago. About 1 minute to go.")
+  for time in [38s, 10m] {
+    linger(tab, time)
+    expect heading(tab)[1] == "12,400 years ago" and not says_on_the_way(tab)
+    expect tab.is_visible("Before the trees, there was only wind and grass.")
+    expect controls(tab) == held
+  }
+}
+
+test "staying on the way holds that moment's picture, and drops the chosen date" {
+  set_time_limit(5m)
+  tab = follow_link("/?valley=20&years=12400", 60s)
+  tab.press_in("Stay here", "enter")
+  linger(tab, 10m)
+  expect heading(tab)[1] == "4,200 years ago" and not says_on_the_way(tab)
+  expect tab.is_focused("Go deeper")
+  tab.click("Copy link")
+  expect tab.copied() == "https://page.test/?valley=20&years=4200"
+  tab.click("Go deeper")
+  linger(tab, 480s)
+  expect heading(tab)[1] == "15,000 years ago" and not says_on_the_way(tab)
+}
+
+test "a chosen age is announced while the pupil widens toward it, but not while it tightens" {
+  set_time_limit(5m)
+  tab = enter_unpainted_cave("/?valley=7")
+  tab.click("Put out the lamp")
+  linger(tab, 90s)
+  tab.click("Return to The deer forest")
+  linger(tab, 5s)
+  expect tab.is_visible("On the way to 9,000 years ago. About 2 minutes to go.")
+  linger(tab, 2m)
+  expect heading(tab)[1] == "9,000 years ago" and controls(tab) == held
+  tab.click("Return to Goats and smoke")
+  always(() => not says_on_the_way(tab) and controls(tab) == held, () => wait(3s))
+  expect heading(tab)[1] == "3,000 years ago"
+}
+
+test "a link to a date that has been waited for gives no minutes" {
+  set_time_limit(5m)
+  wait_in_the_dark(30m).close()
+  tab = follow_link("/?years=27000", 2s)
+  expect tab.is_visible("On the way to 27,000 years ago.") and controls(tab) == waiting
+  linger(tab, 58s)
+  expect heading(tab)[1] == "27,000 years ago" and not says_on_the_way(tab)
+  expect controls(tab) == held
+}
