@@ -2,7 +2,7 @@
 import ./ages { Age, Years }
 import ./pupil
 import ./shelf { Wait }
-import ./visit { Visit }
+import ./visit { Time, Visit }
 
 pub data Caption { title: Text, date: Text, line: Text }
 
@@ -42,4 +42,22 @@ table line_for(age: Age) -> Str {
   :bison    => "The river ran straight out of the glacier."
   :mammoths => "No one alive had seen the valley's floor."
   :hands    => "Someone drew the mountain, and lifted a child up to the wall."
+}
+
+// The words tell the truth about what happens next. They say "On the way" just while the pupil is
+// widening toward a chosen date, and they name the date at which it stops if it's left alone.
+pub proof fn the_way_to_a_date_is_announced(visit: Visit, soon: Time, finally: Time) {
+  require visit.time < soon and visit.time + pupil.half_hour <= finally
+
+  spec line = caption_for(visit).line
+  spec end = visit.after(none, finally)
+  spec words = "On the way to {(end.years() - end.years() % 100).with_commas()} years ago."
+  spec minutes = (end.pupil.remembered - visit.pupil.remembered + 59_999) / 60_000
+  spec is_on_the_way =
+    visit.lamp != :out and visit.after(none, soon).pupil.width > visit.pupil.width
+
+  claim if not is_on_the_way { not line.starts_with("On the way") }
+  claim if is_on_the_way and minutes == 0 { line == words }
+  claim if is_on_the_way and minutes == 1 { line == "{words} About 1 minute to go." }
+  claim if is_on_the_way and minutes > 1 { line == "{words} About {minutes} minutes to go." }
 }

@@ -69,3 +69,47 @@ test "a link to a date that has been waited for gives no minutes" {
   expect heading(tab)[1] == "27,000 years ago" and not says_on_the_way(tab)
   expect controls(tab) == held
 }
+
+const buttons = [
+  "Put out the lamp",
+  "Light the lamp",
+  "Stay here",
+  "Go deeper",
+  "Return to Goats and smoke",
+  "Return to The sea of grass",
+]
+
+// The page is judged by what it goes on to do when it's left alone.
+test "after any two presses, the words and controls say whether an older date is coming" {
+  set_time_limit(10m)
+  tab = wait_in_the_dark(30m)
+  for first in buttons {
+    for second in buttons {
+      tab.click("Return to The deer forest")
+      linger(tab, 1m)
+      var last = ""
+      for button in [first, second] {
+        if not tab.is_visible(button) { continue }
+        tab.click(button)
+        last = button
+        wait(500ms)
+      }
+
+      (years, line, offered) = (years_shown(tab), helpers.invitation(tab), controls(tab))
+      linger(tab, 1m)
+      has_widened = years_shown(tab) > years
+      expect (offered == waiting) == has_widened
+      if has_widened and last.starts_with("Return to") {
+        expect line == "On the way to {heading(tab)[1]}."
+      } else {
+        expect not line.contains("On the way")
+      }
+    }
+  }
+}
+
+fn years_shown(tab: BrowserTab) -> Int {
+  date = heading(tab)[1]
+  if date == "By lamplight" { return 2400 }
+  date.cut(' ').0.replace(",", "").to_int() else panic("the caption has no date")
+}

@@ -283,7 +283,7 @@ pub proof fn an_age_is_seen_once_it_has_shown(visit: Visit, age: Age) {
 }
 
 // The visit after a press, or after a frame if there's none.
-spec fn Visit.after(self, press: Press?, now: Time) -> Visit {
+pub spec fn Visit.after(self, press: Press?, now: Time) -> Visit {
   require now >= @time
 
   var visit = self
