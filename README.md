@@ -11,6 +11,7 @@ A cave wall, seen through the pupil of an eye. Put out the lamp and wait. Over h
 - **Each valley is its own place,** with its own peak, its own arrangement of the herd and its own site for the village. By lamplight each shows its summit, river, smoke and at least two whole goats. No animal stands on a hut.
 - **Move the pointer,** or drag a finger, to carry the lamp across the rock. In the dark, calcite glitters where you point.
 - **Stay here** holds the picture still, and the list of ages takes you back to any that you've seen. It stops at the age's height, where every mark is whole.
+- **On the way to a date** from a link or the list of ages, the caption's line is "On the way to 12,400 years ago. About 6 minutes to go." for just as long as the pupil is widening. The minutes are what's left beyond this tab's deepest wait in the valley, rounded up, and are left out if you've been that far. Meanwhile the controls are "Stay here" and "Light the lamp", and any press that changes the light drops the date. "Go deeper" is offered on arrival, or at once if the pupil is tightening toward a newer date.
 - **"Copy link"** is offered whenever "Go deeper" is. It copies the page's full address, ending as `/?valley=7&years=12400`, with the date that the caption has at that press, or 2400 for "By lamplight". For two seconds after the latest press it reads "Copied", or "Not copied" if the browser refuses. The page's own address stays as it is.
 - **Opening a link** puts out the lamp by itself, and the eye goes to exactly that date and stays there, until a press changes the light. `years` must be a multiple of 100 from 2500 to 36000, and with anything else the valley opens by lamplight. Either way the address becomes just `/?valley=7` on arrival, with no extra step for Back, so a link acts once.
 - **A link skips no waiting.** The eye hurries as far as you've been in that valley, and goes the rest of the way at its own pace, which counts as a wait like any other. So someone who's new to the valley sees 12,400 years after 397 seconds, and 36,000 after half an hour.

@@ -230,14 +230,16 @@ view Dateline() {
 }
 
 view Controls() {
+  live is_held = @visit.is_held()
+
   <div class="controls">
     if @visit.is_at_rest() {
       <Valleys memory={@memory} current={@visit.valley} on.forget={ask_to_forget(@visit.valley)}/>
     }
-    if @visit.lamp is :ember(_) { <CopyLink path={link.path_to(@visit)}/> }
+    if @is_held { <CopyLink path={link.path_to(@visit)}/> }
     if @visit.lamp != :lit {
-      <button on.click={press(:toggle_ember)}>
-        if @visit.lamp == :out { "Stay here" } else { "Go deeper" }
+      <button on.click={press(if @is_held { :go_deeper } else { :stay })}>
+        if @is_held { "Go deeper" } else { "Stay here" }
       </button>
     }
     <button on.click={press(:toggle_lamp)}>

@@ -798,7 +798,8 @@ test "if the browser won't keep the screen awake, nothing is said and the wait g
 fn label_of(press: Press, lamp: Lamp) -> Text {
   match press {
     :toggle_lamp => if lamp == :lit { "Put out the lamp" } else { "Light the lamp" }
-    :toggle_ember => if lamp == :out { "Stay here" } else { "Go deeper" }
+    :stay => "Stay here"
+    :go_deeper => "Go deeper"
     :return_to(age) => "Return to {age.title}"
     :open_link(_) => panic("no button opens a link")
   }
@@ -811,9 +812,10 @@ test "after any two presses, there's one lock just while the pupil is about to b
   var model = Visit(0)
   model.press(:toggle_lamp, 0)
   model.catch_up(10m.ms())
-  presses: List<Press> = [:toggle_lamp, :toggle_ember, :return_to(:goats), :return_to(:horses)]
-  for press in presses.flat_map(first => presses.flat_map(second => [first, second])) {
-    if press == :toggle_ember and model.lamp == :lit { continue }
+  presses: List<Press> = [:toggle_lamp, :stay, :return_to(:goats), :return_to(:horses)]
+  for button in presses.flat_map(first => presses.flat_map(second => [first, second])) {
+    if button == :stay and model.lamp == :lit { continue }
+    press = if button == :stay and model.is_held() { Press.go_deeper } else { button }
     tab.click(label_of(press, model.lamp))
     model.press(press, model.time)
     for pause in [500ms, 40s] {

@@ -11,12 +11,13 @@ pub fn caption_for(visit: Visit) -> Caption {
     return Caption {
       title: "What the Dark Remembers",
       date: "By lamplight",
-      line: invitation(visit),
+      line: announcement(visit) else invitation(visit),
     }
   }
 
   age = ages.age_at(visit.years())
-  Caption { title: age.title, date: in_words(visit.years()), line: line_for(age) }
+  line = announcement(visit) else line_for(age)
+  Caption { title: age.title, date: in_words(visit.years()), line }
 }
 
 // A valley's row in the list.
@@ -26,6 +27,15 @@ pub fn label_for(wait: Wait) -> Text {
 }
 
 fn in_words(years: Years) -> Text { "{ages.round_down(years).with_commas()} years ago" }
+
+// The way back to a remembered width takes under a minute, so only the rest is counted.
+fn announcement(visit: Visit) -> Text? {
+  width = try visit.destination()
+  words = "On the way to {in_words(ages.years_at(width))}."
+  if width <= visit.pupil.remembered { return words }
+  minutes = (width - visit.pupil.remembered).ceil_div(60_000)
+  "{words} About {minutes.with_noun("minute", "minutes")} to go."
+}
 
 fn invitation(visit: Visit) -> Text {
   if visit.pupil.remembered == pupil.narrowest {

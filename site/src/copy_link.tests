@@ -42,17 +42,18 @@ test "a held picture's link can be copied, which changes nothing else" {
   expect controls(tab) == "Put out the lamp"
 }
 
-test "a link has the caption's date, by lamplight, on the way to an age and once it's there" {
+test "a link has the caption's date, by lamplight, held on the way to an age, and once it's there" {
   set_time_limit(5m)
   tab = wait_in_the_dark(30m)
   rest(tab)
-  tab.click("Return to The edge of the ice")
   for (time, date, years) in [
     (0s, "By lamplight", 2400),
     (10s, "7,300 years ago", 7300),
     (50s, "21,000 years ago", 21_000),
   ] {
+    tab.click("Return to The edge of the ice")
     wait(time)
+    if years < 21_000 { tab.click("Stay here") }
     expect heading(tab)[1] == date
     tab.click("Copy link")
     expect tab.copied() == "{site}/?valley=1&years={years}"

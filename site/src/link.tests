@@ -26,10 +26,10 @@ test "a link leads to its date with no press, and stays there until the next" {
   set_time_limit(5m)
   wait_in_valley_7(400s).close()
   tab = enter_unpainted_cave("/?valley=7&years=12400")
-  expect tab.address() == "/?valley=7" and controls(tab) == held
+  expect tab.address() == "/?valley=7" and controls(tab) == "Stay here, Light the lamp"
   for time in [59s, 10m] {
     linger(tab, time)
-    expect heading(tab) == ["The sea of grass", "12,400 years ago"]
+    expect heading(tab) == ["The sea of grass", "12,400 years ago"] and controls(tab) == held
   }
 
   expect tab.stored_keys(:local) == ["valley/7/400000"]

@@ -79,11 +79,19 @@ pub fn Visit.years(self) -> Years { ages.years_at(@pupil.width) }
 
 pub fn Visit.is_widening(self) -> Bool { @pupil.width < @lamp.goal() }
 
+// The width that a link or the list of ages chose, for as long as the pupil is widening toward it.
+pub fn Visit.destination(self) -> Width? {
+  if @lamp is :ember(width) and @is_widening() { width } else { none }
+}
+
+// Whether a picture is held, or the pupil is tightening toward one.
+pub fn Visit.is_held(self) -> Bool { @lamp is :ember(_) and not @is_widening() }
+
 // Whether the pupil is tightening, or is on its way back to a width that it remembers.
 pub fn Visit.is_rushing(self) -> Bool { @pupil.width != min(@lamp.goal(), @pupil.remembered) }
 
 // Opening a link counts as a press, so it can no more skip a wait than a button can.
-pub type Press = toggle_lamp | toggle_ember | return_to(Age) | open_link(Years)
+pub type Press = toggle_lamp | stay | go_deeper | return_to(Age) | open_link(Years)
 
 // The time before a press was spent in the old light, even if no frame has counted it yet.
 pub fn Visit.press(edit self, press: Press, now: Time) {
@@ -94,8 +102,8 @@ pub fn Visit.press(edit self, press: Press, now: Time) {
   claim match (press, old @lamp) {
     (:toggle_lamp, :lit) => @lamp == :out
     (:toggle_lamp, :ember(_) | :out) => @lamp == :lit
-    (:toggle_ember, :ember(_)) => @lamp == :out
-    (:toggle_ember, :lit | :out) => @lamp == :ember(@pupil.width)
+    (:stay, _) => @lamp == :ember(@pupil.width)
+    (:go_deeper, _) => @lamp == :out
     (:return_to(age), _) => @lamp == :ember(age.width())
     (:open_link(years), _) => @lamp == :ember(ages.width_for(years))
   }
@@ -104,7 +112,8 @@ pub fn Visit.press(edit self, press: Press, now: Time) {
   @stirred_at = now
   @lamp = match press {
     :toggle_lamp => if @lamp == :lit { :out } else { :lit }
-    :toggle_ember => if @lamp is :ember(_) { :out } else { :ember(@pupil.width) }
+    :stay => :ember(@pupil.width)
+    :go_deeper => :out
     :return_to(age) => :ember(age.width())
     :open_link(years) => :ember(ages.width_for(years))
   }
@@ -228,9 +237,8 @@ pub proof fn relighting_brings_the_years_back(visit: Visit, pressed: Time, now: 
 
 // The width at the moment of the press is kept for as long as nothing else is pressed.
 pub proof fn staying_holds_the_picture(visit: Visit, pressed: Time, now: Time) {
-  require visit.lamp == :out and visit.time <= pressed <= now
-  claim visit.after(:toggle_ember, pressed).after(none, now).pupil
-    == visit.after(none, pressed).pupil
+  require visit.time <= pressed <= now
+  claim visit.after(:stay, pressed).after(none, now).pupil == visit.after(none, pressed).pupil
 }
 
 // An age counts as seen before the eye has reached its height, and the rest has to be waited for.

@@ -22,11 +22,20 @@ test "an age can be returned to as soon as it's named, but that skips none of th
   expect visit.pupil.width == 121_000
 }
 
+test "staying holds the picture, even if the eye has arrived since the last frame" {
+  var visit = Visit(0)
+  visit.press(:open_link(9000), 0)
+  visit.catch_up(209_990)
+  visit.press(:stay, 210_005)
+  visit.catch_up(1h.ms())
+  expect visit.years() == 9000
+}
+
 test "each press counts from its own moment, though no frame is drawn between them" {
   var visit = Visit(500)
   visit.press(:toggle_lamp, 1m.ms())
-  visit.press(:toggle_ember, 10m.ms())
-  visit.press(:toggle_ember, 20m.ms())
+  visit.press(:stay, 10m.ms())
+  visit.press(:go_deeper, 20m.ms())
   expect visit.years() == 15_000
 
   // A second of lamplight undoes 200 seconds of darkness.
