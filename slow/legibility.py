@@ -28,27 +28,34 @@ def photograph(windows, moments):
         "tab = open_blank_tab(); tab.add_gpu(); tab.resize(200, 200); tab.set_frame_rate(4)",
         'tab.visit("/?valley=4294967295"); wait(500ms); var found = ""',
     ]
-    for earlier, seconds in zip([0] + moments, moments):
-        if seconds > 0:
-            button = "Go deeper" if earlier > 0 else "Put out the lamp"
-            steps.append(f'tab.click("{button}"); linger(tab, {seconds - earlier}s)')
-            steps.append('tab.click("Stay here")')
+
+    def visit_windows(moment):
         for window in windows:
-            name = f"words-{window}-{seconds}s"
-            steps += [
+            name = f"words-{window}-{moment}"
+            steps.extend([
                 f'tab.resize({window.replace("x", ", ")}); tab.hover("Return to Goats and smoke")',
                 f'wait(250ms); tab.screenshot("{name}")',
                 f'found += "<{name}" + word_boxes(tab)'
                 '.flat_map(box => [box.x, box.y, box.x + box.width, box.y + box.height])'
                 '.map(edge => " {edge.to_fixed(0)}").join("") + ">"',
-            ]
+            ])
+
+    for earlier, seconds in zip([0] + moments, moments):
+        if seconds > 0:
+            button = "Go deeper" if earlier > 0 else "Put out the lamp"
+            steps.append(f'tab.click("{button}"); linger(tab, {seconds - earlier}s)')
+            steps.append('tab.click("Stay here")')
+        visit_windows(f"{seconds}s")
+
+    steps.append('tab.visit("/?years=36000"); wait(500ms); linger(tab, 29500ms)')
+    visit_windows("on-the-way")
 
     printed = subprocess.run(
         ["stet", "eval", "site/src/app.stet", "--for", "20m", "-v"],
         input="; ".join(steps + ["found\n"]), stdout=subprocess.PIPE, text=True,
     ).stdout
     pictures = dict(re.findall(r"<(words-\S+)([ \d]+)>", printed))
-    assert len(pictures) == len(windows) * len(moments), printed
+    assert len(pictures) == len(windows) * (len(moments) + 1), printed
     for name, edges in pictures.items():
         edges = [int(edge) for edge in edges.split()]
         yield name, [edges[at:at + 4] for at in range(0, len(edges), 4)]

@@ -635,6 +635,22 @@ fn layout_fault(tab: BrowserTab, width: Int, height: Int) -> Text? {
   "{hidden.to_fixed(1)}% of the painting is hidden"
 }
 
+fn faults_in_any_window(tab: BrowserTab) -> List<Text> {
+  tab.point_at(css("canvas"), 1.0, 1.0)
+  var faults = List<Text>()
+  for height in [240, 320, 400, 520, 640, 760, 1000] {
+    for width in [280, 400, 520, 640, 700, 850, 1000, 1280] {
+      if max(width, height) < 400 { continue }
+      tab.resize(width, height)
+      if layout_fault(tab, width, height) is some(fault) {
+        faults.push("{width} by {height}, {heading(tab)[0]}: {fault}")
+      }
+    }
+  }
+
+  faults
+}
+
 test "in every age and any window, the words fit, keep apart and hide little of the painting" {
   set_time_limit(10m)
   tab = wait_in_the_dark(30m)
@@ -642,19 +658,26 @@ test "in every age and any window, the words fit, keep apart and hide little of 
   for button in ["Light the lamp"] + Age.all.map(age => "Return to {age.title}") {
     tab.click(button)
     linger(tab, 1m)
-    tab.point_at(css("canvas"), 1.0, 1.0)
-    for height in [240, 320, 400, 520, 640, 760, 1000] {
-      for width in [280, 400, 520, 640, 700, 850, 1000, 1280] {
-        if max(width, height) < 400 { continue }
-        tab.resize(width, height)
-        if layout_fault(tab, width, height) is some(fault) {
-          faults.push("{width} by {height}, {heading(tab)[0]}: {fault}")
-        }
-      }
-    }
+    faults += faults_in_any_window(tab)
   }
 
   expect faults == []
+}
+
+test "on the way through every age, the words fit any window, and the lamp takes them away" {
+  set_time_limit(10m)
+  tab = enter_unpainted_cave("/?years=36000")
+  var width = 500
+  for (seconds, minutes) in [(30, 30), (210, 27), (540, 21), (930, 15), (1320, 8), (1600, 4)] {
+    tab.resize(390, 760)
+    linger(tab, Duration.from_ms(seconds * 1000 - width))
+    width = seconds * 1000
+    expect tab.is_visible("On the way to 36,000 years ago. About {minutes} minutes to go.")
+    expect layout_fault(tab, 390, 760) is none and faults_in_any_window(tab) == []
+  }
+
+  tab.click("Light the lamp")
+  expect not tab.screen().contains("On the way")
 }
 
 test "the ages are named where there's room, and otherwise when a dot is pointed at" {
