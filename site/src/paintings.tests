@@ -177,3 +177,36 @@ test "any valley shows a summit, river, smoke and two whole goats, and no animal
 ) {
   check_first_sight(seed)
 }
+
+// An animal's head and body, with their outline, hair, ear and beard. It's painted as eight strokes
+// of legs, its coat, its tail, dabs for its hair and face, and then any horns, trunk and tusks.
+fn head_and_body(animal: [Mark]) -> List<Mark> {
+  hair = animal.find_where(is_dab) else panic("the animal has no face")
+  count = animal[hair..].find_where(mark => not is_dab(mark)) else animal[hair..].size
+  animal[8..hair - 1] + animal[hair..hair + count]
+}
+
+fn is_dab(mark: Mark) -> Bool { mark.end - mark.first == 4 }
+
+// Whether a corner of any of these marks lies on one of the others.
+fn reaches_into(herd: Wall, marks: [Mark], others: [Mark]) -> Bool {
+  extent = extent_of(herd, marks)
+  others.filter(other => extent_of(herd, [other]).overlaps(extent)).any(other => {
+    marks.filter(mark => extent_of(herd, [mark]).overlaps(extent_of(herd, [other]))).any(mark => {
+      herd.corners[mark.first..mark.end].any(corner => lies_on(herd, other, corner.at))
+    })
+  })
+}
+
+// The ages at whose heights one animal's head or body lies on another's.
+fn ages_with_fused_animals(herd: Wall) -> List<Age> {
+  Age.all[..5].filter(age => {
+    bodies = animals_at(herd, age.years).map(animal => head_and_body(animal))
+    bodies.any(body => bodies.any(other => other != body and reaches_into(herd, body, other)))
+  })
+}
+
+test "no two horses share a head, and no two mammoths make a lump" {
+  (herd, _) = herd_and_village(u32(each(31, 37, 199, 363, 749, 799)))
+  expect ages_with_fused_animals(herd) == []
+}
