@@ -210,3 +210,19 @@ test "no two horses share a head, and no two mammoths make a lump" {
   (herd, _) = herd_and_village(u32(each(31, 37, 199, 363, 749, 799)))
   expect ages_with_fused_animals(herd) == []
 }
+
+// The ages from the deer's on at whose heights the iris's fringe reaches a head, which is the front
+// third of a coat.
+fn ages_with_hidden_heads(herd: Wall) -> List<Age> {
+  Age.all[1..5].filter(age => {
+    herd.showing(i32(age.years)).filter(mark => mark.brush.opacity == 1.7).any(coat => {
+      head = herd.corners[coat.end - (coat.end - coat.first) / 3..coat.end]
+      head.any(corner => corner.at.length() > sight.radius_at(age.width()) - 0.03)
+    })
+  })
+}
+
+test "the iris beheads no deer" {
+  (herd, _) = herd_and_village(u32(each(115, 137, 363)))
+  expect ages_with_hidden_heads(herd) == []
+}
