@@ -199,9 +199,10 @@ fn reaches_into(herd: Wall, marks: [Mark], others: [Mark]) -> Bool {
 }
 
 // The ages at whose heights one animal's head or body lies on another's.
-fn ages_with_fused_animals(herd: Wall) -> List<Age> {
+fn ages_with_fused_animals(herd: Wall, has_hair: Bool = true) -> List<Age> {
   Age.all[..5].filter(age => {
-    bodies = animals_at(herd, age.years).map(animal => head_and_body(animal))
+    bodies = animals_at(herd, age.years)
+      .map(animal => head_and_body(animal).filter(mark => has_hair or not is_dab(mark)))
     bodies.any(body => bodies.any(other => other != body and reaches_into(herd, body, other)))
   })
 }
@@ -225,4 +226,27 @@ fn ages_with_hidden_heads(herd: Wall) -> List<Age> {
 test "the iris beheads no deer" {
   (herd, _) = herd_and_village(u32(each(115, 137, 363)))
   expect ages_with_hidden_heads(herd) == []
+}
+
+fn check_each_animal_shows(seed: u32) {
+  (herd, _) = herd_and_village(seed)
+  expect (seed, ages_with_fused_animals(herd), ages_with_hidden_heads(herd)) == (seed, [], [])
+}
+
+test "in valleys 2 to 999, each animal can be made out by itself at every height" {
+  set_time_limit(5m)
+  for seed in 2..=999 { check_each_animal_shows(u32(seed)) }
+}
+
+test "in any valley but the first, each animal can be made out by itself at every height" (
+  seed: u32,
+) {
+  if seed != 1 { check_each_animal_shows(seed) }
+}
+
+// Its marks can't change, and one mammoth's long hair touches another.
+test "in valley 1, no two coats or outlines meet at any height, and every head shows" {
+  (herd, _) = herd_and_village(1)
+  expect ages_with_fused_animals(herd, has_hair: false) == []
+  expect ages_with_fused_animals(herd) == [:mammoths] and ages_with_hidden_heads(herd) == []
 }
