@@ -9,6 +9,7 @@ A cave wall, seen through the pupil of an eye. Put out the lamp and wait. Over h
 - **Tabs don't fight.** Of two waits in one valley the deeper is kept, and they never add up. A tab at rest takes up within five seconds what another has reached or forgotten. Any other tab goes on with its own wait, and keeps that again if it goes deeper.
 - **If the browser won't keep a wait,** it lasts until the page closes, and the list says so for as long as it has a wait that isn't kept. It's kept after all if room turns up. Whatever is kept but unreadable or impossible counts as never visited.
 - **Each valley is its own place,** with its own peak, its own arrangement of the herd and its own site for the village. By lamplight each shows its summit, river, smoke and at least two whole goats. No animal stands on a hut.
+- **Each animal can be made out by itself.** At every height, no animal's head or body lies on another's, though legs, tails, horns, antlers, trunks and tusks may cross. From the deer's height on, every head is inside the opening. Hair counts as part of the body, except in valley 1, where a mammoth's long hair touches its neighbor. Between heights, animals may overlap as they wander.
 - **Move the pointer,** or drag a finger, to carry the lamp across the rock. In the dark, calcite glitters where you point.
 - **Stay here** holds the picture still, and the list of ages takes you back to any that you've seen. It stops at the age's height, where every mark is whole.
 - **On the way to a date** from a link or the list of ages, the caption's line is "On the way to 12,400 years ago. About 6 minutes to go." for just as long as the pupil is widening. The minutes are what's left beyond this tab's deepest wait in the valley, rounded up, and are left out if you've been that far. Meanwhile the controls are "Stay here" and "Light the lamp", and any press that changes the light drops the date. "Go deeper" is offered on arrival, or at once if the pupil is tightening toward a newer date.
@@ -48,6 +49,8 @@ The next older painting lies under the current one, wherever that leaves room, a
 With reduced motion, each pixel may change by only one level of 255 in 8 milliseconds during a rush, and for three seconds after a rush, a press, a move of the pointer or a change of valley. At other times the screen has the exact picture.
 
 Valley 1's peak, village and herd were placed by hand. In any other, the peak has two of nine shapes of flank, which chance stretches and roughens. A pair comes round again after 36 valleys, and then has a crag or a cleft too, so valleys whose numbers are far apart can have a family likeness. The village takes one of four sites in turn, with its own plan, and six to ten animals gather along a trail. Chance proposes each place, and one is only taken if it's clear of the river and the other figures. An animal that would be in the village's way isn't painted until the village has gone.
+
+The herd is then settled. Chance proposes each animal's temper, which sets how it wanders and turns, and one is only taken if at every height the animal's head is in the opening and its figure is clear of the others. Where turning isn't enough, the animals move a little, and shrink a very little.
 
 A link's date stands for the narrowest width that shows it. A caption rounds its date down to a hundred, so a link's picture can be up to 99 years newer than the one that was held. Opening a link counts as a press.
 

@@ -4,6 +4,7 @@ import shading { Vec2, cos, direction, mix, sin, smoothstep, vec2 }
 import ./anatomy { Anatomy, haunch, mix_paths, nose, path, poll, shoulder }
 import ./curves { point_on }
 import ./luck { Luck }
+import ./patch { Patch }
 import ./spans { Span }
 import ./wall { Brush, Pigment, Wall }
 
@@ -31,6 +32,38 @@ pub fn Animal.paint(self, edit wall: Wall, edit luck: Luck) {
   if @body.tusks > 0.1 {
     @paint_trunk_and_tusks(edit wall, back[nose].mix(belly[nose], 0.4))
   }
+}
+
+// Patches that cover an animal's head and body, hair and all. Its legs, tail, horns, trunk and
+// tusks stick out of them.
+pub type Figure { slices: List<Patch> }
+
+// The slices run from the rump to the muzzle, and this one is the first of the head's.
+const nape = poll - 1
+
+pub fn Figure.has_head_within(self, radius: F32) -> Bool {
+  @slices[nape..].all(slice => slice.is_within(radius))
+}
+
+pub fn Figure.overlaps(self, other: Figure) -> Bool {
+  @slices.any(slice => other.slices.any(another => another.overlaps(slice)))
+}
+
+pub fn Animal.figure(self) -> Figure {
+  (back, belly) = (@bend_neck(@body.back), @bend_neck(@body.belly))
+  var edges: List<List<Vec2>> = List.filled_by(back.size, k => [back[k], belly[k]])
+  for k in shoulder..=poll { edges[k].push(back[k] + direction(2 - @nod) * @body.mane) }
+  for k in haunch..poll { edges[k].push(belly[k] + vec2(-0.3, -1.2) * @body.shag) }
+  edges[poll].push(@ear_root(back, belly) + @ear_reach())
+  edges[nose].push(belly[nose] + @beard_reach())
+
+  // The margin is for the width of the brush.
+  margin = vec2(4, 4) * @scale + 0.002
+  slices = List.filled_by(back.size - 1, k => {
+    Patch.around(@trace(edges[k] + edges[k + 1])).grown_by(margin)
+  })
+
+  Figure { slices }
 }
 
 fn Animal.on_wall(self, point: Vec2) -> Vec2 { @feet + point * vec2(@facing, -1) * @scale }
@@ -142,17 +175,17 @@ fn Animal.paint_face(self, edit wall: Wall, back: [Vec2], belly: [Vec2]) {
   eye = @on_wall(back[poll + 1].mix(belly[poll + 1], 0.36))
   wall.dot(Brush(:kaolin, @span), eye, @scale * 3)
   wall.dot(Brush(:charcoal, @span), eye, @scale * 1.8)
-  @dab(
-    edit wall,
-    :charcoal,
-    back[poll].mix(belly[poll], 0.15 + @body.tusks * 0.35),
-    direction(2.5 - @nod) * 14,
-    2.8,
-  )
-  if @body.beard > 2 {
-    @dab(edit wall, :charcoal, belly[nose], vec2(-0.3, -1) * @body.beard, 3)
-  }
+  @dab(edit wall, :charcoal, @ear_root(back, belly), @ear_reach(), 2.8)
+  if @body.beard > 2 { @dab(edit wall, :charcoal, belly[nose], @beard_reach(), 3) }
 }
+
+fn Animal.ear_root(self, back: [Vec2], belly: [Vec2]) -> Vec2 {
+  back[poll].mix(belly[poll], 0.15 + @body.tusks * 0.35)
+}
+
+fn Animal.ear_reach(self) -> Vec2 { direction(2.5 - @nod) * 14 }
+
+fn Animal.beard_reach(self) -> Vec2 { vec2(-0.3, -1) * @body.beard }
 
 fn Animal.paint_horns(self, edit wall: Wall, root: Vec2) {
   for side in 0..2 {

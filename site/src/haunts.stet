@@ -1,15 +1,19 @@
 // Where a valley's animals stand. Chance proposes places, and each is checked against the river,
-// the village and the rest of the herd.
+// the village, the iris and the rest of the herd.
 import shading { Vec2, mix, saturate, vec2 }
-import ./ages
+import ./ages { Age }
+import ./animal { Figure }
+import ./herds
 import ./luck { Luck }
 import ./patch { Patch }
+import ./sight
 import ./valley { Valley }
 import ./village { Village }
 
 // A place on the wall where every generation painted an animal, as far forward as `newest`. Later
 // painters needed some of the room for their huts and fields. `horns` scales the animal's horns.
-pub data Haunt { feet: Vec2, scale: F32, horns: F32, newest: u16 }
+// `temper` sets how it wanders and turns, and if that's none it's left to the painter's luck.
+pub data Haunt { feet: Vec2, scale: F32, horns: F32, newest: u16, temper: F32? = none }
 
 // How far an animal wanders from its haunt, each way.
 pub const wandering = vec2(0.045, 0.015)
@@ -37,7 +41,7 @@ pub fn find(valley: Valley, village: Village, seed: u32) -> List<Haunt> {
   pasture = Pasture { valley, village, count: 6 + Int(seed) * 3 % 5 }
   loop {
     if pasture.gather(growth, edit luck) is some(herd) {
-      return herd.sorted_by(haunt => haunt.feet.y)
+      return pasture.settle(herd, edit luck).sorted_by(haunt => haunt.feet.y)
     }
 
     // Each herd that's tried is a little smaller than the last, so that one is sure to fit.
@@ -84,14 +88,94 @@ fn Pasture.propose(self, size: F32, herd: [Haunt], edit luck: Luck) -> Haunt {
   if @village.is_in_the_way_of(haunt.room()) { return haunt }
 
   // A goat that the iris, the lamp or another goat would cut waits for the dark.
-  is_whole = haunt.goats_room().is_lamplit()
-    and not herd.any(
-      other => other.newest <= ages.newest and other.goats_room().overlaps(haunt.goats_room())
-    )
+  is_whole = haunt.is_whole_by_lamplight(herd)
   Haunt {
     ..haunt,
     newest: u16(if is_whole { luck.whole(2100, 2400) } else { luck.whole(2600, 2950) }),
   }
+}
+
+fn Haunt.is_whole_by_lamplight(self, herd: [Haunt]) -> Bool {
+  @goats_room().is_lamplit()
+    and not herd.any(
+      other => other.newest <= ages.newest and other.goats_room().overlaps(@goats_room())
+    )
+}
+
+// Turns and moves a herd's animals until each can be made out by itself at every height. They keep
+// their dates, so each height has as many as were gathered.
+fn Pasture.settle(self, take queue: List<Haunt>, edit luck: Luck) -> List<Haunt> {
+  // At first they only turn, so that the herd keeps its own arrangement if it can.
+  var freedom: F32 = 0
+  loop {
+    var herd = Settled {}
+    for haunt in queue {
+      if not @find_a_place(haunt, freedom, edit herd, edit luck) { break }
+    }
+
+    if herd.haunts.size == queue.size { return herd.haunts }
+
+    // The animal that was left with no place chooses first next time. All of them may stray
+    // further, and are a little smaller, so that they're sure to fit in the end.
+    left_out = queue.remove(herd.haunts.size)
+    queue.insert(0, left_out)
+    for edit haunt in queue { haunt.scale *= 0.9995 }
+    freedom = min(freedom + 0.1, 1)
+  }
+}
+
+// The animals that have a place so far, and their figures at each age's height.
+data Settled { haunts: List<Haunt> = [], figures: List<(Age, Figure)> = [] }
+
+const places_to_try = 300
+
+// Each try has another temper. Later ones move the animal further, up to `freedom` of the way to
+// some other place.
+fn Pasture.find_a_place(
+  self,
+  gathered: Haunt,
+  freedom: F32,
+  edit herd: Settled,
+  edit luck: Luck,
+) -> Bool {
+  for k in 0..places_to_try {
+    feet = gathered.feet.mix(place_on_the_ground(edit luck), freedom * F32(k) / places_to_try)
+    (haunt, temper) = (Haunt { ..gathered, feet }, luck.between(0, 100))
+    if not @has_room_for(haunt, herd.haunts) or not @suits_its_dates(haunt, herd.haunts) {
+      continue
+    }
+
+    if herd.admit(haunt, temper) { return true }
+  }
+
+  false
+}
+
+fn Pasture.suits_its_dates(self, haunt: Haunt, herd: [Haunt]) -> Bool {
+  (haunt.newest >= before_the_village or not @village.is_in_the_way_of(haunt.room()))
+    and (haunt.newest > ages.newest or haunt.is_whole_by_lamplight(herd))
+}
+
+// How far the iris's fringe reaches into the opening.
+const fringe = 0.04
+
+// Adds an animal if, at every height, its head is in the opening and its figure is clear of the
+// others. The oldest are tried first, since they're the largest.
+fn Settled.admit(edit self, haunt: Haunt, temper: F32) -> Bool {
+  var figures = List<(Age, Figure)>()
+  for age in reverse Age.all {
+    figure = herds.figure_at(haunt, temper, age) else continue
+    if not figure.has_head_within(sight.radius_at(age.width()) - fringe)
+        or @figures.any(((other_age, other)) => other_age == age and other.overlaps(figure)) {
+      return false
+    }
+
+    figures.push((age, figure))
+  }
+
+  @haunts.push(Haunt { ..haunt, temper })
+  @figures += figures
+  true
 }
 
 fn Pasture.has_room_for(self, haunt: Haunt, herd: [Haunt]) -> Bool {
@@ -102,7 +186,7 @@ fn Pasture.has_room_for(self, haunt: Haunt, herd: [Haunt]) -> Bool {
     )
 }
 
-// Horns and tails may cross, but bodies keep apart.
+// Roughly where an animal's body is, before it wanders.
 fn Haunt.body(self) -> Patch { Patch.above(@feet, @scale * 62 + 0.015, @scale * 88) }
 
 // All that an animal can cover while the village stands, as it turns from a goat into a deer.

@@ -1,22 +1,37 @@
 // The herds. Each generation painted its own animals almost on top of the last one's, so that as
 // the eye looks back, they seem to graze, wander and turn into other kinds.
 import shading { noise, sin, smoothstep, vec2 }
+import ./ages { Age }
 import ./anatomy { Anatomy }
-import ./animal { Animal }
+import ./animal { Animal, Figure }
 import ./haunts { Haunt, wandering }
 import ./luck { Luck }
 import ./spans { Span }
 import ./wall { Wall }
 
+// Every haunt has an animal at least as far back as this.
+const oldest_whole_herd = 29_800
+
 // The herds have their own luck, so that a change to the scenery doesn't repaint them.
 pub fn paint(edit wall: Wall, herd: [Haunt], seed: u32) {
   var luck = Luck(seed)
   for haunt in herd {
-    temper = luck.between(0, 100)
-    for span in spans.succession(haunt.newest, u16(luck.whole(29_800, 31_600)), 560, 130) {
+    temper = haunt.temper else luck.between(0, 100)
+    for span in generations(haunt, u16(luck.whole(oldest_whole_herd, 31_600))) {
       animal_at(haunt, temper, span).paint(edit wall, edit luck)
     }
   }
+}
+
+fn generations(haunt: Haunt, oldest: u16) -> List<Span> {
+  spans.succession(haunt.newest, oldest, 560, 130)
+}
+
+// The figure of a haunt's animal at an age's height, if it has one then.
+pub fn figure_at(haunt: Haunt, temper: F32, age: Age) -> Figure? {
+  painted = generations(haunt, oldest_whole_herd)
+  span = try painted.first_where(one => one.strength(i32(age.years)) > 0)
+  animal_at(haunt, temper, span).figure()
 }
 
 // `temper` sets one line of animals apart from the others, and makes it change a little early or

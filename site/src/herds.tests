@@ -1,4 +1,3 @@
-import ./ages
 import ./paintings
 import ./wall { Mark, broken_dates, count_showing }
 
@@ -64,5 +63,26 @@ test "in any pose, an animal keeps to the room that it's given while the village
       animal_at(haunt, F32(step) / 4, Span(newest, newest + 430, 130)).paint(edit wall, edit luck)
       expect haunts.has_kept_to(wall, haunt, newest <= ages.newest)
     }
+  }
+}
+
+// The tips of a dab's oval, or any other mark's corners.
+fn edge_of(wall: Wall, mark: Mark) -> List<shading.Vec2> {
+  corners = wall.corners[mark.first..mark.end].map(corner => corner.at)
+  [a, b, c, d] = corners else return corners
+  [a.mix(b, 0.5), b.mix(d, 0.5), d.mix(c, 0.5), c.mix(a, 0.5)]
+}
+
+test "in any pose, an animal's figure covers all the paint of its head and body" {
+  (scale, age) = (F32(each(0.001, 0.004)), Age.all[each(0..5)])
+  haunt = Haunt { feet: vec2(0.1, 0.2), scale, horns: 1, newest: 2100 }
+  var luck = Luck(1)
+  for step in 0..400 {
+    var wall = Wall()
+    posed = animal_at(haunt, F32(step) / 4, Span(age.years, age.years, 0))
+    posed.paint(edit wall, edit luck)
+    figure = posed.figure()
+    edge = paintings.head_and_body(wall.marks).flat_map(mark => edge_of(wall, mark))
+    expect edge.filter(at => not animal.is_in_figure(at, figure)) == []
   }
 }

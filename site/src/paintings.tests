@@ -180,7 +180,7 @@ test "any valley shows a summit, river, smoke and two whole goats, and no animal
 
 // An animal's head and body, with their outline, hair, ear and beard. It's painted as eight strokes
 // of legs, its coat, its tail, dabs for its hair and face, and then any horns, trunk and tusks.
-fn head_and_body(animal: [Mark]) -> List<Mark> {
+pub fn head_and_body(animal: [Mark]) -> List<Mark> {
   hair = animal.find_where(is_dab) else panic("the animal has no face")
   count = animal[hair..].find_where(mark => not is_dab(mark)) else animal[hair..].size
   animal[8..hair - 1] + animal[hair..hair + count]

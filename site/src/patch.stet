@@ -8,6 +8,16 @@ pub fn Patch.above(foot: Vec2, reach: F32, height: F32) -> Patch {
   Patch { top_left: foot - vec2(reach, height), bottom_right: foot + vec2(reach, 0) }
 }
 
+// The least patch that holds these points.
+pub fn Patch.around(points: [Vec2]) -> Patch {
+  var top_left = points[0], bottom_right = points[0]
+  for at in points {
+    (top_left, bottom_right) = (top_left.min(at), bottom_right.max(at))
+  }
+
+  Patch { top_left, bottom_right }
+}
+
 pub fn Patch.grown_by(self, margin: Vec2) -> Patch {
   Patch { top_left: @top_left - margin, bottom_right: @bottom_right + margin }
 }
