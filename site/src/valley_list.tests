@@ -134,6 +134,37 @@ test "forgetting asks first, reaches a tab at rest, and leaves the other valleys
   expect heading(tab) == ["The deer forest", "5,100 years ago"]
 }
 
+const warning = "Your eyes will take the whole half hour to open here again. "
+  + "A tab that's still in the dark here may remember it again."
+
+test "the question warns of a tab in the dark, and a finger and a keyboard can each answer it" {
+  set_time_limit(5m)
+  tab = enter_unpainted_cave("/?valley=7")
+  tab.resize(400, 240)
+  for is_by_finger in [true, false] {
+    wait_for(tab, 1m)
+    rest(tab)
+    tab.click("Valleys")
+    for (answer, row) in [
+      ("Keep", "Valley 7, 4,200 years ago"),
+      ("Forget", "Valley 7, by lamplight"),
+    ] {
+      tab.click("Forget valley 7")
+      expect tab.is_visible(warning) and tab.is_focused("Keep")
+      if is_by_finger {
+        tab.tap(answer)
+      } else {
+        if answer == "Forget" { tab.press("tab") }
+        tab.press("enter")
+      }
+
+      expect rows(tab) == [row]
+    }
+
+    tab.click("Close")
+  }
+}
+
 test "Back drops the question, and forgets neither valley" {
   set_time_limit(5m)
   tab = wait_in_the_dark(546s)
