@@ -329,3 +329,47 @@ test "in any window the longest words fit the list, which leaves room for two ro
     }
   }
 }
+
+test "whatever another tab is doing, forgetting does what the question says" {
+  set_time_limit(10m)
+  tab = wait_in_the_dark(90s)
+  other = enter_unpainted_cave()
+  other.click("Valleys")
+  tab.click("Stay here")
+  for (button, is_waiting) in [
+    ("Go deeper", true),
+    ("Stay here", false),
+    ("Return to The deer forest", true),
+    ("Return to Goats and smoke", false),
+    ("Light the lamp", false),
+    ("Put out the lamp", true),
+  ] {
+    other.store(:local, "valley/1/1000", "1000", is_heard: false)
+    tab.click(button)
+    wait(2s)
+    other.click("Forget valley 1")
+    expect other.is_visible(warning)
+    other.click("Forget")
+    wait(20s)
+    expect (rows(other) != ["Valley 1, by lamplight"]) == is_waiting
+  }
+}
+
+test "in any window all of the question shows, with both of its answers" {
+  set_time_limit(10m)
+  tab = enter_unpainted_cave("/?valley=4294967295")
+  wait_for(tab, 1m)
+  rest(tab)
+  choose(tab, "Forget valley 4294967295")
+  for height in [240, 320, 400, 520, 640, 760, 1000] {
+    for width in [280, 400, 520, 640, 700, 850, 1000, 1280] {
+      if max(width, height) < 400 { continue }
+      tab.resize(width, height)
+      window = BoundingBox { x: 0, y: 0, width: F64(width), height: F64(height) }
+      sheet = tab.bounding_box(css(".confirm"))
+      parts = tab.bounding_boxes(css(".confirm h2, .confirm p, .confirm button"))
+      expect is_inside(sheet, window) and parts.count(part => is_inside(part, sheet)) == 4
+      expect parts.all(part => parts.count(other => other.overlaps(part)) == 1)
+    }
+  }
+}
