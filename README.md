@@ -5,7 +5,7 @@ A cave wall, seen through the pupil of an eye. Put out the lamp and wait. Over h
 - **Tap the wall,** or press the button, to put out the lamp or light it. Lighting it brings the years rushing back. A tap is one finger on its own, or a click that stays put.
 - **The dark remembers** how far you got. Put the lamp out again, and you're back there within a minute. Anything older has to be waited for. Time counts the same whether the tab is watched, hidden or drawn slowly, or the device is asleep. Setting the device's clock forward looks just like a sleep, so that counts too.
 - **Each valley remembers.** This browser keeps the widest that your pupil has been in each valley. A reload or a closed tab loses five seconds at most, and time while the page is closed, or in another valley, counts for nothing. You always arrive by lamplight, with the pupil at its narrowest.
-- **"Valleys"** is offered at rest, which is with the lamp lit and the pupil at its narrowest. It lists the current valley and every remembered one, in order of number. "A new valley" goes to the next higher number that isn't remembered, and after 4294967295 comes 0. The address follows, and Back and Forward work, even in the dark. The list closes by "Close", Escape, a tap outside or a change of valley, and the arrows, Home and End move through its rows. "Forget valley 7" asks first, and then gives you the current valley's half hour again.
+- **"Valleys"** is offered at rest, which is with the lamp lit and the pupil at its narrowest. It lists the current valley and every remembered one, in order of number. "A new valley" goes to the next higher number that isn't remembered, and after 4294967295 comes 0. The address follows, and Back and Forward work, even in the dark. The list closes by "Close", Escape, a tap outside or a change of valley, and the arrows, Home and End move through its rows. "Forget valley 7" asks first, and then gives you the current valley's half hour again. The question always warns that a tab that's still in the dark there may remember it again.
 - **Tabs don't fight.** Of two waits in one valley the deeper is kept, and they never add up. A tab at rest takes up within five seconds what another has reached or forgotten. Any other tab goes on with its own wait, and keeps that again if it goes deeper.
 - **If the browser won't keep a wait,** it lasts until the page closes, and the list says so for as long as it has a wait that isn't kept. It's kept after all if room turns up. Whatever is kept but unreadable or impossible counts as never visited.
 - **Each valley is its own place,** with its own peak, its own arrangement of the herd and its own site for the village. By lamplight each shows its summit, river, smoke and at least two whole goats. No animal stands on a hut.

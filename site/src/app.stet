@@ -78,7 +78,8 @@ action ask_to_forget(valley: u32) {
 
   is_sure = await dialog.confirm(
     "Forget valley {valley}?",
-    detail: "Your eyes will take the whole half hour to open here again.",
+    detail: "Your eyes will take the whole half hour to open here again. "
+      + "A tab that's still in the dark here may remember it again.",
     accept: "Forget",
     decline: "Keep",
     is_destructive: true,
