@@ -4,7 +4,7 @@ A cave wall, seen through the pupil of an eye. Put out the lamp and wait. Over h
 
 - **Tap the wall,** or press the button, to put out the lamp or light it. Lighting it brings the years rushing back. A tap is one finger on its own, or a click that stays put.
 - **The dark remembers** how far you got. Put the lamp out again, and you're back there within a minute. Anything older has to be waited for. Time counts the same whether the tab is watched, hidden or drawn slowly, or the device is asleep. Setting the device's clock forward looks just like a sleep, so that counts too.
-- **Each valley remembers.** This browser keeps the widest that your pupil has been in each valley. A reload or a closed tab loses five seconds at most, and time while the page is closed, or in another valley, counts for nothing. You always arrive by lamplight, with the pupil at its narrowest.
+- **Each valley remembers.** This browser keeps the widest that your pupil has been in each valley. A reload or a closed tab loses five seconds at most, and time while the page is closed, or in another valley, counts for nothing. But a hidden tab that the browser freezes and then kills keeps only what it had when it was frozen. You always arrive by lamplight, with the pupil at its narrowest.
 - **"Valleys"** is offered at rest, which is with the lamp lit and the pupil at its narrowest. It lists the current valley and every remembered one, in order of number. "A new valley" goes to the next higher number that isn't remembered, and after 4294967295 comes 0. The address follows, and Back and Forward work, even in the dark. The list closes by "Close", Escape, a tap outside or a change of valley, and the arrows, Home and End move through its rows. "Forget valley 7" asks first, and then gives you the current valley's half hour again. The question always warns that a tab that's still in the dark there may remember it again.
 - **Tabs don't fight.** Of two waits in one valley the deeper is kept, and they never add up. A tab at rest takes up within five seconds what another has reached or forgotten. Any other tab goes on with its own wait, and keeps that again if it goes deeper.
 - **If the browser won't keep a wait,** it lasts until the page closes, and the list says so for as long as it has a wait that isn't kept. It's kept after all if room turns up. Whatever is kept but unreadable or impossible counts as never visited.
@@ -30,12 +30,14 @@ It's written in Stet, and needs a browser that has WebGPU.
     slow/legibility.py    # checks the words' contrast in more windows, which takes over a minute
     slow/flashes.py       # films both rushes and a change of valley with reduced motion, which takes about 40 minutes
 
-Five rules must always hold:
+Seven rules must always hold:
 - No valley shows a date that you haven't waited for in that valley, whatever you reload, open twice or switch between.
 - A kept wait never shrinks unless you forget it.
 - In a valley, the same pupil width always reveals the same picture, on every visit.
 - Left alone, a link always ends at the same picture.
 - Copying a link changes neither the picture nor your wait.
+- The page says that it's on the way to a date exactly while the eye is widening toward a chosen one, and left alone it stops at that date.
+- At every height, in every valley, each animal can be made out by itself.
 
 ## How it works
 No paint ever moves. A seed puts about 80,000 marks on the wall, once, and each has a span of years in which it shows. The pupil's width gives a date, and the date picks the marks. Whatever seems to wander, graze or fly was painted many times over.
@@ -78,6 +80,7 @@ The proofs cover the rules, but little of the page that uses them, so each list 
 - An age counts as seen exactly when the pupil has been wide enough to show it.
 - Choosing an age that's been seen brings the eye into it within a minute. The eye is at its height by then if it has been that far before, and otherwise within five minutes. It stays there until you change the light.
 - A link brings the eye to exactly its date, always at the same width, and it stays there until you change the light. That takes a minute at most if you've been that far. Otherwise it takes no longer than a first visit would, or 15 seconds if that's more. A link to an age's height ends at the same width as choosing that age.
+- The caption's line begins "On the way" exactly when a date has been chosen and the pupil is about to be wider. It then names the date at which the eye stops if it's left alone, and the minutes that this adds to your deepest wait, rounded up, if it adds any.
 - A link's text has the current valley and the caption's date, or 2400 by lamplight. Its `years` is accepted exactly when it's a multiple of 100 from 2500 to 36000.
 - The same presses at the same times bring the pupil to exactly the same width, however many frames are drawn between them, and whenever.
 - After a minute with the lamp out, and no age or date held, the pupil is at least as wide as it has ever been.
@@ -86,7 +89,7 @@ The proofs cover the rules, but little of the page that uses them, so each list 
 - The pupil counts as widening, which is what keeps the screen awake, exactly when it's about to be wider.
 - A wider pupil never sees a newer date or a newer age. Every age is reached, and on the first way down each second is worth 15 to 32 years.
 
-Only tested: that each button or tap is tied to the right rule, what the captions and the list of ages show, asking the browser to keep the screen awake, reading the clocks for each frame and press, and taking a link from the address. So is all that "Copy link" does with the link's text, and that copying changes neither the picture nor your wait.
+Only tested: which buttons are offered, that each button or tap is tied to the right rule, that the caption's line reaches the page, what else the captions and the list of ages show, asking the browser to keep the screen awake, reading the clocks for each frame and press, and taking a link from the address. So is all that "Copy link" does with the link's text, and that copying changes neither the picture nor your wait.
 
 **Proved, about what's remembered**
 - A fresh visit to a valley begins at rest, with exactly the wait that the page knows of there. After a press or a link, the pupil is never wider than that wait and the time since.
@@ -111,11 +114,12 @@ Only tested: that the page begins a fresh visit whenever the valley changes, whe
 - The dates that are given to the first painter's line of the peak cover all that the eye can see.
 - With reduced motion, every frame goes through the step that can limit how fast its pixels change, and any pace of the pupil but the clock's counts as a rush. At the limit's pace, no second has room for three flashes, whatever is drawn and at any frame rate.
 
-Those proofs are about dates and amounts of paint, and not about the colors on the screen. Only tested: where each mark lies and which dates it's given, that the right valley's marks are drawn for the right date, on top and underneath, that the opening grows with the width, and that the peaks look different. So the same width showing the same picture, by a link or otherwise, rests on tests as well as proofs. With reduced motion, it's only tested that the flame, dust, glitter and iris keep still, and that the screen is really held to the limit on flashes.
+Those proofs are about dates and amounts of paint, and not about the colors on the screen. Only tested: where each mark lies and which dates it's given, that the right valley's marks are drawn for the right date, on top and underneath, that the opening grows with the width, that the peaks look different, and that each animal can be made out by itself. So the same width showing the same picture, by a link or otherwise, rests on tests as well as proofs. With reduced motion, it's only tested that the flame, dust, glitter and iris keep still, and that the screen is really held to the limit on flashes.
 
 **Only tested**
 - The same width shows the same picture, on about 450 points, whether it's reached by tightening or by widening. That's tried at seven widths, five of them in the middle of a change of age. At one more, on 24 points, it's the same after the way back and after the GPU is lost. With reduced motion it's the same to one level, on 60 points. The lamp's light, the glitter and the sway of the iris lie over the picture, and do change.
 - A link ends at a first visit's picture, on about 450 points, in a browser that has waited for it and in one that hasn't. Copying it changes none of those points, nor the kept wait or the address. A reload, Back and Forward don't make it act again, and another tab's forgetting doesn't stop it.
+- After every pair of six presses, the page says "On the way" just if it goes on to widen to a chosen date, and offers "Stay here" just if it goes on to widen.
 - A finger and a keyboard each copy a link in all 54 windows that are named below, and in five more that are 390 wide. The button keeps its size and the focus. The test of a refusal fakes the clipboard, and a real refusal was tried by hand, in Chromium.
 - The shaders' code, run on the CPU, draws just as much of a mark as the proved fade says. On the screen, one deer stays solid through a handover, and only its older painting is left.
 - In two valleys, the river and all of the animals are painted over and over with no break, and each animal is in a single painting for three quarters of the time. The river and the animals' bodies change only a little from one painting to the next.
@@ -123,11 +127,12 @@ Those proofs are about dates and amounts of paint, and not about the colors on t
 - Before that fading, the same brush covers at least 1% less of the rock in each age than in the one before, and 8% less in the oldest than in the newest. That's worked out on the CPU too.
 - Each age's painting but the newest reaches the screen faintly before its time, which is tried on one part of each. At the first four heights it hides at least a fifth of the rock under its thick paint, and is the same after "Return to". That its shapes can be made out, and that each faded animal can be recognized, was judged by eye.
 - In four valleys, each animal is one whole painting at every height. In generated valleys, the river starts in the glacier's cliff at both heights that have one.
+- In valleys 2 to 999 and in generated ones, no animal's head or body lies on another's at any height, and every head is inside the iris's fringe from the deer's height on. The same is so in valley 1, apart from hair. That's worked out from the marks, on the CPU. In valleys 2 to 999, settling leaves a herd as many at every date, and within a twentieth of its size.
 - Valley 1's marks are, bit for bit, those that it had before the valleys differed. In valleys 1 and 2, a width shows the same 60 points after a reload or a stay in the other.
 - No two of valleys 1 to 36 have one outline or one arrangement of the herd, however they're shifted or mirrored. In valleys 1 to 8 the village has at least three places, and the first painter's line is that valley's peak. That any two of those eight can be told apart at a glance was judged by eye.
 - In eleven chosen valleys and in generated ones, lamplight shows the summit, two whole goats, and at least seven tenths of the smoke and of the upper river, and no part of an animal lies on a hut. That's worked out from the marks, on the CPU. The search for a village and a herd has no proved end, but it moves to another site or tries smaller animals until they fit.
 - A wait survives a reload, a closed tab and Back, and is never more than two seconds behind. Two tabs wait in one valley at once, a tab at rest follows another, and storage is tried full and spoiled. The browser's cache of closed pages hasn't been tried on purpose.
-- A finger and a keyboard each reach all of a list of 100 valleys, at 390 by 760 and at 400 by 240. Its longest words fit in all 54 windows that are named below.
+- A finger and a keyboard each reach all of a list of 100 valleys, at 390 by 760 and at 400 by 240. Its longest words fit in all 54 windows that are named below, and so does the question about forgetting.
 - A seed always gives the same wall, with one line over the summit that lasts through every age, and the wall is never bare.
 - Every age before the long winter has clouds, which keep clear of the sun. Snow falls all through that winter, and each flake moves down as the years come forward. Both reach the screen.
 - The iris, lamp, peak, river, ice, herds, plants, village, sky and hands are drawn where and when they should be, and the captions and controls work.
@@ -137,7 +142,7 @@ Those proofs are about dates and amounts of paint, and not about the colors on t
 - In every order in which two fingers can tap or drag, only a lone tap changes the light. A thumb on the iris doesn't take the lamp from the finger that carries it.
 - The page gives each frame and press the right time, so that watched, slow, hidden and sleeping tabs show the same dates. The sleep is simulated. The exact pace of tightening, and of the way back, is only tested too.
 - The flame and all else that sways keep their pace however long the page has been open. Their clock starts over every four hours, with one small hop.
-- In 54 windows, from 400 by 240 to 1280 by 1000, each age's words and the controls fit and keep apart. They cover at most 2% of the widest opening if the window's shorter side is 640 or more, 4% from 480, and 12% below that. The soft edges of their shades aren't counted. In eight windows, a dot's name shows inside the window and covers nothing else.
-- Each line has a contrast of at least 4.5 with what's behind it, in screenshots of six cramped windows, with a dot pointed at, by lamplight, in the sea of grass and in the long winter. The gate tries two of those windows, and slow/legibility.py all six.
+- In 54 windows, from 400 by 240 to 1280 by 1000, each age's words and the controls fit and keep apart, whether it's held or the eye is on its way through. They cover at most 2% of the widest opening if the window's shorter side is 640 or more, 4% from 480, and 12% below that. The soft edges of their shades aren't counted. In eight windows, a dot's name shows inside the window and covers nothing else.
+- Each line has a contrast of at least 4.5 with what's behind it, in screenshots of six cramped windows, with a dot pointed at, by lamplight, in the sea of grass, in the long winter and on the way to a link's date. The gate tries two of those windows, and slow/legibility.py all six.
 
 It has only been run on Chromium's software GPU, so its frame rate on a real one hasn't been measured.
