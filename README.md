@@ -130,7 +130,7 @@ Those proofs are about dates and amounts of paint, and not about the colors on t
 - In valleys 2 to 999 and in generated ones, no animal's head or body lies on another's at any height, and every head is inside the iris's fringe from the deer's height on. The same is so in valley 1, apart from hair. That's worked out from the marks, on the CPU. In valleys 2 to 999, settling leaves a herd as many at every date, and within a twentieth of its size.
 - Valley 1's marks are, bit for bit, those that it had before the valleys differed. In valleys 1 and 2, a width shows the same 60 points after a reload or a stay in the other.
 - No two of valleys 1 to 36 have one outline or one arrangement of the herd, however they're shifted or mirrored. In valleys 1 to 8 the village has at least three places, and the first painter's line is that valley's peak. That any two of those eight can be told apart at a glance was judged by eye.
-- In eleven chosen valleys and in generated ones, lamplight shows the summit, two whole goats, and at least seven tenths of the smoke and of the upper river, and no part of an animal lies on a hut. That's worked out from the marks, on the CPU. The search for a village and a herd has no proved end, but it moves to another site or tries smaller animals until they fit.
+- In thirteen chosen valleys and in generated ones, lamplight shows the summit, two whole goats, and at least seven tenths of the smoke and of the upper river, and no part of an animal lies on a hut. That's worked out from the marks, on the CPU. The search for a village and a herd has no proved end, but it moves to another site or tries smaller animals until they fit.
 - A wait survives a reload, a closed tab and Back, and is never more than two seconds behind. Two tabs wait in one valley at once, a tab at rest follows another, and storage is tried full and spoiled. The browser's cache of closed pages hasn't been tried on purpose.
 - A finger and a keyboard each reach all of a list of 100 valleys, at 390 by 760 and at 400 by 240. Its longest words fit in all 54 windows that are named below, and so does the question about forgetting.
 - A seed always gives the same wall, with one line over the summit that lasts through every age, and the wall is never bare.

@@ -45,6 +45,10 @@ pub fn Figure.has_head_within(self, radius: F32) -> Bool {
   @slices[nape..].all(slice => slice.is_within(radius))
 }
 
+pub fn Figure.covers(self, at: Vec2) -> Bool {
+  @slices.any(slice => slice.overlaps(Patch.around([at])))
+}
+
 pub fn Figure.overlaps(self, other: Figure) -> Bool {
   @slices.any(slice => other.slices.any(another => another.overlaps(slice)))
 }

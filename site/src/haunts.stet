@@ -119,7 +119,7 @@ fn Pasture.settle(self, take queue: List<Haunt>, edit luck: Luck) -> List<Haunt>
     // further, and are a little smaller, so that they're sure to fit in the end.
     left_out = queue.remove(herd.haunts.size)
     queue.insert(0, left_out)
-    for edit haunt in queue { haunt.scale *= 0.9995 }
+    for edit haunt in queue { haunt.scale *= 0.9997 }
     freedom = min(freedom + 0.1, 1)
   }
 }
@@ -145,7 +145,7 @@ fn Pasture.find_a_place(
       continue
     }
 
-    if herd.admit(haunt, temper) { return true }
+    if not @hides_the_river(haunt, temper) and herd.admit(haunt, temper) { return true }
   }
 
   false
@@ -156,6 +156,13 @@ fn Pasture.suits_its_dates(self, haunt: Haunt, herd: [Haunt]) -> Bool {
     and (haunt.newest > ages.newest or haunt.is_whole_by_lamplight(herd))
 }
 
+// Whether a goat covers over a tenth of the stretch of river that shows by lamplight.
+fn Pasture.hides_the_river(self, haunt: Haunt, temper: F32) -> Bool {
+  goat = herds.figure_at(haunt, temper, ages.newest) else return false
+  river = List.filled_by(20, k => @valley.river(F32(k) * 0.02, ages.newest))
+  river.count(at => goat.covers(at)) * 10 > river.size
+}
+
 // How far the iris's fringe reaches into the opening.
 const fringe = 0.04
 
@@ -164,7 +171,7 @@ const fringe = 0.04
 fn Settled.admit(edit self, haunt: Haunt, temper: F32) -> Bool {
   var figures = List<(Age, Figure)>()
   for age in reverse Age.all {
-    figure = herds.figure_at(haunt, temper, age) else continue
+    figure = herds.figure_at(haunt, temper, age.years) else continue
     if not figure.has_head_within(sight.radius_at(age.width()) - fringe)
         or @figures.any(((other_age, other)) => other_age == age and other.overlaps(figure)) {
       return false

@@ -1,7 +1,7 @@
 // The herds. Each generation painted its own animals almost on top of the last one's, so that as
 // the eye looks back, they seem to graze, wander and turn into other kinds.
 import shading { noise, sin, smoothstep, vec2 }
-import ./ages { Age }
+import ./ages { Years }
 import ./anatomy { Anatomy }
 import ./animal { Animal, Figure }
 import ./haunts { Haunt, wandering }
@@ -27,10 +27,10 @@ fn generations(haunt: Haunt, oldest: u16) -> List<Span> {
   spans.succession(haunt.newest, oldest, 560, 130)
 }
 
-// The figure of a haunt's animal at an age's height, if it has one then.
-pub fn figure_at(haunt: Haunt, temper: F32, age: Age) -> Figure? {
+// The figure of a haunt's animal at a date, if it has one then.
+pub fn figure_at(haunt: Haunt, temper: F32, years: Years) -> Figure? {
   painted = generations(haunt, oldest_whole_herd)
-  span = try painted.first_where(one => one.strength(i32(age.years)) > 0)
+  span = try painted.first_where(one => one.strength(i32(years)) > 0)
   animal_at(haunt, temper, span).figure()
 }
 

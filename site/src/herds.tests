@@ -74,7 +74,7 @@ fn edge_of(wall: Wall, mark: Mark) -> List<shading.Vec2> {
 }
 
 test "in any pose, an animal's figure covers all the paint of its head and body" {
-  (scale, age) = (F32(each(0.001, 0.004)), Age.all[each(0..5)])
+  (scale, age) = (F32(each(0.001, 0.004)), ages.Age.all[each(0..5)])
   haunt = Haunt { feet: vec2(0.1, 0.2), scale, horns: 1, newest: 2100 }
   var luck = Luck(1)
   for step in 0..400 {
@@ -83,6 +83,6 @@ test "in any pose, an animal's figure covers all the paint of its head and body"
     posed.paint(edit wall, edit luck)
     figure = posed.figure()
     edge = paintings.head_and_body(wall.marks).flat_map(mark => edge_of(wall, mark))
-    expect edge.filter(at => not animal.is_in_figure(at, figure)) == []
+    expect edge.filter(at => not figure.covers(at)) == []
   }
 }

@@ -169,7 +169,7 @@ fn check_first_sight(seed: u32) {
 }
 
 test "the first valleys show a summit, river, smoke and two whole goats, and no animal on a hut" {
-  check_first_sight(u32(each(0, 1, 2, 3, 4, 5, 6, 7, 8, 10, 744, 4_294_967_295)))
+  check_first_sight(u32(each(0, 1, 2, 3, 4, 5, 6, 7, 8, 10, 744, 4055, 4_294_967_295)))
 }
 
 test "any valley shows a summit, river, smoke and two whole goats, and no animal on a hut" (
