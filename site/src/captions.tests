@@ -1,4 +1,4 @@
-import test_tabs { BrowserTab, wait }
+import test_tabs { BrowserTab, css, wait }
 import ./helpers { controls, enter_unpainted_cave, heading, linger, wait_in_the_dark }
 
 with test_tabs
@@ -68,6 +68,94 @@ test "a link to a date that has been waited for gives no minutes" {
   linger(tab, 58s)
   expect heading(tab)[1] == "27,000 years ago" and not says_on_the_way(tab)
   expect controls(tab) == held
+}
+
+test "a reload on the way drops the chosen date, and keeps the wait so far" {
+  set_time_limit(5m)
+  tab = follow_link("/?valley=20&years=12400", 60s)
+  tab.reload()
+  for time in [1s, 10m] {
+    linger(tab, time)
+    expect heading(tab)[1] == "By lamplight" and tab.address() == "/?valley=20"
+    expect helpers.invitation(tab) == helpers.second_invitation
+  }
+
+  tab.click("Valleys")
+  expect tab.texts(css(".valleys li")) == ["Valley 20, 4,200 years ago"]
+}
+
+test "a tap on the way drops the chosen date, so after another the eye goes on past it" {
+  set_time_limit(5m)
+  tab = follow_link("/?valley=20&years=12400", 60s)
+  tab.tap(css("canvas"))
+  linger(tab, 15s)
+  expect controls(tab) == "Valleys, Put out the lamp"
+  tab.tap(css("canvas"))
+  linger(tab, 1s)
+  expect not says_on_the_way(tab)
+  linger(tab, 9m - 1s)
+  expect heading(tab)[1] == "15,800 years ago"
+}
+
+test "an age that's chosen on the way takes the place of the link's date" {
+  set_time_limit(5m)
+  tab = follow_link("/?years=36000", 100s)
+  expect tab.is_visible("On the way to 36,000 years ago. About 29 minutes to go.")
+  tab.click("Return to The deer forest")
+  for (time, left) in [(49s, "2 minutes"), (2s, "1 minute"), (58s, "1 minute")] {
+    linger(tab, time)
+    expect tab.is_visible("On the way to 9,000 years ago. About {left} to go.")
+  }
+
+  for time in [2s, 30m] {
+    linger(tab, time)
+    expect heading(tab)[1] == "9,000 years ago" and controls(tab) == held
+  }
+}
+
+test "the minutes leave out the part of the way that has been waited for" {
+  set_time_limit(5m)
+  earlier = enter_unpainted_cave("/?valley=7")
+  earlier.click("Put out the lamp")
+  linger(earlier, 400s)
+  earlier.close()
+  tab = follow_link("/?valley=7&years=15000", 2s)
+  expect tab.is_visible("On the way to 15,000 years ago. About 3 minutes to go.")
+  linger(tab, 10s)
+  expect tab.is_visible("On the way to 15,000 years ago. About 3 minutes to go.")
+  linger(tab, 48s)
+  expect heading(tab)[1] == "13,200 years ago"
+  expect tab.is_visible("On the way to 15,000 years ago. About 2 minutes to go.")
+  linger(tab, 100s)
+  expect heading(tab)[1] == "15,000 years ago" and controls(tab) == held
+}
+
+test "the minutes go by this tab's deepest wait, though another tab has gone deeper" {
+  set_time_limit(5m)
+  tab = wait_in_the_dark(100s)
+  tab.click("Stay here")
+  tab.hide()
+  wait_in_the_dark(30m).close()
+  tab.show()
+  tab.click("Return to The deer forest")
+  linger(tab, 1s)
+  expect tab.is_visible("On the way to 9,000 years ago. About 2 minutes to go.")
+  expect helpers.count_ages(tab) == 2
+  linger(tab, 110s)
+  expect heading(tab)[1] == "9,000 years ago" and controls(tab) == held
+  helpers.rest(tab)
+  expect helpers.count_ages(tab) == 6
+}
+
+test "a link goes on to its date, and says so, while the GPU is away" {
+  set_time_limit(5m)
+  tab = follow_link("/?valley=20&years=12400", 30s)
+  tab.lose_gpu(missing_for: 10m)
+  linger(tab, 30s)
+  expect tab.is_visible("The picture will be back. Your wait is kept.")
+  expect tab.is_visible("On the way to 12,400 years ago. About 6 minutes to go.")
+  linger(tab, 338s)
+  expect heading(tab)[1] == "12,400 years ago" and controls(tab) == held
 }
 
 const buttons = [

@@ -81,6 +81,19 @@ test "valley 1 has the very marks that it had before the valleys differed" {
   expect fingerprint(paint(1)) == 3_528_927_047
 }
 
+// A link that someone has kept only shows the same picture while its valley has the same marks.
+test "other valleys keep their marks too" {
+  (seed, print) = each(
+    (0, 4_111_625_902),
+    (2, 1_153_655_729),
+    (31, 4_100_925_823),
+    (108, 2_765_636_324),
+    (4055, 201_948_996),
+    (4_294_967_295, 3_384_246_632),
+  )
+  expect fingerprint(paint(u32(seed))) == print
+}
+
 // The marks of each of a valley's animals that's painted at a date. A painting of one is a run of
 // marks that have the same span.
 fn animals_at(herd: Wall, date: Int) -> List<List<Mark>> {

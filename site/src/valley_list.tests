@@ -79,6 +79,16 @@ test "after the last valley comes valley 0" {
   expect tab.address() == "/?valley=0" and rows(tab) == ["Valley 0, by lamplight"]
 }
 
+test "an address gives valley 1 unless it has a whole number from 0 to 4294967295" {
+  set_time_limit(5m)
+  for (number, valley) in [("4294967296", 1), ("-1", 1), ("1.5", 1), ("", 1), ("0", 0)] {
+    tab = enter_unpainted_cave("/?valley={number}")
+    tab.click("Valleys")
+    expect rows(tab) == ["Valley {valley}, by lamplight"]
+    tab.close()
+  }
+}
+
 test "with the storage full, the list says so, and the wait lasts until the page closes" {
   set_time_limit(5m)
   tab = enter_unpainted_cave()
