@@ -9,7 +9,7 @@ import ./helpers {
   brightness, color_at, enter_cave, enter_unpainted_cave, heading, linger, wait_in_the_dark,
 }
 import ./pupil
-import ./sight
+import ./opening
 import ./sky
 import ./valley { Valley }
 import ./visit { Lamp, Press, Visit }
@@ -595,7 +595,7 @@ test "in a nearly square window, no word lies on pale paint, and each age seen c
 
 // The part of the widest opening that the boxes cover, judged at a grid of points.
 fn percent_hidden(boxes: [BoundingBox], width: Int, height: Int) -> F64 {
-  radius = F64(sight.radius_at(pupil.widest)) * F64(min(width, height)) / 2
+  radius = F64(opening.radius_at(pupil.widest)) * F64(min(width, height)) / 2
   var points = List<BoundingBox>()
   for across in -50..=50 {
     for down in -50..=50 {

@@ -5,8 +5,8 @@ import ./ages { Age }
 import ./animal { Figure }
 import ./herds
 import ./luck { Luck }
+import ./opening
 import ./patch { Patch }
-import ./sight
 import ./valley { Valley }
 import ./village { Village }
 
@@ -96,7 +96,7 @@ fn Pasture.propose(self, size: F32, herd: [Haunt], edit luck: Luck) -> Haunt {
 }
 
 fn Haunt.is_whole_by_lamplight(self, herd: [Haunt]) -> Bool {
-  @goats_room().is_lamplit()
+  opening.shows_by_lamplight(@goats_room())
     and not herd.any(
       other => other.newest <= ages.newest and other.goats_room().overlaps(@goats_room())
     )
@@ -163,16 +163,13 @@ fn Pasture.hides_the_river(self, haunt: Haunt, temper: F32) -> Bool {
   river.count(at => goat.covers(at)) * 10 > river.size
 }
 
-// How far the iris's fringe reaches into the opening.
-const fringe = 0.04
-
 // Adds an animal if, at every height, its head is in the opening and its figure is clear of the
 // others. The oldest are tried first, since they're the largest.
 fn Settled.admit(edit self, haunt: Haunt, temper: F32) -> Bool {
   var figures = List<(Age, Figure)>()
   for age in reverse Age.all {
     figure = herds.figure_at(haunt, temper, age.years) else continue
-    if not figure.has_head_within(sight.radius_at(age.width()) - fringe)
+    if not figure.has_head_within(opening.clear_radius_at(age.width()))
         or @figures.any(((other_age, other)) => other_age == age and other.overlaps(figure)) {
       return false
     }
@@ -186,7 +183,7 @@ fn Settled.admit(edit self, haunt: Haunt, temper: F32) -> Bool {
 }
 
 fn Pasture.has_room_for(self, haunt: Haunt, herd: [Haunt]) -> Bool {
-  haunt.body().is_within(0.92)
+  haunt.body().is_within(opening.herd_radius)
     and not herd.any(other => other.body().overlaps(haunt.body()))
     and [2400, 3000, 9000, 15_000, 21_000].all(
       years => @valley.distance_to_river(haunt.feet, F32(years)) > haunt.scale * 40 + 0.02

@@ -1,4 +1,5 @@
 // The iris around the opening: thousands of fibers, whose inner ends make a fringe.
+// opening.stet allows for how far that reaches.
 import gpu
 import graphics { RenderPass }
 import math { tau }

@@ -1,4 +1,5 @@
 // The stone lamp, its flame, and the dust that drifts through its light.
+// opening.stet allows for how much of the wall the bowl and the flame hide.
 import gpu
 import graphics { RenderPass }
 import shading {

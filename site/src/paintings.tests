@@ -1,7 +1,7 @@
 import shading { Vec2, vec2 }
 import ./ages { Age }
 import ./patch { Patch }
-import ./sight
+import ./opening
 import ./spans
 import ./visit { Visit }
 import ./wall { Mark, lies_on }
@@ -133,7 +133,7 @@ fn is_in_view(at: Vec2) -> Bool {
   from_wick = at - Visit(0).lamp_at
   is_behind_bowl = (from_wick.x - 0.012).abs() < 0.12 and from_wick.y > -0.02
   is_behind_flame = from_wick.x.abs() < 0.05 and from_wick.y > -0.19
-  at.length() < sight.radius_at(0) - 0.03 and not is_behind_bowl and not is_behind_flame
+  at.length() < opening.radius_at(0) - 0.03 and not is_behind_bowl and not is_behind_flame
 }
 
 fn count_whole_goats(herd: Wall) -> Int {
@@ -231,7 +231,7 @@ fn ages_with_hidden_heads(herd: Wall) -> List<Age> {
   Age.all[1..5].filter(age => {
     herd.showing(i32(age.years)).filter(mark => mark.brush.opacity == 1.7).any(coat => {
       head = herd.corners[coat.end - (coat.end - coat.first) / 3..coat.end]
-      head.any(corner => corner.at.length() > sight.radius_at(age.width()) - 0.03)
+      head.any(corner => corner.at.length() > opening.radius_at(age.width()) - 0.03)
     })
   })
 }

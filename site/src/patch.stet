@@ -29,12 +29,6 @@ pub fn Patch.overlaps(self, other: Patch) -> Bool {
     and other.top_left.y < @bottom_right.y
 }
 
-// The lamp on its ledge, with its flame.
-const lamp = Patch { top_left: vec2(0.08, 0.31), bottom_right: vec2(0.34, 0.6) }
-
-// Whether all of it shows as a visit begins, inside the iris's fringe and clear of the lamp.
-pub fn Patch.is_lamplit(self) -> Bool { @is_within(0.64) and not @overlaps(lamp) }
-
 // Whether all of it is this near the middle of the opening.
 pub fn Patch.is_within(self, radius: F32) -> Bool {
   @top_left.abs().max(@bottom_right.abs()).length() < radius

@@ -7,6 +7,7 @@ import ./helpers { brightness, color_at, enter_cave, linger }
 import ./herds
 import ./ice
 import ./pupil { Pupil, Width }
+import ./opening
 import ./sight
 import ./sky
 import ./spans
@@ -32,7 +33,7 @@ fn stay(tab: BrowserTab) {
 // Points all over the opening, but clear of the iris's fringe, which sways.
 fn survey(tab: BrowserTab, width: Width) -> List<TestColor> {
   grid = List.filled_by(24 * 24, k => vec2(F32(k % 24) - 11.5, F32(k / 24) - 11.5) / 12)
-  grid.filter(at => at.length() < 1).map(at => color_at(tab, at * (sight.radius_at(width) - 0.1)))
+  grid.filter(at => at.length() < 1).map(at => color_at(tab, at * (opening.radius_at(width) - 0.1)))
 }
 
 // A width that the lamp takes the pupil through, and how long it takes from the stop before.

@@ -1,9 +1,8 @@
-// What the shaders know about one moment. Places are measured from the middle of the opening, with
-// y running down, and the window's shorter side is 2.0 long.
+// What the shaders know about one moment. Places are measured as in opening.stet.
 import shading { Rgb, Vec2, exp, noise, rgb, smoothstep, vec2 }
 import ./ages { Age, Years }
 import ./boldness { boldness_at, boldness_under }
-import ./pupil { Width }
+import ./opening { radius_at }
 import ./spans { fraction }
 import ./visit { Visit }
 
@@ -63,13 +62,6 @@ pub proof fn the_width_sets_the_light(one: Visit, other: Visit, pixel: F32) {
     and identical(first.adjusted, second.adjusted)
     and identical(first.boldness, second.boldness)
     and identical(first.boldness_under, second.boldness_under)
-}
-
-// Like a real pupil, the opening grows quickly at first, and then very slowly.
-pub fn radius_at(width: Width) -> F32 {
-  early = 1 - exp(F32(width) / -7000)
-  late = (F32(width) / F32(pupil.widest)).pow(0.7)
-  0.68 + early * 0.17 + late * 0.23
 }
 
 table gloom_of(age: Age) -> Rgb {

@@ -1,15 +1,11 @@
+import ./pupil { Width }
+
 // What the shaders know after this many milliseconds in the dark.
 pub fn sight_after(width: Width) -> Sight {
   var visit = Visit(0)
   visit.press(:toggle_lamp, 0)
   visit.catch_up(width)
   Sight(visit, 0.005)
-}
-
-test "the opening grows with every second in the dark" {
-  for second in 0..1800 {
-    expect radius_at(second * 1000) < radius_at(second * 1000 + 1000)
-  }
 }
 
 test "the flame flickers in every frame, in a tab that's been open for a month" {

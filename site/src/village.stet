@@ -2,6 +2,7 @@
 import shading { Vec2, sin, vec2 }
 import ./ages
 import ./luck { Luck }
+import ./opening { shows_by_lamplight }
 import ./patch { Patch }
 import ./spans { Span }
 import ./valley { Valley, horizon }
@@ -45,13 +46,15 @@ pub fn Village.new(valley: Valley, seed: u32) -> Village {
 fn settle(valley: Valley, site: Vec2, edit luck: Luck) -> Village? {
   hearth = site + luck.within(0.09)
   fire = Patch.above(hearth, 0.04, 0.2)
-  if not (fire.is_lamplit() and is_free(fire, [], valley)) { return none }
+  if not (shows_by_lamplight(fire) and is_free(fire, [], valley)) { return none }
   var taken: List<Patch> = [fire], huts = List<Hut>()
   for k in 0..3 {
     size = luck.between(0.11, 0.15)
     hut = try places_around(hearth, edit luck)
       .map(door => Hut { door, height: size + door.y * 0.08 })
-      .first_where(hut => (k > 0 or hut.room().is_lamplit()) and is_free(hut.room(), taken, valley))
+      .first_where(
+        hut => (k > 0 or shows_by_lamplight(hut.room())) and is_free(hut.room(), taken, valley)
+      )
     taken.push(hut.room())
     huts.push(hut)
   }
@@ -70,7 +73,7 @@ fn is_free(room: Patch, taken: [Patch], valley: Valley) -> Bool {
   reach = (room.bottom_right.x - room.top_left.x) / 2
   foot = room.bottom_right - vec2(reach, 0)
   foot.y > horizon + 0.06
-    and room.is_within(0.8)
+    and room.is_within(opening.village_radius)
     and not taken.any(other => other.overlaps(room))
     and [2400, 3000, 3600, 4200, 4800, 5400].all(years => {
       [foot, foot - vec2(0, 0.1)].all(at => valley.distance_to_river(at, F32(years)) > reach + 0.03)

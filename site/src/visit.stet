@@ -3,12 +3,11 @@
 import shading { Vec2, exp, mix, vec2 }
 import ./ages { Age, Years }
 import ./memory { Memory }
+import ./opening { ledge, radius_at }
 import ./pupil { Pupil, Width }
 import ./shelf { Wait }
-import ./sight { radius_at }
 
-// Where the lamp stands when nobody is carrying it, and how far from the middle it can be carried.
-const ledge = vec2(0.2, 0.5)
+// How far from the middle the lamp can be carried.
 const reach: F32 = 0.56
 
 // An ember gives just enough light to hold the pupil at one width.
