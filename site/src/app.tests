@@ -4,11 +4,12 @@ import test_tabs { BoundingBox, BrowserTab, TestColor, css, open_blank_tab, open
 import ./ages { Age }
 import ./clocks { BrowserClocks, Clocks }
 import ./first_painter
-import ./haunts { Haunt, first_herd }
+import ./haunts { Haunt }
 import ./helpers {
   brightness, color_at, enter_cave, enter_unpainted_cave, heading, linger, wait_in_the_dark,
 }
 import ./pupil
+import ./herds { first_herd }
 import ./opening
 import ./sky
 import ./valley { Valley }

@@ -1,66 +1,55 @@
-// The herds. Each generation painted its own animals almost on top of the last one's, so that as
-// the eye looks back, they seem to graze, wander and turn into other kinds.
-import shading { noise, sin, smoothstep, vec2 }
-import ./ages { Years }
-import ./anatomy { Anatomy }
-import ./animal { Animal, Figure }
-import ./haunts { Haunt, wandering }
+// A valley's herd. Chance gathers it along a trail, and then poses each animal in it.
+import shading { vec2 }
+import ./gathering
+import ./haunts { Haunt }
+import ./lineage { Lineage }
 import ./luck { Luck }
-import ./spans { Span }
+import ./pasture { Pasture }
+import ./posing
+import ./valley { Valley }
+import ./village { Village }
 import ./wall { Wall }
 
-// Every haunt has an animal at least as far back as this.
-const oldest_whole_herd = 29_800
+// Only valley 1's herd was placed by hand, and its tempers are left to the painter's luck. Either
+// kind runs from the farthest animal to the nearest.
+pub type Herd = by_hand | by_chance(List<Lineage>)
 
-// The herds have their own luck, so that a change to the scenery doesn't repaint them.
-pub fn paint(edit wall: Wall, herd: [Haunt], seed: u32) {
+pub const first_herd: List<Haunt> = [
+  Haunt { feet: vec2(0.27, 0.02), scale: 0.0016, horns: 1, newest: 2300 },
+  Haunt { feet: vec2(-0.33, 0.04), scale: 0.0017, horns: 0.3, newest: 5400 },
+  Haunt { feet: vec2(0.64, 0.06), scale: 0.0018, horns: 0.3, newest: 2760 },
+  Haunt { feet: vec2(-0.7, 0.16), scale: 0.0021, horns: 0.8, newest: 6330 },
+  Haunt { feet: vec2(0.42, 0.33), scale: 0.0026, horns: 0.3, newest: 2200 },
+  Haunt { feet: vec2(-0.44, 0.4), scale: 0.0032, horns: 1.15, newest: 2380 },
+  Haunt { feet: vec2(0.68, 0.38), scale: 0.0015, horns: 0, newest: 2900 },
+  Haunt { feet: vec2(-0.36, 0.68), scale: 0.0019, horns: 0, newest: 2650 },
+  Haunt { feet: vec2(0.37, 0.73), scale: 0.0033, horns: 0.9, newest: 4650 },
+]
+
+pub fn Herd.new(valley: Valley, village: Village, seed: u32) -> Herd {
+  if seed == 1 { return :by_hand }
   var luck = Luck(seed)
-  for haunt in herd {
-    temper = haunt.temper else luck.between(0, 100)
-    for span in generations(haunt, u16(luck.whole(oldest_whole_herd, 31_600))) {
-      animal_at(haunt, temper, span).paint(edit wall, edit luck)
-    }
+  land = Pasture(valley, village)
+  gathered = gathering.gather(land, count_in(seed), edit luck)
+  :by_chance(posing.pose(land, gathered, edit luck).sorted_by(one => one.haunt.feet.y))
+}
+
+// A herd has six to ten animals. The count goes round those five in steps of three, so that each
+// valley's differs from the next one's by at least two.
+fn count_in(seed: u32) -> Int { 6 + Int(seed) * 3 % 5 }
+
+pub fn Herd.haunts(self) -> List<Haunt> {
+  match self {
+    :by_hand => first_herd
+    :by_chance(lineages) => lineages.map(one => one.haunt)
   }
 }
 
-fn generations(haunt: Haunt, oldest: u16) -> List<Span> {
-  spans.succession(haunt.newest, oldest, 560, 130)
-}
-
-// The figure of a haunt's animal at a date, if it has one then.
-pub fn figure_at(haunt: Haunt, temper: F32, years: Years) -> Figure? {
-  painted = generations(haunt, oldest_whole_herd)
-  span = try painted.first_where(one => one.strength(i32(years)) > 0)
-  animal_at(haunt, temper, span).figure()
-}
-
-// `temper` sets one line of animals apart from the others, and makes it change a little early or
-// late.
-fn animal_at(haunt: Haunt, temper: F32, span: Span) -> Animal {
-  years = span.middle()
-  body = body_at(years + sin(temper) * 600)
-  mood = noise(vec2(years / 800, temper))
-  lightness = smoothstep(1.5, 1.15, body.leg)
-
-  // While the opening is narrow they all face inward, so that the iris hides no heads.
-  whim = (noise(vec2(years / 5000, temper + 9)) - 0.5) * smoothstep(3000, 6000, years)
-  heading = whim - haunt.feet.x * 0.25
-  Animal {
-    span,
-    feet: haunt.feet + vec2(sin(years / 800 + temper), sin(years / 1300 + temper * 2)) * wandering,
-    scale: haunt.scale,
-    facing: if heading > 0 { 1 } else { -1 },
-    nod: smoothstep(0.55, 0.8, mood) * (0.12 + lightness * 0.95),
-    gait: years / 330 + temper,
-    gallop: smoothstep(0.38, 0.2, mood) * lightness,
-    body: body.with_horns(haunt.horns),
+// A herd has its own luck, so that a change to the scenery doesn't repaint it.
+pub fn Herd.paint(self, edit wall: Wall, seed: u32) {
+  var luck = Luck(seed)
+  match self {
+    :by_hand => for haunt in first_herd { Lineage.at(haunt, edit luck).paint(edit wall, edit luck) }
+    :by_chance(lineages) => for one in lineages { one.paint(edit wall, edit luck) }
   }
-}
-
-fn body_at(years: F32) -> Anatomy {
-  anatomy.goat
-    .mix(anatomy.deer, smoothstep(4000, 7000, years))
-    .mix(anatomy.horse, smoothstep(10_700, 13_300, years))
-    .mix(anatomy.bison, smoothstep(16_700, 19_300, years))
-    .mix(anatomy.mammoth, smoothstep(22_700, 25_300, years))
 }

@@ -1,88 +1,89 @@
-import ./paintings
-import ./wall { Mark, broken_dates, count_showing }
+import shading { Vec2 }
 
-test "at the height of an age, every animal is of that age's kind" (temper: u8) {
-  kinds = [anatomy.goat, anatomy.deer, anatomy.horse, anatomy.bison, anatomy.mammoth]
-  for k, kind in kinds {
-    years = ages.Age.all[k].years
-    expect animal_at(haunts.first_herd[0], F32(temper), Span(years, years, 0)).body == kind
-  }
+fn herd_of(seed: u32) -> Herd { Herd(Valley(seed), Village(Valley(seed), seed), seed) }
+
+pub fn haunts_in(seed: u32) -> List<Haunt> { herd_of(seed).haunts() }
+
+// A valley's herd, on a wall of its own.
+pub fn painted_alone(seed: u32) -> Wall {
+  var wall = Wall()
+  herd_of(seed).paint(edit wall, seed)
+  wall
 }
 
-test "no outline leaps between one generation and the next" {
-  for years in 2400..32_000 by 80 {
-    (newer, older) = (body_at(F32(years)), body_at(F32(years + 560)))
-    for k, point in newer.back { expect (point - older.back[k]).length() < 15 }
-    for k, point in newer.belly { expect (point - older.belly[k]).length() < 15 }
-  }
+// How far an animal is, on average, from the nearest one of the other herd.
+fn mean_gap(places: [Vec2], others: [Vec2]) -> F32 {
+  places.sum(at => others.map(other => (at - other).length()).min() else 9) / F32(places.size)
 }
 
-// The coats of each haunt's animals. A new haunt begins wherever the dates start over.
-pub fn coats_by_haunt(wall: Wall) -> List<List<Mark>> {
-  var lines = List<List<Mark>>(), last_date: i32 = 100_000
-  for coat in wall.marks.filter(mark => mark.brush.opacity == 1.7) {
-    if coat.brush.span.surfaces.to < last_date { lines.push([]) }
-    lines[lines.size - 1].push(coat)
-    last_date = coat.brush.span.surfaces.to
-  }
-
-  lines
-}
-
-test "on the real wall, no animal blinks out, and each is alone for three quarters of the time" {
-  seed = u32(each(1, 2))
-  (lines, herd) = (coats_by_haunt(paintings.paint(seed)), haunts.herd_of(seed))
-  expect lines.size == herd.size
-  for k, coats in lines {
-    expect broken_dates(coats, herd[k].newest, 29_800) == []
-    dates = List.filled_by(2240, step => 7000 + step * 10)
-    expect dates.count(date => count_showing(coats, date) == 1) * 4 >= dates.size * 3
-  }
-}
-
-test "at an age's height, each of its animals is one whole painting" {
-  seed = u32(each(1, 2, 7, 10))
-  (lines, herd) = (coats_by_haunt(paintings.paint(seed)), haunts.herd_of(seed))
-  for age in ages.Age.all[..5] {
-    for k, coats in lines {
-      strengths =
-        coats.map(coat => Int(coat.brush.span.strength(i32(age.years)))).filter(part => part > 0)
-      expect strengths == if herd[k].newest <= age.years { [1000] } else { [] }
+// How far apart two herds are, however one is mirrored, or shifted to put an animal on another.
+fn herd_gap(one: [Haunt], other: [Haunt]) -> F32 {
+  places = one.map(haunt => haunt.feet)
+  var least: F32 = 9
+  for mirror in [vec2(1, 1), vec2(-1, 1)] {
+    for shift in places.flat_map(at => other.map(haunt => at - haunt.feet * mirror)) {
+      moved = other.map(haunt => haunt.feet * mirror + shift)
+      least = min(least, max(mean_gap(places, moved), mean_gap(moved, places)))
     }
   }
+
+  least
 }
 
-// The huts have gone by 5,250 years ago, so the last painting that can meet one begins at 5,380.
-test "in any pose, an animal keeps to the room that it's given while the village stands" {
-  set_time_limit(2m)
-  (scale, horns) = (F32(each(0.0013, 0.004)), F32(each(0.0, 1.15)))
-  haunt = Haunt { feet: vec2(0.3, 0.2), scale, horns, newest: 2100 }
-  for step in 0..400 {
-    for newest in [2100, 2250, 2400, 3500, 4500, 5380] {
-      var wall = Wall(), luck = Luck(1)
-      animal_at(haunt, F32(step) / 4, Span(newest, newest + 430, 130)).paint(edit wall, edit luck)
-      expect haunts.has_kept_to(wall, haunt, newest <= ages.newest)
-    }
+fn least_herd_gap(count: Int) -> F32 {
+  herds = List.filled_by(count, k => haunts_in(u32(k + 1)))
+  var least: F32 = 9
+  for k, herd in herds {
+    for other in herds[..k] { least = min(least, herd_gap(herd, other)) }
+  }
+
+  least
+}
+
+// An animal wanders by 0.045, so a smaller gap could be the same herd at another date.
+//
+// The first limit has little slack: valleys 1 to 8 pass by only 0.0913 to 0.09. So almost any
+// change to how herds are gathered or posed may trip it.
+test "no two valleys have one arrangement of the herd, even if it's shifted or mirrored" {
+  expect least_herd_gap(8) > 0.09 and least_herd_gap(36) > 0.045
+  mirrored = first_herd.map(haunt => Haunt { ..haunt, feet: haunt.feet * vec2(-1, 1) + 0.1 })
+  expect herd_gap(first_herd, mirrored) < 0.001
+}
+
+// A valley's herd before it's posed.
+fn gathered_in(seed: u32) -> List<Haunt> {
+  valley = Valley(seed)
+  (land, count) = (Pasture(valley, Village(valley, seed)), 6 + Int(seed) * 3 % 5)
+  var luck = Luck(seed), growth: F32 = 1
+  loop {
+    if gathering.along_a_trail(land, count, growth, edit luck) is some(herd) { return herd }
+    growth *= 0.997
   }
 }
 
-// The tips of a dab's oval, or any other mark's corners.
-fn edge_of(wall: Wall, mark: Mark) -> List<shading.Vec2> {
-  corners = wall.corners[mark.first..mark.end].map(corner => corner.at)
-  [a, b, c, d] = corners else return corners
-  [a.mix(b, 0.5), b.mix(d, 0.5), d.mix(c, 0.5), c.mix(a, 0.5)]
+fn size_of(herd: [Haunt]) -> F32 { herd.sum(haunt => haunt.scale) }
+
+test "posing leaves a herd as many at every date, and within a twentieth of its size" {
+  set_time_limit(5m)
+  for seed in 2..=999 {
+    (gathered, herd) = (gathered_in(u32(seed)), haunts_in(u32(seed)))
+    expect herd.map(haunt => haunt.newest).sorted() == gathered.map(haunt => haunt.newest).sorted()
+    expect 0.95 <= size_of(herd) / size_of(gathered) <= 1.001
+  }
 }
 
-test "in any pose, an animal's figure covers all the paint of its head and body" {
-  (scale, age) = (F32(each(0.001, 0.004)), ages.Age.all[each(0..5)])
-  haunt = Haunt { feet: vec2(0.1, 0.2), scale, horns: 1, newest: 2100 }
-  var luck = Luck(1)
-  for step in 0..400 {
-    var wall = Wall()
-    posed = animal_at(haunt, F32(step) / 4, Span(age.years, age.years, 0))
-    posed.paint(edit wall, edit luck)
-    figure = posed.figure()
-    edge = paintings.head_and_body(wall.marks).flat_map(mark => edge_of(wall, mark))
-    expect edge.filter(at => not figure.covers(at)) == []
-  }
+test "herds that once had fused or headless animals are as many as then, and about as large" {
+  (seed, count, goats, size) = each(
+    (31, 9, 6, 0.0206),
+    (37, 7, 2, 0.0134),
+    (115, 6, 2, 0.0131),
+    (137, 7, 6, 0.0144),
+    (199, 8, 4, 0.018),
+    (363, 10, 5, 0.0218),
+    (749, 8, 3, 0.0154),
+    (799, 8, 3, 0.0163),
+  )
+  herd = haunts_in(u32(seed))
+  expect herd.size == count and herd.count(haunt => haunt.newest <= 3000) == goats
+  expect F64(size_of(herd)).is_near(size, size * 0.05)
 }

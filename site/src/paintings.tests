@@ -122,10 +122,9 @@ fn extent_of(wall: Wall, marks: [Mark]) -> Patch {
 // The herd and the village, each on a wall of its own. Nothing that's painted later shows with
 // them.
 fn herd_and_village(seed: u32) -> (Wall, Wall) {
-  var herd = Wall(), homes = Wall()
-  herds.paint(edit herd, haunts.herd_of(seed), seed)
+  var homes = Wall()
   Village(Valley(seed), seed).paint(edit homes, seed)
-  (herd, homes)
+  (herds.painted_alone(seed), homes)
 }
 
 // Whether the iris's fringe or the lamp leaves this place in view as a visit begins.

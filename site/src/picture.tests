@@ -1,7 +1,6 @@
 import shading { Rgba, vec2 }
 import ./ages { Age }
 import ./first_painter
-import ./haunts
 import ./herds
 import ./luck { Luck }
 import ./paintings
@@ -130,9 +129,7 @@ fn mean_hidden(wall: Wall, age: Age, places: [Vec2]) -> F32 {
 test "in valley after valley, each finished painting hides a tenth less under its figures" {
   set_time_limit(5m)
   seed = u32(each(1..=12))
-  var herd = Wall()
-  herds.paint(edit herd, haunts.herd_of(seed), seed)
-  wall = paintings.paint(seed)
+  (herd, wall) = (herds.painted_alone(seed), paintings.paint(seed))
   shares = Age.all.map(age => mean_hidden(wall, age, figure_places(herd, age)))
   for k in 1..shares.size { expect shares[k] <= shares[k - 1] * 0.9 }
 }

@@ -4,8 +4,8 @@ import test_tabs { BrowserTab, TestColor, css, wait }
 import ./ages { Age, Years }
 import ./first_painter
 import ./helpers { brightness, color_at, enter_cave, linger }
-import ./herds
 import ./ice
+import ./lineage
 import ./pupil { Pupil, Width }
 import ./opening
 import ./sight
@@ -211,7 +211,7 @@ test "on the screen, a deer stays solid as it's handed over, and only one is lef
   wall = paintings.paint(1)
   var pairs = List<(Mark, Mark)>()
   for k in [4, 5, 8] {
-    coats = herds.coats_by_haunt(wall)[k].filter(coat => 7500 < coat.brush.span.middle() < 10_500)
+    coats = lineage.coats_by_haunt(wall)[k].filter(coat => 7500 < coat.brush.span.middle() < 10_500)
     for j in 1..coats.size { pairs.push((coats[j - 1], coats[j])) }
   }
 
@@ -269,7 +269,7 @@ test "clouds and snowflakes reach the screen, and pass" {
 // Places along the middle of each of an age's animals, or around the hands.
 fn places_on_figures(wall: Wall, age: Age) -> List<Vec2> {
   if age == :hands { return first_painter.places_around_hands() }
-  herds.coats_by_haunt(wall)
+  lineage.coats_by_haunt(wall)
     .flat_map(coats => coats.filter(coat => coat.brush.span.strength(i32(age.years)) > 0))
     .flat_map(coat => [20, 35, 46, 52, 58].map(percent => on_coat(wall, coat, percent)))
 }

@@ -37,13 +37,13 @@ pub fn Village.new(valley: Valley, seed: u32) -> Village {
   loop {
     // If the river leaves no room at one site, the village moves on to the next.
     site = sites[(seed + tries / 200) % sites.size]
-    if settle(valley, site, edit luck) is some(village) { return village }
+    if lay_out(valley, site, edit luck) is some(village) { return village }
     tries += 1
   }
 }
 
 // The fire and the first hut show by lamplight. Gives none if there's no room for something.
-fn settle(valley: Valley, site: Vec2, edit luck: Luck) -> Village? {
+fn lay_out(valley: Valley, site: Vec2, edit luck: Luck) -> Village? {
   hearth = site + luck.within(0.09)
   fire = Patch.above(hearth, 0.04, 0.2)
   if not (shows_by_lamplight(fire) and is_free(fire, [], valley)) { return none }

@@ -37,6 +37,8 @@ test "any valley has room for a village under the hills, so the search for one e
   var luck = Luck(seed)
   valley = Valley(seed)
   for site in [sites[1], sites[3]] {
-    expect List.filled_by(100, _ => settle(valley, site, edit luck)).any(found => found is not none)
+    expect List
+      .filled_by(100, _ => lay_out(valley, site, edit luck))
+      .any(found => found is not none)
   }
 }

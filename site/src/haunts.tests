@@ -1,83 +1,0 @@
-import ./wall { Wall }
-
-pub fn herd_of(seed: u32) -> List<Haunt> { find(Valley(seed), Village(Valley(seed), seed), seed) }
-
-// How far an animal is, on average, from the nearest one of the other herd.
-fn mean_gap(places: [Vec2], others: [Vec2]) -> F32 {
-  places.sum(at => others.map(other => (at - other).length()).min() else 9) / F32(places.size)
-}
-
-// How far apart two herds are, however one is mirrored, or shifted to put an animal on another.
-fn herd_gap(one: [Haunt], other: [Haunt]) -> F32 {
-  places = one.map(haunt => haunt.feet)
-  var least: F32 = 9
-  for mirror in [vec2(1, 1), vec2(-1, 1)] {
-    for shift in places.flat_map(at => other.map(haunt => at - haunt.feet * mirror)) {
-      moved = other.map(haunt => haunt.feet * mirror + shift)
-      least = min(least, max(mean_gap(places, moved), mean_gap(moved, places)))
-    }
-  }
-
-  least
-}
-
-fn least_herd_gap(count: Int) -> F32 {
-  herds = List.filled_by(count, k => herd_of(u32(k + 1)))
-  var least: F32 = 9
-  for k, herd in herds {
-    for other in herds[..k] { least = min(least, herd_gap(herd, other)) }
-  }
-
-  least
-}
-
-// An animal wanders by 0.045, so a smaller gap could be the same herd at another date.
-test "no two valleys have one arrangement of the herd, even if it's shifted or mirrored" {
-  expect least_herd_gap(8) > 0.09 and least_herd_gap(36) > 0.045
-  mirrored = first_herd.map(haunt => Haunt { ..haunt, feet: haunt.feet * vec2(-1, 1) + 0.1 })
-  expect herd_gap(first_herd, mirrored) < 0.001
-}
-
-// A valley's herd before it's settled.
-fn gathered_in(seed: u32) -> List<Haunt> {
-  valley = Valley(seed)
-  pasture = Pasture { valley, village: Village(valley, seed), count: 6 + Int(seed) * 3 % 5 }
-  var luck = Luck(seed), growth: F32 = 1
-  loop {
-    if pasture.gather(growth, edit luck) is some(herd) { return herd }
-    growth *= 0.997
-  }
-}
-
-fn size_of(herd: [Haunt]) -> F32 { herd.sum(haunt => haunt.scale) }
-
-test "settling leaves a herd as many at every date, and within a twentieth of its size" {
-  set_time_limit(5m)
-  for seed in 2..=999 {
-    (gathered, herd) = (gathered_in(u32(seed)), herd_of(u32(seed)))
-    expect herd.map(haunt => haunt.newest).sorted() == gathered.map(haunt => haunt.newest).sorted()
-    expect 0.95 <= size_of(herd) / size_of(gathered) <= 1.001
-  }
-}
-
-test "herds that once had fused or headless animals are as many as then, and about as large" {
-  (seed, count, goats, size) = each(
-    (31, 9, 6, 0.0206),
-    (37, 7, 2, 0.0134),
-    (115, 6, 2, 0.0131),
-    (137, 7, 6, 0.0144),
-    (199, 8, 4, 0.018),
-    (363, 10, 5, 0.0218),
-    (749, 8, 3, 0.0154),
-    (799, 8, 3, 0.0163),
-  )
-  herd = herd_of(u32(seed))
-  expect herd.size == count and herd.count(haunt => haunt.newest <= 3000) == goats
-  expect F64(size_of(herd)).is_near(size, size * 0.05)
-}
-
-// Whether every corner of this wall is in the room that a haunt is given, by lamplight or later.
-pub fn has_kept_to(wall: Wall, haunt: Haunt, is_lamplit: Bool) -> Bool {
-  room = if is_lamplit { haunt.goats_room() } else { haunt.room() }
-  wall.corners.all(corner => Patch.above(corner.at, 0, 0).overlaps(room))
-}
