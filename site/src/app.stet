@@ -238,13 +238,13 @@ view Controls() {
       <Valleys memory={@memory} current={@visit.valley} on.forget={ask_to_forget(@visit.valley)}/>
     }
     if @is_held { <CopyLink path={link.path_to(@visit)}/> }
-    if @visit.lamp != :lit {
+    if @visit.light != :lit {
       <button on.click={press(if @is_held { :go_deeper } else { :stay })}>
         if @is_held { "Go deeper" } else { "Stay here" }
       </button>
     }
     <button on.click={press(:toggle_lamp)}>
-      if @visit.lamp == :lit { "Put out the lamp" } else { "Light the lamp" }
+      if @visit.light == :lit { "Put out the lamp" } else { "Light the lamp" }
     </button>
   </div>
 }

@@ -13,7 +13,7 @@ import ./herds { first_herd }
 import ./opening
 import ./sky
 import ./valley { Valley }
-import ./visit { Lamp, Press, Visit }
+import ./visit { Light, Press, Visit }
 import ./wake_lock { WakeLocks }
 
 with test_tabs
@@ -819,9 +819,9 @@ test "if the browser won't keep the screen awake, nothing is said and the wait g
   ]
 }
 
-fn label_of(press: Press, lamp: Lamp) -> Text {
+fn label_of(press: Press, light: Light) -> Text {
   match press {
-    :toggle_lamp => if lamp == :lit { "Put out the lamp" } else { "Light the lamp" }
+    :toggle_lamp => if light == :lit { "Put out the lamp" } else { "Light the lamp" }
     :stay => "Stay here"
     :go_deeper => "Go deeper"
     :return_to(age) => "Return to {age.title}"
@@ -838,9 +838,9 @@ test "after any two presses, there's one lock just while the pupil is about to b
   model.catch_up(10m.ms())
   presses: List<Press> = [:toggle_lamp, :stay, :return_to(:goats), :return_to(:horses)]
   for button in presses.flat_map(first => presses.flat_map(second => [first, second])) {
-    if button == :stay and model.lamp == :lit { continue }
+    if button == :stay and model.light == :lit { continue }
     press = if button == :stay and model.is_held() { Press.go_deeper } else { button }
-    tab.click(label_of(press, model.lamp))
+    tab.click(label_of(press, model.light))
     model.press(press, model.time)
     for pause in [500ms, 40s] {
       tab.hide()

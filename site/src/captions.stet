@@ -28,17 +28,17 @@ pub fn label_for(wait: Wait) -> Text {
 
 fn in_words(years: Years) -> Text { "{ages.round_down(years).with_commas()} years ago" }
 
-// The way back to a remembered width takes under a minute, so only the rest is counted.
+// The way back to the deepest wait takes under a minute, so only the rest is counted.
 fn announcement(visit: Visit) -> Text? {
   width = try visit.destination()
   words = "On the way to {in_words(ages.years_at(width))}."
-  if width <= visit.pupil.remembered { return words }
-  minutes = (width - visit.pupil.remembered).ceil_div(60_000)
+  if width <= visit.pupil.deepest { return words }
+  minutes = (width - visit.pupil.deepest).ceil_div(60_000)
   "{words} About {minutes.with_noun("minute", "minutes")} to go."
 }
 
 fn invitation(visit: Visit) -> Text {
-  if visit.pupil.remembered == pupil.narrowest {
+  if visit.pupil.deepest == pupil.narrowest {
     "Put out the lamp, and wait. Eyes take half an hour to open."
   } else {
     "Put it out again. Your eyes will soon find their way back."
@@ -62,9 +62,9 @@ pub proof fn the_way_to_a_date_is_announced(visit: Visit, soon: Time, finally: T
   spec line = caption_for(visit).line
   spec end = visit.after(none, finally)
   spec words = "On the way to {(end.years() - end.years() % 100).with_commas()} years ago."
-  spec minutes = (end.pupil.remembered - visit.pupil.remembered + 59_999) / 60_000
+  spec minutes = (end.pupil.deepest - visit.pupil.deepest + 59_999) / 60_000
   spec is_on_the_way =
-    visit.lamp != :out and visit.after(none, soon).pupil.width > visit.pupil.width
+    visit.light != :out and visit.after(none, soon).pupil.width > visit.pupil.width
 
   claim if not is_on_the_way { not line.starts_with("On the way") }
   claim if is_on_the_way and minutes == 0 { line == words }

@@ -1,4 +1,4 @@
-// What this page knows of the widest that the pupil has been in each valley.
+// What this page knows of the deepest wait in each valley.
 import ./pupil { Width }
 import ./shelf { Wait }
 
@@ -8,7 +8,7 @@ pub type Memory { kept: Map<u32, Width> = Map(), pub readonly unkept: Map<u32, W
 
 pub fn Memory.new() -> Memory { Memory {} }
 
-pub fn Memory.widest_in(self, valley: u32) -> Width {
+pub fn Memory.deepest_in(self, valley: u32) -> Width {
   max(width_in(@kept, valley), width_in(@unkept, valley))
 }
 
@@ -18,18 +18,18 @@ fn width_in(widths: Map<u32, Width>, valley: u32) -> Width {
 
 // Of two waits in a valley the deeper is remembered. They never add up.
 pub fn Memory.note(edit self, wait: Wait) {
-  claim @widest_in(wait.valley) == max((old self).widest_in(wait.valley), wait.width)
+  claim @deepest_in(wait.valley) == max((old self).deepest_in(wait.valley), wait.width)
   claim every other: u32 {
-    if other != wait.valley { @widest_in(other) == (old self).widest_in(other) }
+    if other != wait.valley { @deepest_in(other) == (old self).deepest_in(other) }
   }
 
-  if wait.width > @widest_in(wait.valley) { @unkept[wait.valley] = wait.width }
+  if wait.width > @deepest_in(wait.valley) { @unkept[wait.valley] = wait.width }
 }
 
 pub fn Memory.forget(edit self, valley: u32) {
   claim not @has(valley)
   claim every other: u32 {
-    if other != valley { @widest_in(other) == (old self).widest_in(other) }
+    if other != valley { @deepest_in(other) == (old self).deepest_in(other) }
   }
 
   _ = @kept.swap_remove(valley)
@@ -38,21 +38,21 @@ pub fn Memory.forget(edit self, valley: u32) {
 
 // Takes in all that the browser now has.
 pub fn Memory.refresh(edit self, waits: [Wait]) {
-  claim every wait in waits { @widest_in(wait.valley) >= wait.width }
+  claim every wait in waits { @deepest_in(wait.valley) >= wait.width }
 
   // No wait is made up, added to another or moved to another valley.
   claim every valley: u32 {
     not @has(valley)
-      or waits.has(Wait { valley, width: @widest_in(valley) })
-      or @widest_in(valley) == width_in(old @unkept, valley)
+      or waits.has(Wait { valley, width: @deepest_in(valley) })
+      or @deepest_in(valley) == width_in(old @unkept, valley)
   }
 
   // Nothing shrinks, even if the browser won't keep it, unless the browser has less than it had.
   claim every valley: u32 {
     if width_in(@kept, valley) >= width_in(old @kept, valley) {
-      @widest_in(valley) >= (old self).widest_in(valley)
+      @deepest_in(valley) >= (old self).deepest_in(valley)
     } else {
-      @widest_in(valley) == width_in(@kept, valley)
+      @deepest_in(valley) == width_in(@kept, valley)
     }
   }
 
@@ -78,7 +78,7 @@ fn deepest_of(waits: [Wait]) -> Map<u32, Width> {
   widths
 }
 
-pub fn Memory.has(self, valley: u32) -> Bool { @widest_in(valley) > pupil.narrowest }
+pub fn Memory.has(self, valley: u32) -> Bool { @deepest_in(valley) > pupil.narrowest }
 
 // The current valley and every remembered one, once each and in order of number.
 pub fn Memory.list(self, current: u32) -> List<Wait> {
@@ -86,14 +86,14 @@ pub fn Memory.list(self, current: u32) -> List<Wait> {
     result.any(wait => wait.valley == valley) == (valley == current or @has(valley))
   }
 
-  claim every wait in result { wait.width == @widest_in(wait.valley) }
+  claim every wait in result { wait.width == @deepest_in(wait.valley) }
   claim every k in 1..result.size { result[k - 1].valley < result[k].valley }
 
   remembered = (@kept.keys() + @unkept.keys()).filter(valley => @has(valley))
   prove every valley: u32 { remembered.has(valley) == @has(valley) }
   valleys = Set.of(remembered + [current]).keys().sorted()
   prove every valley: u32 { valleys.has(valley) == (valley == current or @has(valley)) }
-  valleys.map(valley => Wait { valley, width: @widest_in(valley) })
+  valleys.map(valley => Wait { valley, width: @deepest_in(valley) })
 }
 
 const valley_count = 4_294_967_296

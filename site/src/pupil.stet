@@ -8,15 +8,15 @@ pub type Width = Int where 0 <= it <= half_hour
 pub const narrowest: Width = 0
 pub const widest: Width = half_hour
 
-// `remembered` is the widest that the pupil has been. It finds its way back there quickly, so that
-// lighting the lamp doesn't cost the viewer all of their waiting.
-pub type Pupil { pub readonly width: Width, pub readonly remembered: Width }
-  claim @width <= @remembered
+// `deepest` is the deepest wait, which is the widest that the pupil has been. It finds its way back
+// there quickly, so that lighting the lamp doesn't cost the viewer all of their waiting.
+pub type Pupil { pub readonly width: Width, pub readonly deepest: Width }
+  claim @width <= @deepest
 
-pub fn Pupil.new(remembered: Width = narrowest) -> Pupil {
-  claim result.width == 0 and result.remembered == remembered
+pub fn Pupil.new(deepest: Width = narrowest) -> Pupil {
+  claim result.width == 0 and result.deepest == deepest
 
-  Pupil { width: narrowest, remembered }
+  Pupil { width: narrowest, deepest }
 }
 
 // Moves toward `goal`, which is the width that suits the light.
@@ -29,11 +29,11 @@ pub fn Pupil.adjust(edit self, goal: Width, milliseconds: Size) {
   claim if goal < old @width { @width <= max(goal, old @width - 10 * milliseconds) }
 
   // Nothing is forgotten, and nothing new is reached except by waiting for it.
-  claim @remembered == max(old @remembered, @width)
-  claim @remembered <= old @remembered + milliseconds
+  claim @deepest == max(old @deepest, @width)
+  claim @deepest <= old @deepest + milliseconds
 
   // A minute is enough to open to any width that it has had before, and 15 seconds to tighten.
-  claim if milliseconds >= 60_000 { @width >= min(goal, old @remembered) }
+  claim if milliseconds >= 60_000 { @width >= min(goal, old @deepest) }
   claim if milliseconds >= 15_000 { @width <= goal }
 
   claim self == (old self).after(goal, milliseconds)
@@ -52,11 +52,11 @@ fn Pupil.a_millisecond_later(self, goal: Width) -> Pupil {
   width = if goal < @width {
     max(goal, @width - tightening_pace(@width))
   } else {
-    recalled = min(@width + recalling_pace(@width), @remembered)
+    recalled = min(@width + recalling_pace(@width), @deepest)
     min(goal, max(recalled, @width + 1))
   }
 
-  Pupil { width, remembered: max(@remembered, width) }
+  Pupil { width, deepest: max(@deepest, width) }
 }
 
 // Both paces are gentler near the narrow end, where the opening changes size the most.
@@ -70,9 +70,9 @@ spec fn Pupil.after(self, goal: Width, milliseconds: Int) -> Pupil {
   claim min(@width, goal) <= result.width <= max(@width, goal)
   claim result.width == goal or (result.width - @width).abs() >= milliseconds
   claim if goal < @width { result.width <= max(goal, @width - 10 * milliseconds) }
-  claim result.remembered == max(@remembered, result.width)
-  claim result.remembered <= @remembered + milliseconds
-  claim if milliseconds >= longest_recall(@width) { result.width >= min(goal, @remembered) }
+  claim result.deepest == max(@deepest, result.width)
+  claim result.deepest <= @deepest + milliseconds
+  claim if milliseconds >= longest_recall(@width) { result.width >= min(goal, @deepest) }
   claim if milliseconds >= longest_tightening(@width) { result.width <= goal }
 
   if milliseconds == 0 { self } else { @a_millisecond_later(goal).after(goal, milliseconds - 1) }

@@ -16,7 +16,7 @@ test "the lamp undoes half an hour in about twelve seconds" {
   spend(edit pupil, narrowest, 10)
   expect pupil.width > narrowest
   spend(edit pupil, narrowest, 2)
-  expect pupil.width == narrowest and pupil.remembered == widest
+  expect pupil.width == narrowest and pupil.deepest == widest
 }
 
 test "the eye hurries back to where it has been, and goes on slowly from there" {
@@ -30,7 +30,7 @@ test "the eye hurries back to where it has been, and goes on slowly from there" 
 test "a steady glow holds the pupil still" {
   var pupil = Pupil()
   spend(edit pupil, 5000, 60)
-  expect pupil.width == 5000 and pupil.remembered == 5000
+  expect pupil.width == 5000 and pupil.deepest == 5000
 }
 
 test "the way back to the oldest painting takes under a minute" {

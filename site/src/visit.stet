@@ -10,11 +10,12 @@ import ./shelf { Wait }
 // How far from the middle the lamp can be carried.
 const reach: F32 = 0.56
 
-// An ember gives just enough light to hold the pupil at one width.
-pub type Lamp = lit | ember(Width) | out
+// An ember gives the light that suits one width. The pupil makes its way there and is then held, so
+// it stands both for a picture that's held and for a chosen date that the eye is on its way to.
+pub type Light = lit | ember(Width) | out
 
 // The width that the pupil settles at by this light.
-fn Lamp.goal(self) -> Width {
+fn Light.goal(self) -> Width {
   match self {
     :lit => pupil.narrowest
     :ember(width) => width
@@ -27,14 +28,14 @@ pub type Time = Size
 
 // A visit is as things stood at `time`. `flame` follows the lamp smoothly, from 0.0 when it's out
 // to 1.0 when it's lit. `pointers` has the place of each finger or mouse that's on the rock, by its
-// id. `stirred_at` is the time of the last press, move or rush. `shared` is what the pupil
-// remembered when the visit last conferred with the memory.
+// id. `stirred_at` is the time of the last press, move or rush. `shared` is the deepest wait
+// as it was when the visit last conferred with the memory.
 pub type Visit {
   pub readonly valley: u32,
   pub readonly time: Time,
   pub readonly stirred_at: Time = 0,
   pub readonly pupil: Pupil = Pupil(),
-  pub readonly lamp: Lamp = :lit,
+  pub readonly light: Light = :lit,
   pub readonly flame: F32 = 1,
   pub readonly lamp_at: Vec2 = ledge,
   pointers: Map<Int, Vec2> = Map(),
@@ -43,51 +44,49 @@ pub type Visit {
 
 // Nothing is carried over from another valley.
 pub fn Visit.new(now: Time, valley: u32 = 1) -> Visit {
-  claim result.time == now and result.lamp == :lit and result.pupil.remembered == 0
+  claim result.time == now and result.light == :lit and result.pupil.deepest == 0
   claim result.valley == valley and result.stirred_at == now and result.shared == 0
 
   Visit { valley, time: now, stirred_at: now }
 }
 
-pub fn Visit.is_at_rest(self) -> Bool { @lamp == :lit and @pupil.width == pupil.narrowest }
+pub fn Visit.is_at_rest(self) -> Bool { @light == :lit and @pupil.width == pupil.narrowest }
 
 // Tells the memory if the wait has gone deeper, and at rest takes up what the memory has.
 pub fn Visit.confer(edit self, edit memory: Memory) {
-  spec known = (old memory).widest_in(old @valley)
-  spec own = old @pupil.remembered
-  claim @valley == old @valley and @time == old @time and @lamp == old @lamp
-  claim @pupil.width == old @pupil.width and @shared == @pupil.remembered
+  spec known = (old memory).deepest_in(old @valley)
+  spec own = old @pupil.deepest
+  claim @valley == old @valley and @time == old @time and @light == old @light
+  claim @pupil.width == old @pupil.width and @shared == @pupil.deepest
 
   // A wait that has gone no deeper isn't told again, so it can't undo another tab's forgetting.
-  claim memory.widest_in(@valley) == if own > old @shared { max(known, own) } else { known }
+  claim memory.deepest_in(@valley) == if own > old @shared { max(known, own) } else { known }
   claim every other: u32 {
-    if other != @valley { memory.widest_in(other) == (old memory).widest_in(other) }
+    if other != @valley { memory.deepest_in(other) == (old memory).deepest_in(other) }
   }
 
-  claim @pupil.remembered == if (old self).is_at_rest() { memory.widest_in(@valley) } else { own }
+  claim @pupil.deepest == if (old self).is_at_rest() { memory.deepest_in(@valley) } else { own }
 
-  if @pupil.remembered > @shared {
-    memory.note(Wait { valley: @valley, width: @pupil.remembered })
-  }
+  if @pupil.deepest > @shared { memory.note(Wait { valley: @valley, width: @pupil.deepest }) }
 
-  if @is_at_rest() { @pupil = Pupil(remembered: memory.widest_in(@valley)) }
-  @shared = @pupil.remembered
+  if @is_at_rest() { @pupil = Pupil(deepest: memory.deepest_in(@valley)) }
+  @shared = @pupil.deepest
 }
 
 pub fn Visit.years(self) -> Years { ages.years_at(@pupil.width) }
 
-pub fn Visit.is_widening(self) -> Bool { @pupil.width < @lamp.goal() }
+pub fn Visit.is_widening(self) -> Bool { @pupil.width < @light.goal() }
 
 // The width that a link or the list of ages chose, for as long as the pupil is widening toward it.
 pub fn Visit.destination(self) -> Width? {
-  if @lamp is :ember(width) and @is_widening() { width } else { none }
+  if @light is :ember(width) and @is_widening() { width } else { none }
 }
 
 // Whether a picture is held, or the pupil is tightening toward one.
-pub fn Visit.is_held(self) -> Bool { @lamp is :ember(_) and not @is_widening() }
+pub fn Visit.is_held(self) -> Bool { @light is :ember(_) and not @is_widening() }
 
-// Whether the pupil is tightening, or is on its way back to a width that it remembers.
-pub fn Visit.is_rushing(self) -> Bool { @pupil.width != min(@lamp.goal(), @pupil.remembered) }
+// Whether the pupil is tightening, or is on its way back to its deepest wait.
+pub fn Visit.is_rushing(self) -> Bool { @pupil.width != min(@light.goal(), @pupil.deepest) }
 
 // Opening a link counts as a press, so it can no more skip a wait than a button can.
 pub type Press = toggle_lamp | stay | go_deeper | return_to(Age) | open_link(Years)
@@ -96,21 +95,21 @@ pub type Press = toggle_lamp | stay | go_deeper | return_to(Age) | open_link(Yea
 pub fn Visit.press(edit self, press: Press, now: Time) {
   require now >= @time
   claim @time == now and @stirred_at == now and @valley == old @valley and @shared == old @shared
-  claim old @pupil.remembered <= @pupil.remembered <= old @pupil.remembered + now - old @time
+  claim old @pupil.deepest <= @pupil.deepest <= old @pupil.deepest + now - old @time
 
-  claim match (press, old @lamp) {
-    (:toggle_lamp, :lit) => @lamp == :out
-    (:toggle_lamp, :ember(_) | :out) => @lamp == :lit
-    (:stay, _) => @lamp == :ember(@pupil.width)
-    (:go_deeper, _) => @lamp == :out
-    (:return_to(age), _) => @lamp == :ember(age.width())
-    (:open_link(years), _) => @lamp == :ember(ages.width_for(years))
+  claim match (press, old @light) {
+    (:toggle_lamp, :lit) => @light == :out
+    (:toggle_lamp, :ember(_) | :out) => @light == :lit
+    (:stay, _) => @light == :ember(@pupil.width)
+    (:go_deeper, _) => @light == :out
+    (:return_to(age), _) => @light == :ember(age.width())
+    (:open_link(years), _) => @light == :ember(ages.width_for(years))
   }
 
   @catch_up(now)
   @stirred_at = now
-  @lamp = match press {
-    :toggle_lamp => if @lamp == :lit { :out } else { :lit }
+  @light = match press {
+    :toggle_lamp => if @light == :lit { :out } else { :lit }
     :stay => :ember(@pupil.width)
     :go_deeper => :out
     :return_to(age) => :ember(age.width())
@@ -119,7 +118,7 @@ pub fn Visit.press(edit self, press: Press, now: Time) {
 }
 
 pub fn Visit.has_seen(self, age: Age) -> Bool {
-  Int(age) <= Int(ages.age_at(ages.years_at(@pupil.remembered)))
+  Int(age) <= Int(ages.age_at(ages.years_at(@pupil.deepest)))
 }
 
 // The ages that have been seen are the first so many, from the newest.
@@ -127,13 +126,13 @@ pub fn Visit.count_seen(self) -> Int {
   claim every age: Age { (Int(age) < result) == @has_seen(age) }
   claim Int(ages.age_at(@years())) < result <= Age.all.size
 
-  proof ages.a_wider_pupil_sees_further_back(@pupil.width, @pupil.remembered)
+  proof ages.a_wider_pupil_sees_further_back(@pupil.width, @pupil.deepest)
   Age.all.count(age => @has_seen(age))
 }
 
 // `at` is a place on the wall. A pointer that's outside the opening touches nothing.
 pub fn Visit.point(edit self, id: Int, at: Vec2?) {
-  claim @time == old @time and @pupil == old @pupil and @lamp == old @lamp
+  claim @time == old @time and @pupil == old @pupil and @light == old @light
   claim @stirred_at == @time and @valley == old @valley and @shared == old @shared
 
   // A finger lets go when it's lifted, and nothing that it does moves or lifts another.
@@ -156,13 +155,13 @@ pub fn Visit.pointer(self) -> Vec2? { @pointers.values().last() }
 pub fn Visit.catch_up(edit self, now: Time) {
   require now >= @time
   spec waited = now - old @time
-  claim @time == now and @lamp == old @lamp and @valley == old @valley and @shared == old @shared
-  claim if @lamp == :out { @pupil.width >= min(old @pupil.width + waited, pupil.widest) }
+  claim @time == now and @light == old @light and @valley == old @valley and @shared == old @shared
+  claim if @light == :out { @pupil.width >= min(old @pupil.width + waited, pupil.widest) }
 
-  claim if @lamp == :out and waited >= 60_000 { @pupil.width >= old @pupil.remembered }
-  claim if @lamp == :lit { @pupil.width <= max(old @pupil.width - 10 * waited, 0) }
-  claim if @lamp == :ember(old @pupil.width) { @pupil.width == old @pupil.width }
-  claim old @pupil.remembered <= @pupil.remembered <= old @pupil.remembered + waited
+  claim if @light == :out and waited >= 60_000 { @pupil.width >= old @pupil.deepest }
+  claim if @light == :lit { @pupil.width <= max(old @pupil.width - 10 * waited, 0) }
+  claim if @light == :ember(old @pupil.width) { @pupil.width == old @pupil.width }
+  claim old @pupil.deepest <= @pupil.deepest <= old @pupil.deepest + waited
 
   // Any pace but the eye's own, which is the clock's, counts as a rush.
   claim if not (old @pupil.width <= @pupil.width <= old @pupil.width + waited) {
@@ -172,9 +171,9 @@ pub fn Visit.catch_up(edit self, now: Time) {
   if @is_rushing() { @stirred_at = now }
   milliseconds = now - @time
   @time = now
-  @pupil.adjust(@lamp.goal(), milliseconds)
+  @pupil.adjust(@light.goal(), milliseconds)
   seconds = F32(milliseconds) / 1000
-  @flame = mix(if @lamp == :lit { 1 } else { 0 }, @flame, exp(seconds * -3))
+  @flame = mix(if @light == :lit { 1 } else { 0 }, @flame, exp(seconds * -3))
   hand = @pointer() else ledge
   @lamp_at = (hand * (reach / max(hand.length(), reach))).mix(@lamp_at, exp(seconds * -5))
 }
@@ -186,10 +185,10 @@ pub proof fn looking_changes_nothing(visit: Visit, frame: Time, press: Press?, n
   spec watched = visit.after(none, frame).after(press, now)
   spec hidden = visit.after(press, now)
   claim watched.pupil == hidden.pupil
-    and watched.lamp == hidden.lamp
+    and watched.light == hidden.light
     and watched.time == hidden.time
 
-  pupil.waits_add_up(visit.pupil, visit.lamp.goal(), frame - visit.time, now - visit.time)
+  pupil.waits_add_up(visit.pupil, visit.light.goal(), frame - visit.time, now - visit.time)
 }
 
 // Whatever came before, a valley is entered by lamplight, with just the wait that it has had.
@@ -205,9 +204,9 @@ pub proof fn a_valley_shows_only_its_own_wait(
 
   spec visit = arrival(memory, valley, arrived)
   claim visit.is_at_rest() and visit.valley == valley
-  claim visit.pupil.remembered == memory.widest_in(valley)
+  claim visit.pupil.deepest == memory.deepest_in(valley)
   claim visit.after(press, arrived).after(none, now).pupil.width
-    <= memory.widest_in(valley) + now - arrived
+    <= memory.deepest_in(valley) + now - arrived
 }
 
 spec fn arrival(memory: Memory, valley: u32, now: Time) -> Visit {
@@ -230,7 +229,7 @@ pub proof fn a_press_moves_no_paint(visit: Visit, press: Press, now: Time) {
 
 // Whatever the light was, the lamp brings the newest painting back within a quarter of a minute.
 pub proof fn relighting_brings_the_years_back(visit: Visit, pressed: Time, now: Time) {
-  require visit.lamp != :lit and visit.time <= pressed and now >= pressed + 15_000
+  require visit.light != :lit and visit.time <= pressed and now >= pressed + 15_000
   claim visit.after(:toggle_lamp, pressed).after(none, now).years() == ages.newest
 }
 
@@ -246,18 +245,18 @@ pub proof fn choosing_an_age_leads_there(visit: Visit, age: Age, pressed: Time, 
 
   spec later = visit.after(:return_to(age), pressed).after(none, now)
   claim ages.age_at(later.years()) == age
-  claim if visit.pupil.remembered >= age.width() or now >= pressed + 5 * 60_000 {
+  claim if visit.pupil.deepest >= age.width() or now >= pressed + 5 * 60_000 {
     later.years() == age.years
   }
 
-  // A minute brings the pupil back to what it remembers, and then it keeps the clock's pace.
+  // A minute brings the pupil back to its deepest wait, and then it keeps the clock's pace.
   spec chosen = visit.after(:return_to(age), pressed).pupil
   pupil.waits_add_up(chosen, age.width(), 60_000, now - pressed)
-  prove min(visit.pupil.remembered + now - pressed - 60_000, age.width())
+  prove min(visit.pupil.deepest + now - pressed - 60_000, age.width())
     <= later.pupil.width
     <= age.width()
-  ages.an_age_begins_shortly_before_its_height(age, visit.pupil.remembered)
-  ages.a_wider_pupil_sees_further_back(min(visit.pupil.remembered, age.width()), later.pupil.width)
+  ages.an_age_begins_shortly_before_its_height(age, visit.pupil.deepest)
+  ages.a_wider_pupil_sees_further_back(min(visit.pupil.deepest, age.width()), later.pupil.width)
   ages.a_wider_pupil_sees_further_back(later.pupil.width, age.width())
 }
 
@@ -268,18 +267,18 @@ pub proof fn a_link_ends_at_one_picture(visit: Visit, years: Years, opened: Time
 
   spec width = ages.width_for(years)
   spec later = visit.after(:open_link(years), opened).after(none, now)
-  spec has_waited = visit.pupil.remembered >= width
+  spec has_waited = visit.pupil.deepest >= width
   claim if now >= opened + max(width, 15_000) or (has_waited and now >= opened + 60_000) {
     later.pupil.width == width and later.years() == years
   }
 }
 
-// The pupil has passed through every width up to the one that it remembers.
+// The pupil has passed through every width up to its deepest wait.
 pub proof fn an_age_is_seen_once_it_has_shown(visit: Visit, age: Age) {
   claim visit.has_seen(age)
-    == (any width in 0..=visit.pupil.remembered { ages.age_at(ages.years_at(width)) == age })
+    == (any width in 0..=visit.pupil.deepest { ages.age_at(ages.years_at(width)) == age })
 
-  spec deepest = visit.pupil.remembered
+  spec deepest = visit.pupil.deepest
   prove every width in 0..=deepest {
     Int(ages.age_at(ages.years_at(width))) <= Int(ages.age_at(ages.years_at(deepest)))
   } by {
