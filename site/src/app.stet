@@ -7,6 +7,7 @@ import shading { Vec2, vec2 }
 import widgets/dialog
 import ./ages { Age }
 import ./captions { caption_for }
+import ./carried_lamp { CarriedLamp }
 import ./clocks { BrowserClocks, Clocks }
 import ./copy_link { BrowserCopier, Copier, CopyLink }
 import ./link
@@ -15,7 +16,7 @@ import ./scene { Scene }
 import ./shelf { Wait }
 import ./stopwatch { Stopwatch }
 import ./valley_list { Valleys }
-import ./visit { Press, Time, Visit }
+import ./visit { Press, Visit }
 import ./wake_lock { BrowserWakeLocks, WakeLocks }
 
 with Clocks = BrowserClocks {}
@@ -34,20 +35,22 @@ var screen: HTMLCanvasElement? = none
 var gpu_state = GpuState.seeking
 var stopwatch = Stopwatch(Clocks.read())
 var visit = Visit(0)
+var lamp = CarriedLamp(0)
 var memory = Memory()
 var pressed_at: Vec2? = none
 var is_visible = Window.is_visible()
 live needs_screen = @is_visible and @visit.is_widening()
 live caption = caption_for(@visit)
 
-fn now() -> Time {
+fn catch_up() {
   @stopwatch.advance(Clocks.read())
-  @stopwatch.time
+  @visit.catch_up(@stopwatch.time)
+  @lamp.follow(@visit)
 }
 
 // Brings the visit up to now, keeps its wait, and takes in what other tabs have kept.
 fn sync() {
-  @visit.catch_up(now())
+  catch_up()
   @memory.refresh(shelf.waits())
   @visit.confer(edit @memory)
   if @memory.unkept.is_empty() { return }
@@ -63,6 +66,7 @@ fn press(pressed: Press) {
 fn arrive_in(valley: u32) {
   sync()
   @visit = Visit(@visit.time, valley: valley)
+  @lamp = CarriedLamp(@visit.time)
   @visit.confer(edit @memory)
 }
 
@@ -101,7 +105,7 @@ fn place_of(event: PointerEvent) -> Vec2 {
 // mouse also clicks at the end of a drag, so the press has to have stayed put.
 fn move_pointer(event: PointerEvent) {
   at = place_of(event)
-  @visit.point(event.id, at)
+  @lamp.point(edit @visit, event.id, at)
   if @pressed_at is some(start) and (at - start).length() > 0.05 { @pressed_at = none }
 }
 
@@ -124,7 +128,7 @@ task find_gpu {
 task keep_time {
   loop {
     _ = await Window.next_frame()
-    @visit.catch_up(now())
+    catch_up()
   }
 }
 
@@ -181,7 +185,7 @@ view Page(valley: u32 = 1) at "/" {
     loop {
       _ = await Window.next_frame()
       graphics.resize_to_display(canvas)
-      scene.draw(canvas, @visit, Window.matches_media("(prefers-reduced-motion: reduce)"))
+      scene.draw(canvas, @visit, @lamp, Window.matches_media("(prefers-reduced-motion: reduce)"))
     }
   }
 
@@ -195,7 +199,7 @@ view Page(valley: u32 = 1) at "/" {
         on.mount={@screen = element}
         on.pointerdown={if event.button == 0 { @pressed_at = place_of(event) }}
         on.pointermove={move_pointer(event)}
-        on.pointerleave={@visit.point(event.id, none)}
+        on.pointerleave={@lamp.point(edit @visit, event.id, none)}
       ></canvas>
     </div>
     if @gpu_state == :missing {

@@ -203,6 +203,19 @@ test "a drag carries the lamp and its light, and a tap puts it out" {
   expect tab.is_visible("Light the lamp") and not is_flame(color_at(tab, vec2(-0.1, -0.15)))
 }
 
+test "another valley begins with the lamp alight on its ledge, wherever it was in the last" {
+  set_time_limit(5m)
+  tab = enter_cave()
+  tab.click("Valleys")
+  tab.click("A new valley")
+  tab.click("Put out the lamp")
+  point_at(tab, vec2(-0.1, -0.1))
+  linger(tab, 1m)
+  tab.back()
+  wait(250ms)
+  expect is_flame(color_at(tab, vec2(0.2, 0.45))) and not is_flame(color_at(tab, vec2(-0.1, -0.15)))
+}
+
 fn glimpse(tab: BrowserTab) -> List<TestColor> {
   colors_along(tab, vec2(-0.6, -0.5), vec2(0.5, 0.6))
     + colors_along(tab, vec2(-0.7, 0.2), vec2(0.7, 0.1))

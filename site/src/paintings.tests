@@ -1,9 +1,9 @@
 import shading { Vec2, vec2 }
 import ./ages { Age }
 import ./patch { Patch }
+import ./carried_lamp { CarriedLamp }
 import ./opening
 import ./spans
-import ./visit { Visit }
 import ./wall { Mark, lies_on }
 
 fn passes_near(wall: Wall, mark: Mark, at: Vec2, reach: F32) -> Bool {
@@ -129,7 +129,7 @@ fn herd_and_village(seed: u32) -> (Wall, Wall) {
 
 // Whether the iris's fringe or the lamp leaves this place in view as a visit begins.
 fn is_in_view(at: Vec2) -> Bool {
-  from_wick = at - Visit(0).lamp_at
+  from_wick = at - CarriedLamp(0).at
   is_behind_bowl = (from_wick.x - 0.012).abs() < 0.12 and from_wick.y > -0.02
   is_behind_flame = from_wick.x.abs() < 0.05 and from_wick.y > -0.19
   at.length() < opening.radius_at(0) - 0.03 and not is_behind_bowl and not is_behind_flame

@@ -1,4 +1,4 @@
-import ./visit { Visit }
+import ./carried_lamp
 
 // The grain that the shaders find at a place.
 pub fn grain_at(at: Vec2) -> F32 { relief_at(at).a }
@@ -20,10 +20,8 @@ fn glitter_around(center: Vec2, sight: Sight) -> F32 {
 }
 
 test "in the dark, the rock glitters under the pointer and nowhere else" {
-  var visit = Visit(0)
-  visit.press(:toggle_lamp, 0)
-  visit.catch_up(60_000)
-  visit.point(1, vec2(0.3, 0.2))
-  expect glitter_around(vec2(0.3, 0.2), Sight(visit, 0.002)) > 10
-  expect glitter_around(vec2(-0.3, 0.2), Sight(visit, 0.002)) == 0
+  var (visit, lamp) = carried_lamp.in_the_dark_for(60_000)
+  lamp.point(edit visit, 1, vec2(0.3, 0.2))
+  expect glitter_around(vec2(0.3, 0.2), Sight(visit, lamp, 0.002)) > 10
+  expect glitter_around(vec2(-0.3, 0.2), Sight(visit, lamp, 0.002)) == 0
 }

@@ -4,6 +4,7 @@ import gpu
 import graphics { Frame, RenderPass, Texture }
 import shading { Camera2d, Rgb, Rgba, Vec2, black, exp, gray, log2, rgb, smoothstep, vec2 }
 import ./calm
+import ./carried_lamp { CarriedLamp }
 import ./iris { Fiber }
 import ./lamp
 import ./paintings
@@ -33,7 +34,13 @@ fn detail_for(canvas: HTMLCanvasElement) -> graphics.Extent {
   (Int(min(canvas.width, canvas.height)).ceil_div(192) * 256).clamp(256, 2048)
 }
 
-pub fn Scene.draw(edit self, canvas: HTMLCanvasElement, visit: Visit, is_calm: Bool) {
+pub fn Scene.draw(
+  edit self,
+  canvas: HTMLCanvasElement,
+  visit: Visit,
+  carried: CarriedLamp,
+  is_calm: Bool,
+) {
   // Every frame brings the picture to the date that the pupil sees.
   claim Picture.show called
   claim before Picture.show(_, date) { date == visit.years() }
@@ -51,7 +58,7 @@ pub fn Scene.draw(edit self, canvas: HTMLCanvasElement, visit: Visit, is_calm: B
   @picture.resize(detail_for(canvas))
   @picture.show(visit.years())
   frame = Frame.new(canvas)
-  sight = Sight(visit, 2 / F32(min(frame.width, frame.height)), is_calm: is_calm)
+  sight = Sight(visit, carried, 2 / F32(min(frame.width, frame.height)), is_calm: is_calm)
   size = vec2(F32(frame.width), F32(frame.height)) * sight.pixel
   if is_calm {
     step = calm.step_for(visit, @calm_frame_at)

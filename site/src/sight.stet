@@ -2,6 +2,7 @@
 import shading { Rgb, Vec2, exp, noise, rgb, smoothstep, vec2 }
 import ./ages { Age, Years }
 import ./boldness { boldness_at, boldness_under }
+import ./carried_lamp { CarriedLamp }
 import ./opening { radius_at }
 import ./spans { fraction }
 import ./visit { Visit }
@@ -30,7 +31,7 @@ pub const lamplight = rgb(1, 0.62, 0.28)
 
 // `pixel` is the size of one of the screen's pixels. All that flickers, drifts or sways goes by
 // `time`, so that stands still for reduced motion.
-pub fn Sight.new(visit: Visit, pixel: F32, is_calm: Bool = false) -> Sight {
+pub fn Sight.new(visit: Visit, lamp: CarriedLamp, pixel: F32, is_calm: Bool = false) -> Sight {
   claim if is_calm { result.time == 0 }
 
   time: F32 = if is_calm { 0 } else { F32(visit.time % clock_period) / 1000 }
@@ -39,9 +40,9 @@ pub fn Sight.new(visit: Visit, pixel: F32, is_calm: Bool = false) -> Sight {
   Sight {
     time,
     radius: radius_at(visit.pupil.width),
-    flame: visit.flame * flicker,
-    lamp_at: visit.lamp_at,
-    pointer: visit.pointer() else out_of_sight,
+    flame: lamp.flame * flicker,
+    lamp_at: lamp.at,
+    pointer: lamp.pointer() else out_of_sight,
     gloom: gloom_at(visit.years()) * adjusted,
     adjusted,
     boldness: fraction(boldness_at(visit.years())),
@@ -50,12 +51,17 @@ pub fn Sight.new(visit: Visit, pixel: F32, is_calm: Bool = false) -> Sight {
   }
 }
 
-// Neither the clock nor the way that the pupil came changes the date, the opening, the gloom or
-// how bold the paint is.
-pub proof fn the_width_sets_the_light(one: Visit, other: Visit, pixel: F32) {
+// Neither the clock, the lamp nor the way that the pupil came changes the date, the opening, the
+// gloom or how bold the paint is.
+pub proof fn the_width_sets_the_light(
+  one: Visit,
+  other: Visit,
+  lamps: (CarriedLamp, CarriedLamp),
+  pixel: F32,
+) {
   require one.pupil.width == other.pupil.width
 
-  spec (first, second) = (Sight(one, pixel), Sight(other, pixel))
+  spec (first, second) = (Sight(one, lamps.0, pixel), Sight(other, lamps.1, pixel))
   claim one.years() == other.years()
   claim identical(first.radius, second.radius)
     and identical(first.gloom, second.gloom)

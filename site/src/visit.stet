@@ -1,14 +1,9 @@
-// One person's stay in one valley: their lamp and their eye. None of it is kept on the GPU, so the
-// wait isn't lost if the browser takes the GPU away.
-import shading { Vec2, exp, mix, vec2 }
+// One person's stay in one valley: the light, and what their eye has waited for. None of it is kept
+// on the GPU, so the wait isn't lost if the browser takes the GPU away.
 import ./ages { Age, Years }
 import ./memory { Memory }
-import ./opening { ledge, radius_at }
 import ./pupil { Pupil, Width }
 import ./shelf { Wait }
-
-// How far from the middle the lamp can be carried.
-const reach: F32 = 0.56
 
 // An ember gives the light that suits one width. The pupil makes its way there and is then held, so
 // it stands both for a picture that's held and for a chosen date that the eye is on its way to.
@@ -26,20 +21,15 @@ fn Light.goal(self) -> Width {
 // Whole milliseconds on the page's stopwatch. It never goes backward.
 pub type Time = Size
 
-// A visit is as things stood at `time`. `flame` follows the lamp smoothly, from 0.0 when it's out
-// to 1.0 when it's lit. `pointers` has the place of each finger or mouse that's on the rock, by its
-// id. `stirred_at` is the time of the last press, move or rush. `shared` is the deepest wait
-// as it was when the visit last conferred with the memory.
+// A visit is as things stood at `time`. `stirred_at` is the time of the last press, move or rush.
+// `shared` is the deepest wait as it was when the visit last conferred with the memory.
 pub type Visit {
   pub readonly valley: u32,
   pub readonly time: Time,
   pub readonly stirred_at: Time = 0,
   pub readonly pupil: Pupil = Pupil(),
   pub readonly light: Light = :lit,
-  pub readonly flame: F32 = 1,
-  pub readonly lamp_at: Vec2 = ledge,
-  pointers: Map<Int, Vec2> = Map(),
-  shared: Width = pupil.narrowest,
+  pub readonly shared: Width = pupil.narrowest,
 }
 
 // Nothing is carried over from another valley.
@@ -130,27 +120,8 @@ pub fn Visit.count_seen(self) -> Int {
   Age.all.count(age => @has_seen(age))
 }
 
-// `at` is a place on the wall. A pointer that's outside the opening touches nothing.
-pub fn Visit.point(edit self, id: Int, at: Vec2?) {
-  claim @time == old @time and @pupil == old @pupil and @light == old @light
-  claim @stirred_at == @time and @valley == old @valley and @shared == old @shared
-
-  // A finger lets go when it's lifted, and nothing that it does moves or lifts another.
-  claim if at is none { not @pointers.has(id) }
-  claim every other: Int {
-    if other != id { identical(@pointers.get(other), (old @pointers).get(other)) }
-  }
-
-  @stirred_at = @time
-  if at is some(place) and place.length() < radius_at(@pupil.width) {
-    @pointers[id] = place
-  } else {
-    _ = @pointers.swap_remove(id)
-  }
-}
-
-// Of two pointers on the rock, the later to come carries the lamp.
-pub fn Visit.pointer(self) -> Vec2? { @pointers.values().last() }
+// Notes that something has just moved on the screen, for calm.stet.
+pub fn Visit.stir(edit self) { @stirred_at = @time }
 
 pub fn Visit.catch_up(edit self, now: Time) {
   require now >= @time
@@ -172,10 +143,6 @@ pub fn Visit.catch_up(edit self, now: Time) {
   milliseconds = now - @time
   @time = now
   @pupil.adjust(@light.goal(), milliseconds)
-  seconds = F32(milliseconds) / 1000
-  @flame = mix(if @light == :lit { 1 } else { 0 }, @flame, exp(seconds * -3))
-  hand = @pointer() else ledge
-  @lamp_at = (hand * (reach / max(hand.length(), reach))).mix(@lamp_at, exp(seconds * -5))
 }
 
 // A frame makes no difference to what the next frame or press finds, so neither do any number.

@@ -1,15 +1,15 @@
 test "nothing changes until the lamp is put out, and lighting it brings the years back" {
   var visit = Visit(0)
   visit.catch_up(60_000)
-  expect visit.years() == 2400 and visit.flame == 1
+  expect visit.years() == 2400
 
   visit.press(:toggle_lamp, 60_000)
   visit.catch_up(270_000)
-  expect visit.years() == 9000 and visit.flame == 0
+  expect visit.years() == 9000
 
   visit.press(:toggle_lamp, 270_000)
   visit.catch_up(275_000)
-  expect visit.years() == 2400 and visit.flame > 0.99
+  expect visit.years() == 2400
 }
 
 test "an age can be returned to as soon as it's named, but that skips none of the wait" {
@@ -57,16 +57,4 @@ test "an age is seen from the millisecond that it's named, and the lamp doesn't 
   visit.press(:toggle_lamp, 30m.ms())
   visit.catch_up(31m.ms())
   expect visit.years() == 2400 and visit.count_seen() == 6
-}
-
-test "of two fingers on the rock the later carries the lamp, and then hands it back" {
-  var visit = Visit(0)
-  visit.point(1, vec2(0.1, 0))
-  visit.point(2, vec2(0.2, 0))
-  visit.point(1, vec2(0.3, 0))
-  expect visit.pointer() == vec2(0.2, 0)
-  visit.point(2, vec2(0.9, 0))  // This is on the iris.
-  expect visit.pointer() == vec2(0.3, 0)
-  visit.point(1, none)
-  expect visit.pointer() is none
 }
