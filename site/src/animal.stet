@@ -118,11 +118,15 @@ fn Animal.paint_leg(self, edit wall: Wall, pigment: Pigment, joint: Int, swing: 
   @stroke(edit wall, :charcoal, leg[2..], [shin * 0.6, shin * 0.7, shin])
 }
 
+fn coat_brush(pigment: Pigment, span: Span) -> Brush {
+  Brush(pigment, span, opacity: 1.7, softness: 0.08, thinning: 0.55)
+}
+
 // The belly is left pale, and the back and head are darkened, as they are at Lascaux.
 fn Animal.paint_coat(self, edit wall: Wall, back: [Vec2], belly: [Vec2]) {
   (top, bottom) = (@trace(back), @trace(belly))
   wall.wash(Brush(:kaolin, @span, opacity: 0.28, softness: 0.1, thinning: 1), bottom, top)
-  wall.wash(Brush(@body.coat, @span, opacity: 1.7, softness: 0.08, thinning: 0.55), top, bottom)
+  wall.wash(coat_brush(@body.coat, @span), top, bottom)
   wall.wash(
     Brush(:charcoal, @span, opacity: 0.85, softness: 0.1, thinning: 1),
     top,

@@ -8,6 +8,8 @@ import ./wall { Brush, Wall }
 const newest = 17_500
 const oldest = 31_800
 const lanes = 9
+const strokes_in_cliff = 130
+const dots_in_flake = 6
 
 // The glacier as one generation painted it.
 data Glacier { valley: read Valley, span: Span }
@@ -49,7 +51,7 @@ fn Glacier.paint_flow(self, edit wall: Wall) {
 
 fn Glacier.paint_cliff(self, edit wall: Wall, edit luck: Luck) {
   height = 0.025 + ice_reach(@span.middle()) * 0.17
-  for k in 0..130 {
+  for k in 0..strokes_in_cliff {
     top = @point(luck.between(0.96, 1), fract(F32(k) * 0.618) * 2.05 - 1)
     brush = Brush(if k < 90 { :azurite } else { :kaolin }, @span)
     bottom = top + vec2(0, height * luck.between(0.5, 1))
@@ -87,7 +89,7 @@ pub fn paint_snowfall(edit wall: Wall, edit luck: Luck) {
   for _ in 0..3000 {
     (start, first, radius) =
       (luck.within(1.1), luck.whole(22_000, oldest), luck.between(0.005, 0.01))
-    for k in 0..6 {
+    for k in 0..dots_in_flake {
       date = first + k * 50
       wall.dot(
         Brush(:kaolin, Span(date, date + 10, 45)),

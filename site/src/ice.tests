@@ -6,6 +6,9 @@ pub fn is_snowflake(mark: Mark) -> Bool {
   mark.brush.pigment == :kaolin and 78 <= span.dissolves.to - span.surfaces.from <= 100
 }
 
+// One painting of the glacier begins with the cliff at its snout.
+pub fn cliff_of(glacier: [Mark]) -> List<Mark> { glacier[..strokes_in_cliff] }
+
 fn snowfall(seed: u32) -> Wall {
   var wall = Wall(), luck = Luck(seed)
   paint_snowfall(edit wall, edit luck)
@@ -23,8 +26,8 @@ test "snow falls all through the long winter, and never in a warm age or the fir
 test "a flake falls a little way at a time as the years come forward, and doesn't blink" {
   wall = snowfall(1)
   expect wall.marks.all(is_snowflake)
-  for flake in wall.marks.chunks(6) {
-    for k in 1..6 {
+  for flake in wall.marks.chunks(dots_in_flake) {
+    for k in 1..flake.size {
       (newer, older) = (flake[k - 1], flake[k])
       fall = middle_of(wall, newer) - middle_of(wall, older)
       expect newer.brush.span.middle() < older.brush.span.middle()
@@ -32,8 +35,8 @@ test "a flake falls a little way at a time as the years come forward, and doesn'
     }
   }
 
-  flake = wall.marks[..6]
-  for date in flake[0].brush.span.surfaces.to..=flake[5].brush.span.dissolves.from {
+  flake = wall.marks[..dots_in_flake]
+  for date in flake[0].brush.span.surfaces.to..=flake[flake.size - 1].brush.span.dissolves.from {
     expect presence_of(flake, date, 1000) >= 1000
   }
 }

@@ -1,7 +1,7 @@
 import ./herds
 import ./paintings
 import ./patch { Patch }
-import ./wall { Mark, broken_dates, count_showing }
+import ./wall { Mark, broken_dates, corners_of, count_showing, find_all }
 
 test "at the height of an age, every animal is of that age's kind" (temper: u8) {
   kinds = [anatomy.goat, anatomy.deer, anatomy.horse, anatomy.bison, anatomy.mammoth]
@@ -23,7 +23,7 @@ test "no outline leaps between one generation and the next" {
 // The coats of each haunt's animals. A new haunt begins wherever the dates start over.
 pub fn coats_by_haunt(wall: Wall) -> List<List<Mark>> {
   var lines = List<List<Mark>>(), last_date: i32 = 100_000
-  for coat in wall.marks.filter(mark => mark.brush.opacity == 1.7) {
+  for coat in find_all(wall.marks, animal.is_coat) {
     if coat.brush.span.surfaces.to < last_date { lines.push([]) }
     lines[lines.size - 1].push(coat)
     last_date = coat.brush.span.surfaces.to
@@ -73,7 +73,7 @@ test "in any pose, an animal keeps to the room that it's given while the village
 
 // The tips of a dab's oval, or any other mark's corners.
 fn edge_of(wall: Wall, mark: Mark) -> List<shading.Vec2> {
-  corners = wall.corners[mark.first..mark.end].map(corner => corner.at)
+  corners = corners_of(wall, [mark])
   [a, b, c, d] = corners else return corners
   [a.mix(b, 0.5), b.mix(d, 0.5), d.mix(c, 0.5), c.mix(a, 0.5)]
 }

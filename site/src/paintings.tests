@@ -1,10 +1,11 @@
 import shading { Vec2, vec2 }
 import ./ages { Age }
 import ./patch { Patch }
+import ./animal { is_coat }
 import ./carried_lamp { CarriedLamp }
 import ./opening
 import ./spans
-import ./wall { Mark, lies_on }
+import ./wall { Mark, corners_of, find_all, lies_on }
 
 fn passes_near(wall: Wall, mark: Mark, at: Vec2, reach: F32) -> Bool {
   wall.corners[mark.first..mark.end].any(corner => (corner.at - at).length() < reach)
@@ -104,6 +105,7 @@ fn animals_at(herd: Wall, date: Int) -> List<List<Mark>> {
     last = mark
   }
 
+  expect animals.size == find_all(herd.showing(i32(date)), is_coat).size
   animals
 }
 
@@ -147,15 +149,12 @@ fn count_whole_goats(herd: Wall) -> Int {
 
 // The dates at which some part of an animal lies on a hut.
 fn dates_on_huts(herd: Wall, homes: Wall) -> List<Int> {
-  // Each hut is 15 marks, and they're painted first.
-  huts = homes.marks[..45].chunks(15)
+  huts = village.huts_in(homes)
   List.filled_by(300, k => 2400 + k * 10).filter(date => {
     marks = herd.showing(i32(date))
     huts.filter(hut => hut[0].brush.span.strength(i32(date)) > 0).any(hut => {
       extent = extent_of(homes, hut)
-      marks
-        .filter(mark => extent_of(herd, [mark]).overlaps(extent))
-        .flat_map(mark => herd.corners[mark.first..mark.end].map(corner => corner.at))
+      corners_of(herd, marks.filter(mark => extent_of(herd, [mark]).overlaps(extent)))
         .any(at => hut.any(part => lies_on(homes, part, at)))
     })
   })
@@ -170,9 +169,7 @@ fn tenths_in_view(places: [Vec2], herd: Wall) -> Int {
 
 fn check_first_sight(seed: u32) {
   (valley, (herd, homes)) = (Valley(seed), herd_and_village(seed))
-  smoke = homes.showing(2400)
-    .filter(mark => mark.brush.opacity == 0.65)
-    .flat_map(mark => homes.corners[mark.first..mark.end].map(corner => corner.at))
+  smoke = corners_of(homes, find_all(homes.showing(2400), village.is_smoke))
   expect tenths_in_view([valley.summit], herd) == 10
   expect tenths_in_view(smoke, herd) >= 7
   expect tenths_in_view(List.filled_by(20, k => valley.river(F32(k) * 0.02, 2480)), herd) >= 7
@@ -190,12 +187,14 @@ test "any valley shows a summit, river, smoke and two whole goats, and no animal
   check_first_sight(seed)
 }
 
-// An animal's head and body, with their outline, hair, ear and beard. It's painted as eight strokes
-// of legs, its coat, its tail, dabs for its hair and face, and then any horns, trunk and tusks.
+// An animal's head and body, with their outline, hair, ear and beard. It's painted as its legs, a
+// pale wash, its coat and outline, its tail, dabs for its hair and face, and then any horns, trunk
+// and tusks.
 pub fn head_and_body(animal: [Mark]) -> List<Mark> {
+  coat = animal.find_where(is_coat) else panic("the animal has no coat")
   hair = animal.find_where(is_dab) else panic("the animal has no face")
   count = animal[hair..].find_where(mark => not is_dab(mark)) else animal[hair..].size
-  animal[8..hair - 1] + animal[hair..hair + count]
+  animal[coat - 1..hair - 1] + animal[hair..hair + count]
 }
 
 fn is_dab(mark: Mark) -> Bool { mark.end - mark.first == 4 }
@@ -228,7 +227,7 @@ test "no two horses share a head, and no two mammoths make a lump" {
 // third of a coat.
 fn ages_with_hidden_heads(herd: Wall) -> List<Age> {
   Age.all[1..5].filter(age => {
-    herd.showing(i32(age.years)).filter(mark => mark.brush.opacity == 1.7).any(coat => {
+    find_all(herd.showing(i32(age.years)), is_coat).any(coat => {
       head = herd.corners[coat.end - (coat.end - coat.first) / 3..coat.end]
       head.any(corner => corner.at.length() > opening.radius_at(age.width()) - 0.03)
     })

@@ -8,7 +8,7 @@ import ./river
 import ./scene
 import ./sight
 import ./spans { Span }
-import ./wall { Brush, offset_in }
+import ./wall { Brush, find_all, offset_in }
 
 // What the two shaders draw in the middle of a mark.
 fn drawn(brush: Brush, date: Date, at: Vec2, grain: F32) -> Output {
@@ -80,8 +80,7 @@ test "no speck of an older mark is bolder than a newer one's" (
 test "the river, which every age painted with one brush, is ever fainter on the real wall" {
   wall = paintings.paint(1)
   covers = Age.all[..5].map(age => {
-    rivers = wall.showing(i32(age.years)).filter(river.is_water)
-    brush = (rivers.first() else panic("there's no river")).brush
+    brush = find_all(wall.showing(i32(age.years)), river.is_water)[0].brush
     cover_of(brush, Int(brush.span.surfaces.to))
   })
 

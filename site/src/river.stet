@@ -17,10 +17,11 @@ pub fn paint(edit wall: Wall, valley: Valley, edit luck: Luck) {
   for _ in 0..900 { paint_ripple(edit wall, valley, edit luck) }
 }
 
+fn water_brush(span: Span) -> Brush { Brush(:azurite, span, opacity: 1.2, softness: 0.7) }
+
 fn paint_course(edit wall: Wall, valley: Valley, span: Span) {
   years = span.middle()
-  water = Brush(:azurite, span, opacity: 1.2, softness: 0.7)
-  wall.wash(water, current(valley, years, -1.6), current(valley, years, 1.6))
+  wall.wash(water_brush(span), current(valley, years, -1.6), current(valley, years, 1.6))
 
   // Three fingers were drawn down the wall together.
   for finger in -1..=1 {

@@ -11,7 +11,7 @@ import ./opening
 import ./sight
 import ./sky
 import ./spans
-import ./wall { Mark, Wall, middle_of }
+import ./wall { Mark, Wall, find_all, middle_of }
 
 with test_tabs
 
@@ -233,9 +233,9 @@ test "on the screen, a deer stays solid as it's handed over, and only one is lef
 }
 
 // Where the marks of one kind lie in the sky, if they're at full strength at this date.
-fn places_in_sky(wall: Wall, date: Int, is_wanted: fn(Mark) -> Bool) -> List<Vec2> {
-  wall.marks
-    .filter(mark => mark.brush.span.strength(i32(date)) == spans.full and is_wanted(mark))
+fn places_in_sky(wall: Wall, date: Int, is_of_kind: fn(Mark) -> Bool) -> List<Vec2> {
+  find_all(wall.marks, is_of_kind)
+    .filter(mark => mark.brush.span.strength(i32(date)) == spans.full)
     .map(mark => middle_of(wall, mark))
     .filter(at => at.y < -0.3 and at.length() < 0.9)
 }

@@ -40,6 +40,8 @@ fn paint_sun(edit wall: Wall, span: Span) {
   }
 }
 
+fn cloud_brush(span: Span) -> Brush { Brush(:kaolin, span, opacity: 0.75) }
+
 // A cloud is a low heap of white fingerprints.
 fn paint_cloud(edit wall: Wall, at: Vec2, span: Span) {
   for row in 0..4 {
@@ -47,7 +49,7 @@ fn paint_cloud(edit wall: Wall, at: Vec2, span: Span) {
     for k in 0..count {
       across = F32(k) - F32(count) / 2
       print = at + vec2(across * 0.021, sin(across * 0.6 + at.x * 9) * 0.005 - F32(row) * 0.018)
-      wall.dot(Brush(:kaolin, span, opacity: 0.75), print, 0.011)
+      wall.dot(cloud_brush(span), print, 0.011)
     }
   }
 }

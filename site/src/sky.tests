@@ -2,7 +2,7 @@ import ./ages { Age }
 import ./valley { horizon }
 import ./wall { Mark, middle_of }
 
-pub fn is_cloud(mark: Mark) -> Bool { mark.brush.pigment == :kaolin and mark.brush.opacity == 0.75 }
+pub fn is_cloud(mark: Mark) -> Bool { mark.brush == cloud_brush(mark.brush.span) }
 
 test "every age before the long winter has clouds, high in the sky and clear of the sun" {
   var wall = Wall()

@@ -6,7 +6,7 @@ import ./opening { shows_by_lamplight }
 import ./patch { Patch }
 import ./spans { Span }
 import ./valley { Valley, horizon }
-import ./wall { Brush, Wall }
+import ./wall { Brush, Pigment, Wall }
 
 // The village's fire is lit this many years ago, and its first hut is as old.
 const founded = 5000
@@ -14,6 +14,8 @@ const founded = 5000
 data Hut { door: Vec2, height: F32 }
 
 // The huts run from the one that stands the longest to the one that stands the least long.
+const hut_spans = [Span(2400, founded, 250), Span(2600, 4600, 250), Span(2850, 4200, 250)]
+
 pub type Village { pub readonly hearth: Vec2, huts: List<Hut>, herder: Vec2 }
 
 // Valley 1's village was placed by hand.
@@ -48,7 +50,7 @@ fn lay_out(valley: Valley, site: Vec2, edit luck: Luck) -> Village? {
   fire = Patch.above(hearth, 0.04, 0.2)
   if not (shows_by_lamplight(fire) and is_free(fire, [], valley)) { return none }
   var taken: List<Patch> = [fire], huts = List<Hut>()
-  for k in 0..3 {
+  for k in 0..hut_spans.size {
     size = luck.between(0.11, 0.15)
     hut = try places_around(hearth, edit luck)
       .map(door => Hut { door, height: size + door.y * 0.08 })
@@ -95,9 +97,7 @@ pub fn Village.is_in_the_way_of(self, patch: Patch) -> Bool {
 
 pub fn Village.paint(self, edit wall: Wall, seed: u32) {
   var luck = Luck(seed)
-  paint_hut(edit wall, @huts[0].door, @huts[0].height, Span(2400, founded, 250))
-  paint_hut(edit wall, @huts[1].door, @huts[1].height, Span(2600, 4600, 250))
-  paint_hut(edit wall, @huts[2].door, @huts[2].height, Span(2850, 4200, 250))
+  for k, hut in @huts { paint_hut(edit wall, hut.door, hut.height, hut_spans[k]) }
   paint_herder(edit wall, @herder, Span(2700, 4400, 250))
   for span in spans.succession(ages.newest, founded, 45, 40) {
     paint_smoke(edit wall, @hearth, span)
@@ -143,6 +143,10 @@ fn paint_herder(edit wall: Wall, feet: Vec2, span: Span) {
   )
 }
 
+fn smoke_brush(pigment: Pigment, span: Span) -> Brush {
+  Brush(pigment, span, opacity: 0.65, softness: 0.8)
+}
+
 // Each painting has the coils a little lower, so in the dark the smoke sinks back into its fire.
 fn paint_smoke(edit wall: Wall, hearth: Vec2, span: Span) {
   for strand in 0..3 {
@@ -152,7 +156,7 @@ fn paint_smoke(edit wall: Wall, hearth: Vec2, span: Span) {
       hearth + vec2(sway * up, -0.05 - up * (0.44 + F32(strand) * 0.04))
     })
 
-    brush = Brush(if strand == 1 { :kaolin } else { :charcoal }, span, opacity: 0.65, softness: 0.8)
+    brush = smoke_brush(if strand == 1 { :kaolin } else { :charcoal }, span)
     wall.stroke(brush, coil, [0.006, 0.014, 0.02, 0.022, 0.004])
   }
 }

@@ -1,5 +1,14 @@
 import ./river
-import ./wall { lies_on }
+import ./wall { Mark, find_all, lies_on }
+
+pub fn is_smoke(mark: Mark) -> Bool {
+  mark.brush == smoke_brush(mark.brush.pigment, mark.brush.span)
+}
+
+// The marks of each hut. Nothing else in a village has a hut's span.
+pub fn huts_in(homes: Wall) -> List<List<Mark>> {
+  hut_spans.map(span => find_all(homes.marks, mark => mark.brush.span == span))
+}
 
 fn hearth_of(seed: Int) -> Vec2 { Village(Valley(u32(seed)), u32(seed)).hearth }
 
@@ -25,7 +34,7 @@ test "in any valley, no hut stands in the river" (seed: u32) {
   var water = Wall(), luck = Luck(seed)
   river.paint(edit water, valley, edit luck)
   courses =
-    water.marks.filter(mark => river.is_water(mark) and mark.brush.span.surfaces.from < 5250)
+    find_all(water.marks, mark => river.is_water(mark) and mark.brush.span.surfaces.from < 5250)
   for hut in Village(valley, seed).huts {
     for side in [vec2(-0.42, 0), vec2(0.42, 0)] {
       expect not courses.any(course => lies_on(water, course, hut.door + side * hut.height))

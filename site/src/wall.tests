@@ -1,5 +1,17 @@
 import ./fading
 
+// The marks of one kind, such as `animal.is_coat`. A check that found none would pass whatever was
+// painted, so that fails.
+pub fn find_all(marks: [Mark], is_of_kind: fn(Mark) -> Bool) -> List<Mark> {
+  found = marks.filter(is_of_kind)
+  expect not found.is_empty()
+  found
+}
+
+pub fn corners_of(wall: Wall, marks: [Mark]) -> List<Vec2> {
+  marks.flat_map(mark => wall.corners[mark.first..mark.end].map(corner => corner.at))
+}
+
 // The middle of a dot or a dab.
 pub fn middle_of(wall: Wall, mark: Mark) -> Vec2 {
   wall.corners[mark.first].at.mix(wall.corners[mark.end - 1].at, 0.5)
