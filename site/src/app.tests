@@ -6,7 +6,8 @@ import ./clocks { BrowserClocks, Clocks }
 import ./first_painter
 import ./haunts { Haunt }
 import ./helpers {
-  brightness, color_at, enter_cave, enter_unpainted_cave, heading, linger, wait_in_the_dark,
+  at_rest, brightness, color_at, controls, count_ages, enter_cave, first_invitation, heading, held,
+  linger, relight, second_invitation, wait_in_the_dark, wait_is_kept, waiting,
 }
 import ./pupil
 import ./herds { first_herd }
@@ -33,8 +34,7 @@ test "the iris is amber and green, has fibers, and draws back in the dark" {
   levels = outer.map(brightness).sorted()
   expect levels[11] > levels[0] + 20
 
-  tab.click("Put out the lamp")
-  linger(tab, 22m)
+  wait_in_the_dark(tab, 22m)
   expect colors_along(tab, vec2(0.8, -0.3), vec2(0.8, -0.1)).count(color => color.b > 110) >= 9
 }
 
@@ -52,8 +52,7 @@ test "the peak stands in the same place in the first picture and the last" {
   slope = colors_along(tab, summit + vec2(-0.06, 0.2), summit + vec2(0.06, 0.2))
   expect slope.count(color => color.r > color.g * 3 / 2) >= 9
 
-  tab.click("Put out the lamp")
-  linger(tab, 30m)
+  wait_in_the_dark(tab, 30m)
   expect colors_along(tab, summit - vec2(0, 0.04), summit).any(color => brightness(color) > 135)
   expect brightness(color_at(tab, summit + vec2(0, 0.08))) < 100
 }
@@ -70,8 +69,7 @@ test "the river moves, and its bed fills with ice" {
   (tab, valley) = (enter_cave(), Valley(1))
   newer = List.filled_by(12, k => valley.river(0.2 + F32(k) * 0.03, 3000))
   older = List.filled_by(12, k => valley.river(0.2 + F32(k) * 0.03, 9000))
-  tab.click("Put out the lamp")
-  linger(tab, 20s)
+  wait_in_the_dark(tab, 20s)
   expect newer.count(at => is_water(tab, at)) >= 10
   expect older.count(at => is_water(tab, at)) <= 6
 
@@ -107,8 +105,7 @@ fn is_faded_white(color: TestColor) -> Bool { min(color.r, color.b) > 150 }
 test "goats turn into deer, horses, bison and mammoths" {
   set_time_limit(5m)
   tab = enter_cave()
-  tab.click("Put out the lamp")
-  linger(tab, 20s)
+  wait_in_the_dark(tab, 20s)
   goats = first_herd.filter(haunt => haunt.newest < 3000)
   expect count_coats(tab, goats, is_brown) == 6
   linger(tab, 190s)
@@ -133,8 +130,7 @@ fn is_dark(color: TestColor) -> Bool { brightness(color) < 115 }
 test "a forest grows over the pasture, and gives way to grass" {
   set_time_limit(5m)
   (tab, from, to) = (enter_cave(), vec2(0.1, -0.05), vec2(0.65, 0.5))
-  tab.click("Put out the lamp")
-  linger(tab, 20s)
+  wait_in_the_dark(tab, 20s)
   expect count_in(tab, from, to, is_leafy) <= 1
   linger(tab, 190s)
   expect count_in(tab, from, to, is_leafy) >= 5
@@ -150,8 +146,7 @@ test "huts, smoke, birds and the sun give way to snow and the northern lights" {
   tab = enter_cave()
   (hut, smoke_from, smoke_to) = (vec2(-0.575, -0.025), vec2(-0.5, -0.45), vec2(-0.38, -0.32))
   (sky_from, sky_to) = (vec2(-0.3, -0.8), vec2(0.3, -0.65))
-  tab.click("Put out the lamp")
-  linger(tab, 20s)
+  wait_in_the_dark(tab, 20s)
   expect is_yellow(color_at(tab, hut))
   expect count_in(tab, smoke_from, smoke_to, is_dark) >= 4
   expect count_in(tab, vec2(-0.13, -0.77), vec2(0, -0.65), is_dark) >= 4  // The birds.
@@ -167,8 +162,7 @@ test "huts, smoke, birds and the sun give way to snow and the northern lights" {
 test "after half an hour, only the first painter's stars and hands are left" {
   set_time_limit(5m)
   tab = enter_cave()
-  tab.click("Put out the lamp")
-  linger(tab, 30m)
+  wait_in_the_dark(tab, 30m)
   expect is_faded_white(color_at(tab, Valley(1).summit - vec2(0, 0.15)))
   expect count_in(tab, vec2(-0.5, -0.8), vec2(0.5, -0.6), color => brightness(color) > 100) >= 2
   for hand in [first_painter.parent, first_painter.child] {
@@ -224,12 +218,10 @@ fn glimpse(tab: BrowserTab) -> List<TestColor> {
 test "the same width shows the same picture, after the lamp is relit and after the GPU is lost" {
   set_time_limit(5m)
   tab = enter_cave()
-  tab.click("Put out the lamp")
-  linger(tab, 210s)
+  wait_in_the_dark(tab, 210s)
   first_look = glimpse(tab)
 
-  tab.click("Light the lamp")
-  linger(tab, 15s)
+  relight(tab)
   expect glimpse(tab) != first_look
 
   // The last painters' red sun is back, though it's dim this far from the lamp.
@@ -251,9 +243,8 @@ test "the caption follows the years, which can be held, and only ages that were 
   tab.set_gpu_drawing(false)
   tab.resize(1280, 720)  // This leaves room for the ages' names.
   expect heading(tab) == ["What the Dark Remembers", "By lamplight"]
-  expect tab.is_visible("Put out the lamp, and wait. Eyes take half an hour to open.")
-  tab.click("Put out the lamp")
-  linger(tab, 9m)
+  expect tab.is_visible(first_invitation)
+  wait_in_the_dark(tab, 9m)
   expect heading(tab) == ["The sea of grass", "15,000 years ago"]
   expect tab.is_visible("Before the trees, there was only wind and grass.")
   expect tab.texts(css(".ages button"))
@@ -270,14 +261,13 @@ test "the caption follows the years, which can be held, and only ages that were 
   linger(tab, 3s)
   expect heading(tab) == ["The long winter", "25,100 years ago"]
   linger(tab, 10s)
-  expect tab.is_visible("Put it out again. Your eyes will soon find their way back.")
+  expect tab.is_visible(second_invitation)
 }
 
 test "the address chooses the valley" {
   set_time_limit(5m)
   tab = enter_cave("/?valley=2")
-  tab.click("Put out the lamp")
-  linger(tab, 30m)
+  wait_in_the_dark(tab, 30m)
   expect Valley(2).ridge()[33..53].count(at => not is_dark(color_at(tab, at - vec2(0, 0.018))))
     >= 16
   expect Valley(1).ridge()[33..53].count(at => not is_dark(color_at(tab, at - vec2(0, 0.018)))) <= 8
@@ -286,8 +276,7 @@ test "the address chooses the valley" {
 test "the peak's last coat dissolves into glare, and the picture follows the window's size" {
   set_time_limit(5m)
   (tab, from, to) = (enter_cave(), vec2(0.03, -0.36), vec2(0.08, -0.3))
-  tab.click("Put out the lamp")
-  linger(tab, 24m)
+  wait_in_the_dark(tab, 24m)
   expect count_in(tab, from, to, is_blue) >= 24
 
   // The coat is now half gone, so the rock shows between its grains.
@@ -302,32 +291,28 @@ test "the peak's last coat dissolves into glare, and the picture follows the win
   expect is_faded_white(tab.color_at(css("canvas"), F64(pole_star.x), F64(pole_star.y)))
 }
 
-fn relight(tab: BrowserTab) {
-  tab.click("Light the lamp")
-  wait(20s)
-}
-
 test "after a relight, a hidden minute leads back to the first painter" {
   set_time_limit(5m)
-  tab = wait_in_the_dark(30m)
+  tab = enter_cave(is_drawn: false)
+  wait_in_the_dark(tab, 30m)
   relight(tab)
-  tab.click("Put out the lamp")
-  linger(tab, 60s)
+  wait_in_the_dark(tab, 60s)
   expect heading(tab) == ["The first painter", "36,000 years ago"]
 }
 
 test "after a relight, a hidden wait goes on past the deepest date so far" {
   set_time_limit(5m)
-  tab = wait_in_the_dark(10m)
+  tab = enter_cave(is_drawn: false)
+  wait_in_the_dark(tab, 10m)
   relight(tab)
-  tab.click("Put out the lamp")
-  linger(tab, 10m)
+  wait_in_the_dark(tab, 10m)
   expect heading(tab) == ["The long winter", "24,800 years ago"]
 }
 
 test "a hidden minute leads back to an age that's chosen, and the eye stays there" {
   set_time_limit(5m)
-  tab = wait_in_the_dark(30m)
+  tab = enter_cave(is_drawn: false)
+  wait_in_the_dark(tab, 30m)
   relight(tab)
   tab.click("Return to The long winter")
   linger(tab, 60s)
@@ -338,7 +323,8 @@ test "a hidden minute leads back to an age that's chosen, and the eye stays ther
 
 test "going deeper from an earlier age loses none of a hidden wait" {
   set_time_limit(5m)
-  tab = wait_in_the_dark(10m)
+  tab = enter_cave(is_drawn: false)
+  wait_in_the_dark(tab, 10m)
   tab.click("Return to The deer forest")
   wait(20s)
   tab.click("Go deeper")
@@ -351,7 +337,8 @@ test "going deeper from an earlier age loses none of a hidden wait" {
 test "the wait goes on while a phone is locked or a laptop is shut"
     with Clock = FakeClock(), Clocks = BrowserClocks {} {
   set_time_limit(5m)
-  tab = wait_in_the_dark(4m)
+  tab = enter_cave(is_drawn: false)
+  wait_in_the_dark(tab, 4m)
   Clock.jump_after(0s, 18m)
   wait(500ms)
   expect heading(tab) == ["The long winter", "27,000 years ago"]
@@ -359,7 +346,8 @@ test "the wait goes on while a phone is locked or a laptop is shut"
 
 test "a date that's held is still there after ten hidden hours" {
   set_time_limit(5m)
-  tab = wait_in_the_dark(9m)
+  tab = enter_cave(is_drawn: false)
+  wait_in_the_dark(tab, 9m)
   tab.click("Stay here")
   linger(tab, 10h)
   expect heading(tab) == ["The sea of grass", "15,000 years ago"]
@@ -367,35 +355,31 @@ test "a date that's held is still there after ten hidden hours" {
 
 test "each button leaves the light that it names, and the ages stay on offer by any light" {
   set_time_limit(5m)
-  tab = wait_in_the_dark(9m)
+  tab = enter_cave(is_drawn: false)
+  wait_in_the_dark(tab, 9m)
   tab.click("Stay here")
-  (lit, held, dark) = (
-    "Valleys, Put out the lamp",
-    "Copy link, Go deeper, Light the lamp",
-    "Stay here, Light the lamp",
-  )
-  for (button, controls, date, current) in [
+  for (button, offered, date, current) in [
     ("Return to The deer forest", held, "9,000 years ago", Age.deer),
-    ("Light the lamp", lit, "By lamplight", Age.goats),
+    ("Light the lamp", at_rest, "By lamplight", Age.goats),
     ("Return to The sea of grass", held, "15,000 years ago", Age.horses),
     ("Return to Goats and smoke", held, "3,000 years ago", Age.goats),
-    ("Go deeper", dark, "15,600 years ago", Age.horses),
+    ("Go deeper", waiting, "15,600 years ago", Age.horses),
     ("Stay here", held, "15,600 years ago", Age.horses),
   ] {
     tab.click(button)
     linger(tab, 1m)
-    expect tab.texts(css(".controls button")).join(", ") == controls and heading(tab)[1] == date
-    expect tab.count(css(".ages button")) == 3
+    expect controls(tab) == offered and heading(tab)[1] == date
+    expect count_ages(tab) == 3
     expect tab.name_of(css(".ages .current")) == "Return to {current.title}"
   }
 }
 
 const needs_webgpu = "This page needs a browser that has WebGPU."
-const wait_is_kept = "The picture will be back. Your wait is kept."
 
 test "however long and often the GPU is away, the controls work and the page never gives up" {
   set_time_limit(10m)
-  tab = wait_in_the_dark(9m)
+  tab = enter_cave(is_drawn: false)
+  wait_in_the_dark(tab, 9m)
   for away in [100ms, 2s, 5s, 20m] {
     always(
       () => not tab.is_visible(needs_webgpu) and tab.is_visible("Light the lamp"),
@@ -428,7 +412,8 @@ const hurried_presses: List<(Text, Duration)> = [
 ]
 
 fn dates_after_presses(browser: Str, spend: fn(BrowserTab, Duration)) -> List<Text> {
-  tab = wait_in_the_dark(10m, browser: browser)
+  tab = enter_cave(browser: browser, is_drawn: false)
+  wait_in_the_dark(tab, 10m)
   var dates = List<Text>()
   for (button, time) in hurried_presses {
     tab.click(button)
@@ -483,7 +468,8 @@ fn is_lit(tab: BrowserTab) -> Bool { not tab.is_visible("Light the lamp") }
 
 test "a drag doesn't light the lamp when a thumb brushes the screen during it" {
   set_time_limit(5m)
-  (tab, canvas) = (wait_in_the_dark(9m), css("canvas"))
+  (tab, canvas) = (enter_cave(is_drawn: false), css("canvas"))
+  wait_in_the_dark(tab, 9m)
   tab.finger_down(canvas, 300.0, 200.0)
   tab.finger_move(canvas, 380.0, 240.0)
   tab.finger_down(canvas, 60.0, 150.0, finger: 2)
@@ -497,7 +483,8 @@ test "a drag doesn't light the lamp when a thumb brushes the screen during it" {
 
 test "a right click doesn't light the lamp after a touch that was interrupted" {
   set_time_limit(5m)
-  (tab, canvas) = (wait_in_the_dark(9m), css("canvas"))
+  (tab, canvas) = (enter_cave(is_drawn: false), css("canvas"))
+  wait_in_the_dark(tab, 9m)
   tab.finger_down(canvas, 300.0, 200.0)
   tab.cancel_touch()
   tab.point_at(canvas, 300.0, 200.0)
@@ -544,7 +531,7 @@ fn ends_in_a_tap(touches: [Touch]) -> Bool {
 
 test "whatever two fingers do, the light changes at each tap and at nothing else" {
   set_time_limit(10m)
-  (tab, canvas) = (enter_unpainted_cave(), css("canvas"))
+  (tab, canvas) = (enter_cave(is_drawn: false), css("canvas"))
   var wrong = List<List<Touch>>()
   for gesture in gestures() {
     for k, touch in gesture {
@@ -592,11 +579,10 @@ test "in a nearly square window, no word lies on pale paint, and each age seen c
   set_time_limit(5m)
   tab = enter_cave("/?valley=4294967295")
   tab.resize(700, 640)
-  tab.click("Put out the lamp")
-  linger(tab, 22m)
+  wait_in_the_dark(tab, 22m)
   expect heading(tab) == ["The long winter", "27,000 years ago"]
   expect tab.is_visible("No one alive had seen the valley's floor.")
-  expect tab.texts(css(".controls button")) == ["Stay here", "Light the lamp"]
+  expect controls(tab) == waiting
   expect word_boxes(tab).filter(box => not colors_under(tab, box).all(is_dark)) == []
 
   tab.set_gpu_drawing(false)
@@ -667,7 +653,8 @@ fn faults_in_any_window(tab: BrowserTab) -> List<Text> {
 
 test "in every age and any window, the words fit, keep apart and hide little of the painting" {
   set_time_limit(10m)
-  tab = wait_in_the_dark(30m)
+  tab = enter_cave(is_drawn: false)
+  wait_in_the_dark(tab, 30m)
   var faults = List<Text>()
   for button in ["Light the lamp"] + Age.all.map(age => "Return to {age.title}") {
     tab.click(button)
@@ -680,7 +667,7 @@ test "in every age and any window, the words fit, keep apart and hide little of 
 
 test "on the way through every age, the words fit any window, and the lamp takes them away" {
   set_time_limit(10m)
-  tab = enter_unpainted_cave("/?years=36000")
+  tab = enter_cave("/?years=36000", is_drawn: false)
   var width = 500
   for (seconds, minutes) in [(30, 30), (210, 27), (540, 21), (930, 15), (1320, 8), (1600, 4)] {
     tab.resize(390, 760)
@@ -696,7 +683,8 @@ test "on the way through every age, the words fit any window, and the lamp takes
 
 test "the ages are named where there's room, and otherwise when a dot is pointed at" {
   set_time_limit(5m)
-  tab = wait_in_the_dark(4m)
+  tab = enter_cave(is_drawn: false)
+  wait_in_the_dark(tab, 4m)
   tab.resize(1280, 720)
   expect tab.texts(css(".ages span")) == ["Goats and smoke", "The deer forest"]
   tab.resize(700, 640)
@@ -707,7 +695,8 @@ test "the ages are named where there's room, and otherwise when a dot is pointed
 
 test "the words about a lost GPU keep clear of the others, and let a tap through to the wall" {
   set_time_limit(5m)
-  tab = wait_in_the_dark(30m)
+  tab = enter_cave(is_drawn: false)
+  wait_in_the_dark(tab, 30m)
   tab.lose_gpu(missing_for: 1h)
   for button in ["Stay here", "Go deeper"] {
     tab.click(button)
@@ -724,7 +713,8 @@ test "the words about a lost GPU keep clear of the others, and let a tap through
 
 test "on an upright phone, a dot shows its name when it's tabbed to or pointed at" {
   set_time_limit(5m)
-  tab = wait_in_the_dark(9m)
+  tab = enter_cave(is_drawn: false)
+  wait_in_the_dark(tab, 9m)
   tab.resize(390, 760)
   expect tab.texts(css(".ages span")) == []
   tab.focus("Return to Goats and smoke")
@@ -766,7 +756,8 @@ fn is_inside(box: BoundingBox, width: Int, height: Int) -> Bool {
 
 test "in any layout, each dot that's pointed at or tabbed to has its name, clear of all else" {
   set_time_limit(10m)
-  tab = wait_in_the_dark(30m)
+  tab = enter_cave(is_drawn: false)
+  wait_in_the_dark(tab, 30m)
   var faults = List<Text>()
   for (width, height) in [
     (390, 760), (280, 550), (700, 1000), (400, 240), (1280, 240), (280, 400), (700, 640),
@@ -803,7 +794,7 @@ fn locks_held() -> Int { WakeLocks.request.calls.size - WakeLocks.release.calls.
 test "the screen is kept awake while the tab shows and the pupil widens"
     with WakeLocks = FakeWakeLocks {} {
   set_time_limit(5m)
-  tab = enter_unpainted_cave()
+  tab = enter_cave(is_drawn: false)
   expect locks_held() == 0
   for (button, locks) in [("Put out the lamp", 1), ("Stay here", 0), ("Go deeper", 1)] {
     tab.click(button)
@@ -825,7 +816,8 @@ test "the screen is kept awake while the tab shows and the pupil widens"
 test "if the browser won't keep the screen awake, nothing is said and the wait goes on"
     with WakeLocks = FakeWakeLocks { is_willing: false } {
   set_time_limit(5m)
-  tab = wait_in_the_dark(210s)
+  tab = enter_cave(is_drawn: false)
+  wait_in_the_dark(tab, 210s)
   expect WakeLocks.request.calls.size > 0 and tab.browser_messages() == []
   expect tab.texts(css("body")) == [
     "The deer forest 9,000 years ago Before the axes, the trees came down to the river. Stay here Light the lamp",
@@ -845,7 +837,8 @@ fn label_of(press: Press, light: Light) -> Text {
 test "after any two presses, there's one lock just while the pupil is about to be wider"
     with WakeLocks = FakeWakeLocks {} {
   set_time_limit(10m)
-  tab = wait_in_the_dark(10m)
+  tab = enter_cave(is_drawn: false)
+  wait_in_the_dark(tab, 10m)
   var model = Visit(0)
   model.press(:toggle_lamp, 0)
   model.catch_up(10m.ms())

@@ -1,15 +1,15 @@
 import test_tabs { BrowserTab, css, wait }
-import ./helpers { controls, enter_unpainted_cave, heading, linger, wait_in_the_dark }
+import ./helpers {
+  at_rest, caption_line, controls, count_ages, enter_cave, heading, held, linger, relight, rows,
+  second_invitation, wait_in_the_dark, wait_is_kept, waiting,
+}
 
 with test_tabs
-
-const waiting = "Stay here, Light the lamp"
-const held = "Copy link, Go deeper, Light the lamp"
 
 fn says_on_the_way(tab: BrowserTab) -> Bool { tab.screen().contains("On the way") }
 
 fn follow_link(address: Str, time: Duration) -> BrowserTab {
-  tab = enter_unpainted_cave(address)
+  tab = enter_cave(address, is_drawn: false)
   tab.resize(1280, 720)
   linger(tab, time - 500ms)
   tab
@@ -47,9 +47,8 @@ test "staying on the way holds that moment's picture, and drops the chosen date"
 
 test "a chosen age is announced while the pupil widens toward it, but not while it tightens" {
   set_time_limit(5m)
-  tab = enter_unpainted_cave("/?valley=7")
-  tab.click("Put out the lamp")
-  linger(tab, 90s)
+  tab = enter_cave("/?valley=7", is_drawn: false)
+  wait_in_the_dark(tab, 90s)
   tab.click("Return to The deer forest")
   linger(tab, 5s)
   expect tab.is_visible("On the way to 9,000 years ago. About 2 minutes to go.")
@@ -62,7 +61,9 @@ test "a chosen age is announced while the pupil widens toward it, but not while 
 
 test "a link to a date that has been waited for gives no minutes" {
   set_time_limit(5m)
-  wait_in_the_dark(30m).close()
+  earlier = enter_cave(is_drawn: false)
+  wait_in_the_dark(earlier, 30m)
+  earlier.close()
   tab = follow_link("/?years=27000", 2s)
   expect tab.is_visible("On the way to 27,000 years ago.") and controls(tab) == waiting
   linger(tab, 58s)
@@ -77,11 +78,11 @@ test "a reload on the way drops the chosen date, and keeps the wait so far" {
   for time in [1s, 10m] {
     linger(tab, time)
     expect heading(tab)[1] == "By lamplight" and tab.address() == "/?valley=20"
-    expect helpers.invitation(tab) == helpers.second_invitation
+    expect caption_line(tab) == second_invitation
   }
 
   tab.click("Valleys")
-  expect tab.texts(css(".valleys li")) == ["Valley 20, 4,200 years ago"]
+  expect rows(tab) == ["Valley 20, 4,200 years ago"]
 }
 
 test "a tap on the way drops the chosen date, so after another the eye goes on past it" {
@@ -89,7 +90,7 @@ test "a tap on the way drops the chosen date, so after another the eye goes on p
   tab = follow_link("/?valley=20&years=12400", 60s)
   tab.tap(css("canvas"))
   linger(tab, 15s)
-  expect controls(tab) == "Valleys, Put out the lamp"
+  expect controls(tab) == at_rest
   tab.tap(css("canvas"))
   linger(tab, 1s)
   expect not says_on_the_way(tab)
@@ -115,9 +116,8 @@ test "an age that's chosen on the way takes the place of the link's date" {
 
 test "the minutes leave out the part of the way that has been waited for" {
   set_time_limit(5m)
-  earlier = enter_unpainted_cave("/?valley=7")
-  earlier.click("Put out the lamp")
-  linger(earlier, 400s)
+  earlier = enter_cave("/?valley=7", is_drawn: false)
+  wait_in_the_dark(earlier, 400s)
   earlier.close()
   tab = follow_link("/?valley=7&years=15000", 2s)
   expect tab.is_visible("On the way to 15,000 years ago. About 3 minutes to go.")
@@ -132,19 +132,22 @@ test "the minutes leave out the part of the way that has been waited for" {
 
 test "the minutes go by this tab's deepest wait, though another tab has gone deeper" {
   set_time_limit(5m)
-  tab = wait_in_the_dark(100s)
+  tab = enter_cave(is_drawn: false)
+  wait_in_the_dark(tab, 100s)
   tab.click("Stay here")
   tab.hide()
-  wait_in_the_dark(30m).close()
+  other = enter_cave(is_drawn: false)
+  wait_in_the_dark(other, 30m)
+  other.close()
   tab.show()
   tab.click("Return to The deer forest")
   linger(tab, 1s)
   expect tab.is_visible("On the way to 9,000 years ago. About 2 minutes to go.")
-  expect helpers.count_ages(tab) == 2
+  expect count_ages(tab) == 2
   linger(tab, 110s)
   expect heading(tab)[1] == "9,000 years ago" and controls(tab) == held
-  helpers.rest(tab)
-  expect helpers.count_ages(tab) == 6
+  relight(tab)
+  expect count_ages(tab) == 6
 }
 
 test "a link goes on to its date, and says so, while the GPU is away" {
@@ -152,7 +155,7 @@ test "a link goes on to its date, and says so, while the GPU is away" {
   tab = follow_link("/?valley=20&years=12400", 30s)
   tab.lose_gpu(missing_for: 10m)
   linger(tab, 30s)
-  expect tab.is_visible("The picture will be back. Your wait is kept.")
+  expect tab.is_visible(wait_is_kept)
   expect tab.is_visible("On the way to 12,400 years ago. About 6 minutes to go.")
   linger(tab, 338s)
   expect heading(tab)[1] == "12,400 years ago" and controls(tab) == held
@@ -170,7 +173,8 @@ const buttons = [
 // The page is judged by what it goes on to do when it's left alone.
 test "after any two presses, the words and controls say whether an older date is coming" {
   set_time_limit(10m)
-  tab = wait_in_the_dark(30m)
+  tab = enter_cave(is_drawn: false)
+  wait_in_the_dark(tab, 30m)
   for first in buttons {
     for second in buttons {
       tab.click("Return to The deer forest")
@@ -183,7 +187,7 @@ test "after any two presses, the words and controls say whether an older date is
         wait(500ms)
       }
 
-      (years, line, offered) = (years_shown(tab), helpers.invitation(tab), controls(tab))
+      (years, line, offered) = (years_shown(tab), caption_line(tab), controls(tab))
       linger(tab, 1m)
       has_widened = years_shown(tab) > years
       expect (offered == waiting) == has_widened

@@ -1,5 +1,7 @@
 import test_tabs { BrowserTab, css, wait }
-import ./helpers { controls, enter_unpainted_cave, heading, linger, rest, wait_in_the_dark }
+import ./helpers {
+  at_rest, controls, enter_cave, heading, held, linger, relight, wait_in_the_dark, waiting,
+}
 
 with test_tabs
 
@@ -7,7 +9,8 @@ const button = css(".copy")
 const site = "https://page.test"
 
 fn hold_a_picture() -> BrowserTab {
-  tab = wait_in_the_dark(400s)
+  tab = enter_cave(is_drawn: false)
+  wait_in_the_dark(tab, 400s)
   tab.click("Stay here")
   tab
 }
@@ -17,16 +20,15 @@ fn expect_answer(tab: BrowserTab, answer: Str) {
   wait(1999ms)
   expect tab.texts(button) == [answer]
   wait(1ms)
-  expect controls(tab) == "Copy link, Go deeper, Light the lamp"
+  expect controls(tab) == held
 }
 
 test "a held picture's link can be copied, which changes nothing else" {
   set_time_limit(5m)
-  tab = enter_unpainted_cave("/?valley=7")
-  expect controls(tab) == "Valleys, Put out the lamp"
-  tab.click("Put out the lamp")
-  linger(tab, 400s)
-  expect controls(tab) == "Stay here, Light the lamp"
+  tab = enter_cave("/?valley=7", is_drawn: false)
+  expect controls(tab) == at_rest
+  wait_in_the_dark(tab, 400s)
+  expect controls(tab) == waiting
   tab.click("Stay here")
   tab.click("Copy link")
   expect tab.copied() == "{site}/?valley=7&years=12400"
@@ -44,8 +46,9 @@ test "a held picture's link can be copied, which changes nothing else" {
 
 test "a link has the caption's date, by lamplight, held on the way to an age, and once it's there" {
   set_time_limit(5m)
-  tab = wait_in_the_dark(30m)
-  rest(tab)
+  tab = enter_cave(is_drawn: false)
+  wait_in_the_dark(tab, 30m)
+  relight(tab)
   for (time, date, years) in [
     (0s, "By lamplight", 2400),
     (10s, "7,300 years ago", 7300),
@@ -59,7 +62,7 @@ test "a link has the caption's date, by lamplight, held on the way to an age, an
     expect tab.copied() == "{site}/?valley=1&years={years}"
   }
 
-  second = enter_unpainted_cave((tab.copied() else "")[site.size..])
+  second = enter_cave((tab.copied() else "")[site.size..], is_drawn: false)
   tab.hide()
   linger(second, 59s)
   tab.show()
@@ -105,7 +108,7 @@ test "in any window a finger and a keyboard each copy the link, and leave the li
       expect tab.bounding_boxes(css(".controls button")) == boxes
       expect not tab.overflows_horizontally(css(".controls button"))
       wait(2s)
-      expect tab.is_focused("Copy link") and controls(tab) == "Copy link, Go deeper, Light the lamp"
+      expect tab.is_focused("Copy link") and controls(tab) == held
     }
   }
 

@@ -1,5 +1,7 @@
 import test_tabs { BrowserTab, css, wait }
-import ./helpers { controls, count_ages, enter_unpainted_cave, heading, linger, wait_in_the_dark }
+import ./helpers {
+  at_rest, controls, count_ages, enter_cave, heading, held, linger, rows, wait_in_the_dark, waiting,
+}
 
 with test_tabs
 
@@ -7,26 +9,18 @@ expect parse_date("2500") == 2500 and parse_date("36000") == 36_000
 expect parse_date(each("0", "2400", "2501", "36100", "9000.0", "9e3", "9,000", " 9000")) is none
 expect parse_date("9".repeat(100) + "00") is none
 
-const held = "Copy link, Go deeper, Light the lamp"
-const at_rest = "Valleys, Put out the lamp"
-
 fn open(tab: BrowserTab, address: Str) {
   tab.visit(address)
   wait(500ms)
 }
 
-fn wait_in_valley_7(time: Duration) -> BrowserTab {
-  tab = enter_unpainted_cave("/?valley=7")
-  tab.click("Put out the lamp")
-  linger(tab, time)
-  tab
-}
-
 test "a link leads to its date with no press, and stays there until the next" {
   set_time_limit(5m)
-  wait_in_valley_7(400s).close()
-  tab = enter_unpainted_cave("/?valley=7&years=12400")
-  expect tab.address() == "/?valley=7" and controls(tab) == "Stay here, Light the lamp"
+  earlier = enter_cave("/?valley=7", is_drawn: false)
+  wait_in_the_dark(earlier, 400s)
+  earlier.close()
+  tab = enter_cave("/?valley=7&years=12400", is_drawn: false)
+  expect tab.address() == "/?valley=7" and controls(tab) == waiting
   for time in [59s, 10m] {
     linger(tab, time)
     expect heading(tab) == ["The sea of grass", "12,400 years ago"] and controls(tab) == held
@@ -40,8 +34,10 @@ test "a link leads to its date with no press, and stays there until the next" {
 
 test "a link skips none of the wait, however long another valley has had" {
   set_time_limit(5m)
-  wait_in_the_dark(30m).close()
-  tab = enter_unpainted_cave("/?valley=7&years=12400")
+  earlier = enter_cave(is_drawn: false)
+  wait_in_the_dark(earlier, 30m)
+  earlier.close()
+  tab = enter_cave("/?valley=7&years=12400", is_drawn: false)
   linger(tab, 1m)
   expect heading(tab) == ["Goats and smoke", "4,200 years ago"] and count_ages(tab) == 1
   linger(tab, 336s)
@@ -63,7 +59,8 @@ test "a link skips none of the wait, however long another valley has had" {
 
 test "a link whose valley is missing or bad leads into valley 1" {
   set_time_limit(5m)
-  tab = wait_in_the_dark(30m)
+  tab = enter_cave(is_drawn: false)
+  wait_in_the_dark(tab, 30m)
   for (address, title, date) in [
     ("/?years=36000", "The first painter", "36,000 years ago"),
     ("/?valley=x&years=2500", "Goats and smoke", "2,500 years ago"),
@@ -76,7 +73,8 @@ test "a link whose valley is missing or bad leads into valley 1" {
 
 test "with any other date the valley opens by lamplight" {
   set_time_limit(10m)
-  tab = wait_in_the_dark(30m)
+  tab = enter_cave(is_drawn: false)
+  wait_in_the_dark(tab, 30m)
   for years in ["2400", "36100", "9050", "-9000", "soon", ""] {
     open(tab, "/?valley=1&years={years}")
     linger(tab, 1m)
@@ -87,7 +85,8 @@ test "with any other date the valley opens by lamplight" {
 
 test "a link acts once: the lamp takes over, and neither a reload nor Back brings it up again" {
   set_time_limit(10m)
-  tab = wait_in_the_dark(30m)
+  tab = enter_cave(is_drawn: false)
+  wait_in_the_dark(tab, 30m)
   open(tab, "/?valley=2")
   open(tab, "/?valley=1&years=27000")
   linger(tab, 10s)
@@ -98,7 +97,7 @@ test "a link acts once: the lamp takes over, and neither a reload nor Back bring
   }
 
   tab.click("Valleys")
-  expect tab.texts(css(".valleys li")) == ["Valley 1, 36,000 years ago"]
+  expect rows(tab) == ["Valley 1, 36,000 years ago"]
   tab.reload()
   linger(tab, 1m)
   expect controls(tab) == at_rest
@@ -111,9 +110,11 @@ test "a link acts once: the lamp takes over, and neither a reload nor Back bring
 
 test "a link goes on to its date while another tab forgets its valley" {
   set_time_limit(5m)
-  wait_in_valley_7(400s).close()
-  other = enter_unpainted_cave("/?valley=7")
-  tab = enter_unpainted_cave("/?valley=7&years=12400")
+  earlier = enter_cave("/?valley=7", is_drawn: false)
+  wait_in_the_dark(earlier, 400s)
+  earlier.close()
+  other = enter_cave("/?valley=7", is_drawn: false)
+  tab = enter_cave("/?valley=7&years=12400", is_drawn: false)
   for button in ["Valleys", "Forget valley 7", "Forget"] { other.click(button) }
   other.hide()
   linger(tab, 1m)

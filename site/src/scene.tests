@@ -3,7 +3,10 @@ import shading { Vec2, ln, vec2 }
 import test_tabs { BrowserTab, TestColor, css, wait }
 import ./ages { Age, Years }
 import ./first_painter
-import ./helpers { brightness, color_at, enter_cave, linger }
+import ./helpers {
+  brightness, color_at, controls, enter_cave, linger, relight, wait_in_the_dark, wait_is_kept,
+  waiting,
+}
 import ./ice
 import ./lineage
 import ./pupil { Pupil, Width }
@@ -61,8 +64,7 @@ test "the same width shows the same picture whether it's reached by tightening o
   // Five of these are halfway through a change of age, and the others are near the two ends.
   stops = stops_by_lamplight([35_000, 31_700, 24_000, 18_000, 12_000, 5500, 2600])
   tightening = enter_cave()
-  tightening.click("Put out the lamp")
-  linger(tightening, 30m)
+  wait_in_the_dark(tightening, 30m)
   var pictures = List<List<TestColor>>()
   for stop in stops {
     tightening.click("Light the lamp")
@@ -340,18 +342,17 @@ test "at the first four heights the next older painting lies faintly on bare roc
 
 test "while the GPU is away the page says that the wait is kept, and so it is" {
   set_time_limit(20m)
-  notice = "The picture will be back. Your wait is kept."
   tab = enter_cave()
   tab.click("Put out the lamp")
   pass_time(tab, 540_000)
-  expect not tab.is_visible(notice)
+  expect not tab.is_visible(wait_is_kept)
   tab.lose_gpu(missing_for: 10s)
   wait(3s)
-  expect tab.is_visible(notice) and tab.texts(css("h1")) == ["The sea of grass"]
-  expect tab.texts(css(".controls button")) == ["Stay here", "Light the lamp"]
+  expect tab.is_visible(wait_is_kept) and tab.texts(css("h1")) == ["The sea of grass"]
+  expect controls(tab) == waiting
 
   pass_time(tab, 17_000)
-  expect not tab.is_visible(notice)
+  expect not tab.is_visible(wait_is_kept)
   stay(tab)
   places = List.filled_by(60, k => vec2(F32(k) / 59 - 0.5, F32(k * 11 % 60) / 59 - 0.5) * 1.1)
   after_loss = places.map(at => color_at(tab, at))
@@ -420,8 +421,7 @@ fn places_in_smoke() -> List<Vec2> { List.filled_by(6, k => vec2(-0.425, -0.45 +
 test "with reduced motion, no spot flashes over three times a second as the years rush either way" {
   set_time_limit(30m)
   tab = enter_calm_cave()
-  tab.click("Put out the lamp")
-  linger(tab, 30m)
+  wait_in_the_dark(tab, 30m)
   tab.click("Light the lamp")
   linger(tab, 3s)
   expect tab.texts(css(".date")) == ["25,100 years ago"]
@@ -430,8 +430,7 @@ test "with reduced motion, no spot flashes over three times a second as the year
   linger(tab, 4s)
   expect tab.texts(css(".date")) == ["By lamplight"]
 
-  tab.click("Put out the lamp")
-  linger(tab, 5s)
+  wait_in_the_dark(tab, 5s)
   expect most_flashes(tab, places_in_smoke(), 2) <= 3
   linger(tab, 52s)
   expect tab.texts(css(".date")) == ["36,000 years ago"]
@@ -468,8 +467,7 @@ test "with reduced motion, nothing flashes at the eye's own pace, or as the lamp
   }
 
   expect count_flashes(levels) <= 3
-  tab.click("Put out the lamp")
-  linger(tab, 20s)
+  wait_in_the_dark(tab, 20s)
 
   // The last is a bird's.
   expect most_flashes(tab, places_in_smoke() + [vec2(-0.06, -0.7)], 2) <= 3
@@ -505,7 +503,7 @@ test "a valley has the same picture on a later visit, after a reload or a stay i
   linger(tab, 1m)
   expect descent.colors(places) == first_look
 
-  helpers.rest(tab)
+  relight(tab)
   tab.click("Valleys")
   tab.click("A new valley")
   tab.click("Put out the lamp")

@@ -1,7 +1,7 @@
 // What the page keeps from one visit to the next, and between tabs.
 import test_tabs { BrowserTab, css, wait }
 import ./helpers {
-  count_ages, enter_unpainted_cave, first_invitation, heading, invitation, linger, rest,
+  caption_line, count_ages, enter_cave, first_invitation, heading, linger, relight,
   second_invitation, wait_in_the_dark,
 }
 
@@ -28,10 +28,11 @@ fn reload(tab: BrowserTab) {
 
 test "after a reload the lamp is lit, and the way back is short but the way on is not" {
   set_time_limit(5m)
-  tab = wait_in_the_dark(546s)
+  tab = enter_cave(is_drawn: false)
+  wait_in_the_dark(tab, 546s)
   reload(tab)
   expect heading(tab)[1] == "By lamplight" and tab.is_visible("Put out the lamp")
-  expect invitation(tab) == second_invitation and count_ages(tab) == 3
+  expect caption_line(tab) == second_invitation and count_ages(tab) == 3
   expect tab.stored_keys(:local) == ["valley/1/546000"]
 
   tab.click("Return to The sea of grass")
@@ -44,21 +45,23 @@ test "after a reload the lamp is lit, and the way back is short but the way on i
 
 test "a day with the page closed counts for nothing, and nor does a wait in another valley" {
   set_time_limit(5m)
-  wait_in_the_dark(215s).close()
+  earlier = enter_cave(is_drawn: false)
+  wait_in_the_dark(earlier, 215s)
+  earlier.close()
   wait(24h)
-  tab = enter_unpainted_cave()
+  tab = enter_cave(is_drawn: false)
   expect count_ages(tab) == 2 and tab.stored_keys(:local) == ["valley/1/215000"]
-  tab.click("Put out the lamp")
-  linger(tab, 1m)
+  wait_in_the_dark(tab, 1m)
   expect heading(tab) == ["The deer forest", "9,900 years ago"]
 
-  other = enter_unpainted_cave("/?valley=7")
-  expect count_ages(other) == 1 and invitation(other) == first_invitation
+  other = enter_cave("/?valley=7", is_drawn: false)
+  expect count_ages(other) == 1 and caption_line(other) == first_invitation
 }
 
 test "Back to a page that was left in the dark arrives by lamplight, and the time away is lost" {
   set_time_limit(5m)
-  tab = wait_in_the_dark(215s)
+  tab = enter_cave(is_drawn: false)
+  wait_in_the_dark(tab, 215s)
   tab.visit("/?valley=7")
   linger(tab, 10m)
   tab.back()
@@ -72,7 +75,7 @@ fn kept_width(tab: BrowserTab) -> Int {
 
 test "a wait is kept as it goes, and exactly as the tab is hidden" {
   set_time_limit(5m)
-  tab = enter_unpainted_cave()
+  tab = enter_cave(is_drawn: false)
   tab.click("Put out the lamp")
   for second in 1..=12 {
     wait(1s)
@@ -88,7 +91,7 @@ test "a wait is kept as it goes, and exactly as the tab is hidden" {
 
 test "what's kept counts as never visited once it's spoiled, and a new wait is kept as usual" {
   set_time_limit(5m)
-  tab = enter_unpainted_cave()
+  tab = enter_cave(is_drawn: false)
   for (key, value) in [
     ("valley/1/215000", "nonsense"), ("valley/1/215000", "1860000"),
     ("valley/1/1860000", "1860000"),
@@ -96,17 +99,17 @@ test "what's kept counts as never visited once it's spoiled, and a new wait is k
     for stored in tab.stored_keys(:local) { tab.store(:local, stored, none, is_heard: false) }
     tab.store(:local, key, value, is_heard: false)
     reload(tab)
-    expect count_ages(tab) == 1 and invitation(tab) == first_invitation
-    tab.click("Put out the lamp")
-    linger(tab, 215s)
+    expect count_ages(tab) == 1 and caption_line(tab) == first_invitation
+    wait_in_the_dark(tab, 215s)
     reload(tab)
-    expect count_ages(tab) == 2 and invitation(tab) == second_invitation
+    expect count_ages(tab) == 2 and caption_line(tab) == second_invitation
   }
 }
 
 test "of two tabs' waits the deeper is kept, and the other tab only takes it up at rest" {
   set_time_limit(5m)
-  (first, second) = (enter_unpainted_cave("/?valley=7"), enter_unpainted_cave("/?valley=7"))
+  (first, second) =
+    (enter_cave("/?valley=7", is_drawn: false), enter_cave("/?valley=7", is_drawn: false))
   first.click("Put out the lamp")
   second.click("Put out the lamp")
   first.hide()
@@ -123,30 +126,31 @@ test "of two tabs' waits the deeper is kept, and the other tab only takes it up 
   second.click("Go deeper")
   linger(second, 10s)
   expect heading(second) == ["The deer forest", "9,200 years ago"]
-  rest(second)
+  relight(second)
   expect count_ages(second) == 3 and second.stored_keys(:local) == ["valley/7/546000"]
-  expect count_ages(enter_unpainted_cave("/?valley=7")) == 3
+  expect count_ages(enter_cave("/?valley=7", is_drawn: false)) == 3
 }
 
 test "a tab at rest takes up a wait or a forgetting within five seconds, even if it isn't told" {
   set_time_limit(5m)
-  tab = enter_unpainted_cave()
+  tab = enter_cave(is_drawn: false)
   tab.store(:local, "valley/1/546000", "546000", is_heard: false)
   wait(5s)
-  expect count_ages(tab) == 3 and invitation(tab) == second_invitation
+  expect count_ages(tab) == 3 and caption_line(tab) == second_invitation
   tab.store(:local, "valley/1/546000", none, is_heard: false)
   wait(5s)
-  expect count_ages(tab) == 1 and invitation(tab) == first_invitation
+  expect count_ages(tab) == 1 and caption_line(tab) == first_invitation
   tab.close()
-  expect enter_unpainted_cave().stored_keys(:local) == []
+  expect enter_cave(is_drawn: false).stored_keys(:local) == []
 }
 
 test "a wait that the browser had no room for is kept once it has" {
   set_time_limit(5m)
-  tab = wait_in_the_dark(215s)
+  tab = enter_cave(is_drawn: false)
+  wait_in_the_dark(tab, 215s)
   tab.set_storage_full(true)
   linger(tab, 331s)
-  rest(tab)
+  relight(tab)
   expect count_ages(tab) == 3 and 213_000 <= kept_width(tab) <= 215_000
   tab.set_storage_full(false)
   wait(2s)

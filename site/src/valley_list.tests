@@ -1,6 +1,6 @@
 import test_tabs { BoundingBox, BrowserTab, css, role, wait }
 import ./helpers {
-  count_ages, enter_unpainted_cave, first_invitation, heading, invitation, linger, rest,
+  caption_line, count_ages, enter_cave, first_invitation, heading, linger, relight, rows,
   second_invitation, wait_in_the_dark,
 }
 
@@ -8,22 +8,15 @@ with test_tabs
 
 const not_kept = "This browser isn't keeping your wait."
 
-fn rows(tab: BrowserTab) -> List<Text> { tab.texts(css(".valleys li")) }
-
 fn choose(tab: BrowserTab, button: Str) {
   tab.click("Valleys")
   tab.click(button)
   wait(250ms)
 }
 
-fn wait_for(tab: BrowserTab, time: Duration) {
-  tab.click("Put out the lamp")
-  linger(tab, time)
-}
-
 test "the list is only offered at rest" {
   set_time_limit(5m)
-  tab = enter_unpainted_cave()
+  tab = enter_cave(is_drawn: false)
   tab.click("Valleys")
   expect rows(tab) == ["Valley 1, by lamplight"] and not tab.is_visible(not_kept)
   tab.click("Close")
@@ -42,13 +35,14 @@ test "the list is only offered at rest" {
 
 test "a new valley starts afresh, and Back and Forward arrive by lamplight from the dark" {
   set_time_limit(10m)
-  tab = wait_in_the_dark(546s)
-  rest(tab)
+  tab = enter_cave(is_drawn: false)
+  wait_in_the_dark(tab, 546s)
+  relight(tab)
   choose(tab, "A new valley")
   expect tab.address() == "/?valley=2" and tab.is_focused("Valleys")
-  expect count_ages(tab) == 1 and invitation(tab) == first_invitation
+  expect count_ages(tab) == 1 and caption_line(tab) == first_invitation
 
-  wait_for(tab, 215s)
+  wait_in_the_dark(tab, 215s)
   always(() => heading(tab)[1] is "9,000 years ago" | "By lamplight", () => tab.back())
   expect tab.address() == "/" and heading(tab)[1] == "By lamplight" and count_ages(tab) == 3
   linger(tab, 10m)
@@ -58,7 +52,7 @@ test "a new valley starts afresh, and Back and Forward arrive by lamplight from 
 
   tab.forward()
   expect tab.count(role(:dialog)) == 0 and count_ages(tab) == 2
-  expect invitation(tab) == second_invitation
+  expect caption_line(tab) == second_invitation
   choose(tab, "Valley 1, 15,000 years ago")
   expect tab.address() == "/?valley=1" and count_ages(tab) == 3
   choose(tab, "A new valley")
@@ -73,7 +67,7 @@ test "a new valley starts afresh, and Back and Forward arrive by lamplight from 
 
 test "after the last valley comes valley 0" {
   set_time_limit(5m)
-  tab = enter_unpainted_cave("/?valley=4294967295")
+  tab = enter_cave("/?valley=4294967295", is_drawn: false)
   choose(tab, "A new valley")
   tab.click("Valleys")
   expect tab.address() == "/?valley=0" and rows(tab) == ["Valley 0, by lamplight"]
@@ -82,7 +76,7 @@ test "after the last valley comes valley 0" {
 test "an address gives valley 1 unless it has a whole number from 0 to 4294967295" {
   set_time_limit(5m)
   for (number, valley) in [("4294967296", 1), ("-1", 1), ("1.5", 1), ("", 1), ("0", 0)] {
-    tab = enter_unpainted_cave("/?valley={number}")
+    tab = enter_cave("/?valley={number}", is_drawn: false)
     tab.click("Valleys")
     expect rows(tab) == ["Valley {valley}, by lamplight"]
     tab.close()
@@ -91,10 +85,10 @@ test "an address gives valley 1 unless it has a whole number from 0 to 429496729
 
 test "with the storage full, the list says so, and the wait lasts until the page closes" {
   set_time_limit(5m)
-  tab = enter_unpainted_cave()
+  tab = enter_cave(is_drawn: false)
   tab.set_storage_full(true)
-  wait_for(tab, 546s)
-  rest(tab)
+  wait_in_the_dark(tab, 546s)
+  relight(tab)
   expect not tab.is_visible(not_kept)
   choose(tab, "A new valley")
   expect count_ages(tab) == 1
@@ -112,13 +106,13 @@ test "with the storage full, the list says so, and the wait lasts until the page
 
 test "forgetting asks first, reaches a tab at rest, and leaves the other valleys alone" {
   set_time_limit(10m)
-  tab = enter_unpainted_cave("/?valley=2")
-  wait_for(tab, 215s)
+  tab = enter_cave("/?valley=2", is_drawn: false)
+  wait_in_the_dark(tab, 215s)
   tab.visit("/")
   wait(500ms)
-  wait_for(tab, 30m)
-  rest(tab)
-  other = enter_unpainted_cave()
+  wait_in_the_dark(tab, 30m)
+  relight(tab)
+  other = enter_cave(is_drawn: false)
   choose(tab, "Forget valley 1")
   tab.click("Keep")
   tab.click("Forget valley 1")
@@ -136,9 +130,9 @@ test "forgetting asks first, reaches a tab at rest, and leaves the other valleys
   other.close()
   tab.reload()
   wait(500ms)
-  expect count_ages(tab) == 1 and invitation(tab) == first_invitation
+  expect count_ages(tab) == 1 and caption_line(tab) == first_invitation
 
-  wait_for(tab, 84s)
+  wait_in_the_dark(tab, 84s)
   expect heading(tab) == ["Goats and smoke", "5,000 years ago"]
   linger(tab, 3s)
   expect heading(tab) == ["The deer forest", "5,100 years ago"]
@@ -149,11 +143,11 @@ const warning = "Your eyes will take the whole half hour to open here again. "
 
 test "the question warns of a tab in the dark, and a finger and a keyboard can each answer it" {
   set_time_limit(5m)
-  tab = enter_unpainted_cave("/?valley=7")
+  tab = enter_cave("/?valley=7", is_drawn: false)
   tab.resize(400, 240)
   for is_by_finger in [true, false] {
-    wait_for(tab, 1m)
-    rest(tab)
+    wait_in_the_dark(tab, 1m)
+    relight(tab)
     tab.click("Valleys")
     for (answer, row) in [
       ("Keep", "Valley 7, 4,200 years ago"),
@@ -177,11 +171,12 @@ test "the question warns of a tab in the dark, and a finger and a keyboard can e
 
 test "Back drops the question, and forgets neither valley" {
   set_time_limit(5m)
-  tab = wait_in_the_dark(546s)
-  rest(tab)
+  tab = enter_cave(is_drawn: false)
+  wait_in_the_dark(tab, 546s)
+  relight(tab)
   choose(tab, "A new valley")
-  wait_for(tab, 215s)
-  rest(tab)
+  wait_in_the_dark(tab, 215s)
+  relight(tab)
   choose(tab, "Forget valley 2")
   tab.back()
   expect tab.count(css("dialog")) == 0
@@ -190,9 +185,10 @@ test "Back drops the question, and forgets neither valley" {
 
 test "a tab in the dark goes on with a wait that another forgets, and keeps it if it goes deeper" {
   set_time_limit(5m)
-  tab = wait_in_the_dark(540s)
+  tab = enter_cave(is_drawn: false)
+  wait_in_the_dark(tab, 540s)
   tab.click("Stay here")
-  other = enter_unpainted_cave()
+  other = enter_cave(is_drawn: false)
   choose(other, "Forget valley 1")
   other.click("Forget")
   wait(5s)
@@ -204,18 +200,19 @@ test "a tab in the dark goes on with a wait that another forgets, and keeps it i
 
 test "a wait that the browser wouldn't keep can be forgotten too, here or by another tab" {
   set_time_limit(5m)
-  tab = wait_in_the_dark(215s)
+  tab = enter_cave(is_drawn: false)
+  wait_in_the_dark(tab, 215s)
   tab.set_storage_full(true)
   linger(tab, 331s)
-  rest(tab)
-  other = enter_unpainted_cave()
+  relight(tab)
+  other = enter_cave(is_drawn: false)
   choose(other, "Forget valley 1")
   other.click("Forget")
   wait(5s)
   expect count_ages(tab) == 1
 
-  wait_for(tab, 215s)
-  rest(tab)
+  wait_in_the_dark(tab, 215s)
+  relight(tab)
   choose(tab, "Forget valley 1")
   tab.click("Forget")
   tab.set_storage_full(false)
@@ -224,7 +221,7 @@ test "a wait that the browser wouldn't keep can be forgotten too, here or by ano
 }
 
 fn enter_with_a_hundred_valleys() -> BrowserTab {
-  tab = enter_unpainted_cave()
+  tab = enter_cave(is_drawn: false)
   for valley in 1..=100 {
     tab.store(:local, "valley/{valley}/546000", "546000", is_heard: false)
   }
@@ -316,14 +313,14 @@ test "a finger scrolls a long list and closes it, and never puts out the lamp" {
 
 test "in any window the longest words fit the list, which leaves room for two rows and a tap outside" {
   set_time_limit(10m)
-  tab = enter_unpainted_cave("/?valley=4294967295")
+  tab = enter_cave("/?valley=4294967295", is_drawn: false)
   for valley in 1..=20 {
     tab.store(:local, "valley/{valley}/546000", "546000", is_heard: false)
   }
 
   tab.set_storage_full(true)
-  wait_for(tab, 546s)
-  rest(tab)
+  wait_in_the_dark(tab, 546s)
+  relight(tab)
   tab.click("Valleys")
   for height in [240, 320, 400, 520, 640, 760, 1000] {
     for width in [280, 400, 520, 640, 700, 850, 1000, 1280] {
@@ -342,8 +339,9 @@ test "in any window the longest words fit the list, which leaves room for two ro
 
 test "whatever another tab is doing, forgetting does what the question says" {
   set_time_limit(10m)
-  tab = wait_in_the_dark(90s)
-  other = enter_unpainted_cave()
+  tab = enter_cave(is_drawn: false)
+  wait_in_the_dark(tab, 90s)
+  other = enter_cave(is_drawn: false)
   other.click("Valleys")
   tab.click("Stay here")
   for (button, is_waiting) in [
@@ -367,9 +365,9 @@ test "whatever another tab is doing, forgetting does what the question says" {
 
 test "in any window all of the question shows, with both of its answers" {
   set_time_limit(10m)
-  tab = enter_unpainted_cave("/?valley=4294967295")
-  wait_for(tab, 1m)
-  rest(tab)
+  tab = enter_cave("/?valley=4294967295", is_drawn: false)
+  wait_in_the_dark(tab, 1m)
+  relight(tab)
   choose(tab, "Forget valley 4294967295")
   for height in [240, 320, 400, 520, 640, 760, 1000] {
     for width in [280, 400, 520, 640, 700, 850, 1000, 1280] {
