@@ -16,6 +16,7 @@ import ./sky
 import ./valley { Valley }
 import ./visit { Light, Press, Visit }
 import ./wake_lock { WakeLocks }
+import ./windows { is_inside, window_box, windows }
 
 with test_tabs
 
@@ -623,10 +624,7 @@ fn layout_boxes(tab: BrowserTab) -> List<BoundingBox> {
 fn layout_fault(tab: BrowserTab, width: Int, height: Int) -> Text? {
   boxes = layout_boxes(tab)
   for k, box in boxes {
-    if min(box.x, box.y) < 0 or box.x + box.width > F64(width) or box.y + box.height > F64(height) {
-      return "something is cut off"
-    }
-
+    if not is_inside(box, window_box(width, height)) { return "something is cut off" }
     if boxes[..k].any(other => other.overlaps(box)) { return "two things overlap" }
   }
 
@@ -638,13 +636,10 @@ fn layout_fault(tab: BrowserTab, width: Int, height: Int) -> Text? {
 fn faults_in_any_window(tab: BrowserTab) -> List<Text> {
   tab.point_at(css("canvas"), 1.0, 1.0)
   var faults = List<Text>()
-  for height in [240, 320, 400, 520, 640, 760, 1000] {
-    for width in [280, 400, 520, 640, 700, 850, 1000, 1280] {
-      if max(width, height) < 400 { continue }
-      tab.resize(width, height)
-      if layout_fault(tab, width, height) is some(fault) {
-        faults.push("{width} by {height}, {heading(tab)[0]}: {fault}")
-      }
+  for (width, height) in windows() {
+    tab.resize(width, height)
+    if layout_fault(tab, width, height) is some(fault) {
+      faults.push("{width} by {height}, {heading(tab)[0]}: {fault}")
     }
   }
 
@@ -733,25 +728,14 @@ fn naming_fault(tab: BrowserTab, wanted: [Age], width: Int, height: Int) -> Text
   // A name lies in its own button, unless that's one of a row.
   (names, others) = (tab.bounding_boxes(css(".ages span")), layout_boxes(tab))
   for k, name in names {
-    if not is_inside(name, width, height) { return "a name is cut off" }
+    if not is_inside(name, window_box(width, height)) { return "a name is cut off" }
     if names[..k].any(other => other.overlaps(name))
-        or others.any(other => other.overlaps(name) and not holds(other, name)) {
+        or others.any(other => other.overlaps(name) and not is_inside(name, other)) {
       return "a name covers something"
     }
   }
 
   none
-}
-
-fn holds(outer: BoundingBox, inner: BoundingBox) -> Bool {
-  outer.x <= inner.x
-    and outer.y <= inner.y
-    and inner.x + inner.width <= outer.x + outer.width + 0.1
-    and inner.y + inner.height <= outer.y + outer.height + 0.1
-}
-
-fn is_inside(box: BoundingBox, width: Int, height: Int) -> Bool {
-  holds(BoundingBox { x: 0, y: 0, width: F64(width), height: F64(height) }, box)
 }
 
 test "in any layout, each dot that's pointed at or tabbed to has its name, clear of all else" {

@@ -2,6 +2,7 @@ import test_tabs { BrowserTab, css, wait }
 import ./helpers {
   at_rest, controls, enter_cave, heading, held, linger, relight, wait_in_the_dark, waiting,
 }
+import ./windows { window_widths, windows }
 
 with test_tabs
 
@@ -92,24 +93,21 @@ test "in any window a finger and a keyboard each copy the link, and leave the li
   set_time_limit(10m)
   tab = hold_a_picture()
   tab.set_frame_rate(1)
-  for height in [240, 320, 400, 520, 640, 760, 1000] {
-    for width in [280, 390, 400, 520, 640, 700, 850, 1000, 1280] {
-      if max(width, height) < 400 { continue }
-      tab.resize(width, height)
-      boxes = tab.bounding_boxes(css(".controls button"))
-      tab.focus("Go deeper")
-      tab.press("shift+tab")
-      for key in [some("enter"), some("space"), none] {
-        tab.set_clipboard("")
-        if key is some(name) { tab.press(name) } else { tab.tap(button) }
-        expect tab.copied() == "{site}/?valley=1&years=12400" and tab.is_focused("Copied")
-      }
-
-      expect tab.bounding_boxes(css(".controls button")) == boxes
-      expect not tab.overflows_horizontally(css(".controls button"))
-      wait(2s)
-      expect tab.is_focused("Copy link") and controls(tab) == held
+  for (width, height) in windows(window_widths + [390]) {
+    tab.resize(width, height)
+    boxes = tab.bounding_boxes(css(".controls button"))
+    tab.focus("Go deeper")
+    tab.press("shift+tab")
+    for key in [some("enter"), some("space"), none] {
+      tab.set_clipboard("")
+      if key is some(name) { tab.press(name) } else { tab.tap(button) }
+      expect tab.copied() == "{site}/?valley=1&years=12400" and tab.is_focused("Copied")
     }
+
+    expect tab.bounding_boxes(css(".controls button")) == boxes
+    expect not tab.overflows_horizontally(css(".controls button"))
+    wait(2s)
+    expect tab.is_focused("Copy link") and controls(tab) == held
   }
 
   expect heading(tab)[1] == "12,400 years ago"

@@ -39,6 +39,11 @@ fn survey(tab: BrowserTab, width: Width) -> List<TestColor> {
   grid.filter(at => at.length() < 1).map(at => color_at(tab, at * (opening.radius_at(width) - 0.1)))
 }
 
+// Places that are scattered over a square in the middle of the wall.
+fn places_in_square(side: F32) -> List<Vec2> {
+  List.filled_by(60, k => vec2(F32(k) / 59 - 0.5, F32(k * 11 % 60) / 59 - 0.5) * side)
+}
+
 // A width that the lamp takes the pupil through, and how long it takes from the stop before.
 data Stop { width: Width, milliseconds: Int }
 
@@ -354,7 +359,7 @@ test "while the GPU is away the page says that the wait is kept, and so it is" {
   pass_time(tab, 17_000)
   expect not tab.is_visible(wait_is_kept)
   stay(tab)
-  places = List.filled_by(60, k => vec2(F32(k) / 59 - 0.5, F32(k * 11 % 60) / 59 - 0.5) * 1.1)
+  places = places_in_square(1.1)
   after_loss = places.map(at => color_at(tab, at))
   tab.close()
 
@@ -476,7 +481,7 @@ test "with reduced motion, nothing flashes at the eye's own pace, or as the lamp
 test "with reduced motion, the same width shows the same picture as without it" {
   set_time_limit(20m)
   var descent = Descent { tab: enter_cave() }
-  places = List.filled_by(60, k => vec2(F32(k) / 59 - 0.5, F32(k * 11 % 60) / 59 - 0.5))
+  places = places_in_square(1)
   descent.go_to(3000)
   usual = descent.colors(places)
   descent.go_to(3400)
@@ -493,7 +498,7 @@ test "with reduced motion, the same width shows the same picture as without it" 
 
 test "a valley has the same picture on a later visit, after a reload or a stay in another" {
   set_time_limit(20m)
-  places = List.filled_by(60, k => vec2(F32(k) / 59 - 0.5, F32(k * 11 % 60) / 59 - 0.5) * 1.1)
+  places = places_in_square(1.1)
   var descent = Descent { tab: enter_cave() }
   descent.go_to(15_000)
   (tab, first_look) = (descent.tab, descent.colors(places))

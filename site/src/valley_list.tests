@@ -3,6 +3,7 @@ import ./helpers {
   caption_line, count_ages, enter_cave, first_invitation, heading, linger, relight, rows,
   second_invitation, wait_in_the_dark,
 }
+import ./windows { is_inside, window_box, windows }
 
 with test_tabs
 
@@ -230,17 +231,12 @@ fn enter_with_a_hundred_valleys() -> BrowserTab {
   tab
 }
 
-fn is_inside(inner: BoundingBox, outer: BoundingBox) -> Bool {
-  outer.x <= inner.x
-    and outer.y <= inner.y + 1
-    and inner.x + inner.width <= outer.x + outer.width
-    and inner.y + inner.height <= outer.y + outer.height + 1
-}
-
 const last_row = "Valley 100, 15,000 years ago"
 
+// A list scrolls by whole pixels though its height has a fraction, so it may stop up to one short.
 fn shows_last_row(tab: BrowserTab) -> Bool {
-  is_inside(tab.bounding_box(last_row), tab.bounding_box(css(".valleys ul")))
+  list = tab.bounding_box(css(".valleys ul"))
+  is_inside(tab.bounding_box(last_row), BoundingBox { ..list, height: list.height + 1 })
 }
 
 fn is_at_rest_with_no_list(tab: BrowserTab) -> Bool {
@@ -322,18 +318,15 @@ test "in any window the longest words fit the list, which leaves room for two ro
   wait_in_the_dark(tab, 546s)
   relight(tab)
   tab.click("Valleys")
-  for height in [240, 320, 400, 520, 640, 760, 1000] {
-    for width in [280, 400, 520, 640, 700, 850, 1000, 1280] {
-      if max(width, height) < 400 { continue }
-      tab.resize(width, height)
-      window = BoundingBox { x: 10, y: 10, width: F64(width - 20), height: F64(height - 20) }
-      sheet = tab.bounding_box(role(:dialog))
-      parts = tab.bounding_boxes(css(".actions button, .valleys p, .valleys ul"))
-      expect is_inside(sheet, window) and parts.all(part => is_inside(part, sheet))
-      expect parts.all(part => parts.count(other => other.overlaps(part)) == 1)
-      expect parts[parts.size - 1].height >= 88
-      expect not tab.overflows_horizontally(css(".valleys, .valleys *"))
-    }
+  for (width, height) in windows() {
+    tab.resize(width, height)
+    window = window_box(width, height, margin: 10)
+    sheet = tab.bounding_box(role(:dialog))
+    parts = tab.bounding_boxes(css(".actions button, .valleys p, .valleys ul"))
+    expect is_inside(sheet, window) and parts.all(part => is_inside(part, sheet))
+    expect parts.all(part => parts.count(other => other.overlaps(part)) == 1)
+    expect parts[parts.size - 1].height >= 88
+    expect not tab.overflows_horizontally(css(".valleys, .valleys *"))
   }
 }
 
@@ -369,15 +362,12 @@ test "in any window all of the question shows, with both of its answers" {
   wait_in_the_dark(tab, 1m)
   relight(tab)
   choose(tab, "Forget valley 4294967295")
-  for height in [240, 320, 400, 520, 640, 760, 1000] {
-    for width in [280, 400, 520, 640, 700, 850, 1000, 1280] {
-      if max(width, height) < 400 { continue }
-      tab.resize(width, height)
-      window = BoundingBox { x: 0, y: 0, width: F64(width), height: F64(height) }
-      sheet = tab.bounding_box(css(".confirm"))
-      parts = tab.bounding_boxes(css(".confirm h2, .confirm p, .confirm button"))
-      expect is_inside(sheet, window) and parts.count(part => is_inside(part, sheet)) == 4
-      expect parts.all(part => parts.count(other => other.overlaps(part)) == 1)
-    }
+  for (width, height) in windows() {
+    tab.resize(width, height)
+    window = window_box(width, height)
+    sheet = tab.bounding_box(css(".confirm"))
+    parts = tab.bounding_boxes(css(".confirm h2, .confirm p, .confirm button"))
+    expect is_inside(sheet, window) and parts.count(part => is_inside(part, sheet)) == 4
+    expect parts.all(part => parts.count(other => other.overlaps(part)) == 1)
   }
 }
