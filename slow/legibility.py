@@ -51,7 +51,7 @@ def photograph(windows, moments):
     visit_windows("on-the-way")
 
     printed = subprocess.run(
-        ["stet", "eval", "site/src/app.stet", "--for", "20m", "-v"],
+        ["stet", "eval", "site/src/layout.tests", "--for", "20m", "-v"],
         input="; ".join(steps + ["found\n"]), stdout=subprocess.PIPE, text=True,
     ).stdout
     pictures = dict(re.findall(r"<(words-\S+)([ \d]+)>", printed))

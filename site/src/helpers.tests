@@ -49,6 +49,8 @@ pub const at_rest = "Valleys, Put out the lamp"
 pub const waiting = "Stay here, Light the lamp"
 pub const held = "Copy link, Go deeper, Light the lamp"
 
+pub fn is_lit(tab: BrowserTab) -> Bool { not tab.is_visible("Light the lamp") }
+
 pub fn count_ages(tab: BrowserTab) -> Int { tab.count(css(".ages button")) }
 
 // The rows of the list of valleys.
@@ -60,3 +62,10 @@ pub fn color_at(tab: BrowserTab, at: Vec2) -> TestColor {
 }
 
 pub fn brightness(color: TestColor) -> Int { (color.r + color.g + color.b) / 3 }
+
+// The colors at even steps along a line.
+pub fn colors_along(tab: BrowserTab, from: Vec2, to: Vec2) -> List<TestColor> {
+  List.filled_by(12, k => color_at(tab, from.mix(to, F32(k) / 11)))
+}
+
+pub fn is_dark(color: TestColor) -> Bool { brightness(color) < 115 }

@@ -1,3 +1,4 @@
+// The page says that it's on the way to a date exactly while the eye widens toward a chosen one.
 import test_tabs { BrowserTab, css, wait }
 import ./helpers {
   at_rest, caption_line, controls, count_ages, enter_cave, heading, held, linger, relight, rows,
