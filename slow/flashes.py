@@ -33,7 +33,7 @@ def film(relit, dark):
         counts.append(counts[-1] + frames)
         steps.append(f"tab.{move}(); for k in {counts[-2]}..{counts[-1]} {shoot}")
     done = subprocess.run(
-        ["stet", "eval", "site/src/scene.tests", "--for", "60m"],
+        ["stet", "eval", "site/src/reduced_motion.tests", "--for", "60m"],
         input="; ".join(steps) + "\n", capture_output=True, text=True,
     )
     assert done.returncode == 0 and "=> ok" in done.stdout, done.stdout + done.stderr[-2000:]

@@ -1,6 +1,9 @@
 // What the page does while it has no GPU.
-import test_tabs { open_tab, wait }
-import ./helpers { enter_cave, heading, wait_in_the_dark, wait_is_kept }
+import test_tabs { css, open_tab, wait }
+import ./descent { pass_time, places_in_square, stay }
+import ./helpers {
+  color_at, controls, enter_cave, heading, wait_in_the_dark, wait_is_kept, waiting,
+}
 
 with test_tabs
 
@@ -37,4 +40,29 @@ test "however long and often the GPU is away, the controls work and the page nev
   }
 
   expect heading(tab) == ["The first painter", "35,100 years ago"]
+}
+
+test "while the GPU is away the page says that the wait is kept, and so it is" {
+  set_time_limit(20m)
+  tab = enter_cave()
+  tab.click("Put out the lamp")
+  pass_time(tab, 540_000)
+  expect not tab.is_visible(wait_is_kept)
+  tab.lose_gpu(missing_for: 10s)
+  wait(3s)
+  expect tab.is_visible(wait_is_kept) and tab.texts(css("h1")) == ["The sea of grass"]
+  expect controls(tab) == waiting
+
+  pass_time(tab, 17_000)
+  expect not tab.is_visible(wait_is_kept)
+  stay(tab)
+  places = places_in_square(1.1)
+  after_loss = places.map(at => color_at(tab, at))
+  tab.close()
+
+  undisturbed = enter_cave(browser: "fresh")
+  undisturbed.click("Put out the lamp")
+  pass_time(undisturbed, 560_000)
+  stay(undisturbed)
+  expect places.map(at => color_at(undisturbed, at)) == after_loss
 }

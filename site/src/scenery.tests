@@ -1,14 +1,21 @@
 // Each thing that was painted reaches the screen, where and when it should.
 import shading { Vec2, vec2 }
 import test_tabs { BrowserTab, TestColor, css, wait }
+import ./animal { on_coat }
+import ./descent { Descent, Hue }
 import ./first_painter
 import ./haunts { Haunt }
 import ./helpers {
   brightness, color_at, colors_along, enter_cave, is_dark, linger, wait_in_the_dark,
 }
 import ./herds { first_herd }
+import ./ice
+import ./lineage
+import ./paintings
 import ./sky
+import ./spans
 import ./valley { Valley }
+import ./wall { Mark, Wall, find_all, middle_of }
 
 with test_tabs
 
@@ -175,4 +182,64 @@ test "the peak's last coat dissolves into glare, and the picture follows the win
   wait(500ms)
   pole_star = (Valley(1).summit - vec2(0, 0.15)) * 200 + vec2(200, 250)
   expect is_faded_white(tab.color_at(css("canvas"), F64(pole_star.x), F64(pole_star.y)))
+}
+
+test "on the screen, a deer stays solid as it's handed over, and only one is left" {
+  set_time_limit(40m)
+  wall = paintings.paint(1)
+  var pairs = List<(Mark, Mark)>()
+  for k in [4, 5, 8] {
+    coats = lineage.coats_by_haunt(wall)[k].filter(coat => 7500 < coat.brush.span.middle() < 10_500)
+    for j in 1..coats.size { pairs.push((coats[j - 1], coats[j])) }
+  }
+
+  // This is the deer that moves its neck the most.
+  (newer, older) = pairs.max_by(((a, b)) => (on_coat(wall, a, 72) - on_coat(wall, b, 72)).length())
+    else panic("there are no deer")
+  flank = on_coat(wall, newer, 30).mix(on_coat(wall, older, 30), 0.5)
+  var descent = Descent { tab: enter_cave() }, necks = List<List<Bool>>()
+  for step in 0..=5 {
+    descent.go_to(older.brush.span.surfaces.from + step * 26)
+    expect descent.hue_near(:red, flank) > 50
+    colors = descent.colors([on_coat(wall, newer, 72), on_coat(wall, older, 72)])
+    necks.push(colors.map(color => Hue.red.amount_in(color) > 50))
+  }
+
+  expect necks[..2].all(reds => reds == [true, false])
+  expect necks[2..4].all(reds => reds.has(true))
+  expect necks[4..].all(reds => reds == [false, true])
+}
+
+// Where the marks of one kind lie in the sky, if they're at full strength at this date.
+fn places_in_sky(wall: Wall, date: Int, is_of_kind: fn(Mark) -> Bool) -> List<Vec2> {
+  find_all(wall.marks, is_of_kind)
+    .filter(mark => mark.brush.span.strength(i32(date)) == spans.full)
+    .map(mark => middle_of(wall, mark))
+    .filter(at => at.y < -0.3 and at.length() < 0.9)
+}
+
+// The share of these places that's far paler at one date than it is at an older one.
+fn percent_passing(edit descent: Descent, places: [Vec2], newer: Int, older: Int) -> Int {
+  descent.go_to(newer)
+  shown = descent.colors(places)
+  descent.go_to(older)
+  gone = descent.colors(places)
+  List
+      .filled_by(places.size, k => brightness(shown[k]) - brightness(gone[k]))
+      .count(gap => gap > 25)
+    * 100 / places.size
+}
+
+test "clouds and snowflakes reach the screen, and pass" {
+  set_time_limit(40m)
+  wall = paintings.paint(1)
+  var descent = Descent { tab: enter_cave() }
+  clouds = places_in_sky(wall, 16_600, sky.is_cloud)
+
+  // A print can be worn or painted over, or lie where an older cloud will be.
+  expect clouds.size >= 30 and percent_passing(edit descent, clouds, 16_600, 19_000) >= 70
+  for date in [26_000, 28_000] {
+    flakes = places_in_sky(wall, date, ice.is_snowflake)
+    expect flakes.size >= 3 and percent_passing(edit descent, flakes, date, date + 60) == 100
+  }
 }
