@@ -1,4 +1,6 @@
 import shading { Vec2 }
+import ./animal { is_coat }
+import ./wall { Mark, find_all }
 
 fn herd_of(seed: u32) -> Herd { Herd(Valley(seed), Village(Valley(seed), seed), seed) }
 
@@ -9,6 +11,20 @@ pub fn painted_alone(seed: u32) -> Wall {
   var wall = Wall()
   herd_of(seed).paint(edit wall, seed)
   wall
+}
+
+// The marks of each of a valley's animals that's painted at a date. A painting of one is a run of
+// marks that have the same span.
+pub fn animals_at(herd: Wall, date: Int) -> List<List<Mark>> {
+  var animals = List<List<Mark>>(), last: Mark? = none
+  for mark in herd.showing(i32(date)) {
+    if last?.end != mark.first { animals.push([]) }
+    animals[animals.size - 1].push(mark)
+    last = mark
+  }
+
+  expect animals.size == find_all(herd.showing(i32(date)), is_coat).size
+  animals
 }
 
 // How far an animal is, on average, from the nearest one of the other herd.

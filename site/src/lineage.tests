@@ -87,7 +87,7 @@ test "in any pose, an animal's figure covers all the paint of its head and body"
     posed = Lineage { haunt, temper: F32(step) / 4 }.animal_at(Span(age.years, age.years, 0))
     posed.paint(edit wall, edit luck)
     figure = posed.figure()
-    edge = paintings.head_and_body(wall.marks).flat_map(mark => edge_of(wall, mark))
+    edge = animal.head_and_body(wall.marks).flat_map(mark => edge_of(wall, mark))
     expect edge.filter(at => not figure.covers(at)) == []
   }
 }

@@ -39,3 +39,17 @@ test "when a pair of flanks comes round again, the peak still differs somewhere"
     expect List.filled_by(one.size, k => abs(one[k] - other[k])).any(gap => gap > 0.25)
   }
 }
+
+test "the summit is the highest point, and is inside the narrowest opening" (seed: u32) {
+  valley = Valley(seed)
+  expect valley.skyline(valley.summit.x).is_near(valley.summit.y, 0.0001)
+  expect valley.ridge().all(at => at.y >= valley.summit.y - 0.0001)
+  expect valley.summit.length() < 0.6
+}
+
+test "the river wanders, but never far between one painting and the next" (seed: u32, place: u8) {
+  (valley, along) = (Valley(seed), 0.3 + F32(place) / 255 * 0.7)
+  courses = List.filled_by(83, k => valley.river(along, 2400 + F32(k) * 360).x)
+  for k in 1..courses.size { expect courses[k].is_near(courses[k - 1], 0.05) }
+  expect courses.sorted()[82] - courses.sorted()[0] > 0.1
+}

@@ -5,6 +5,13 @@ pub fn is_smoke(mark: Mark) -> Bool {
   mark.brush == smoke_brush(mark.brush.pigment, mark.brush.span)
 }
 
+// A valley's village, on a wall of its own.
+pub fn painted_alone(seed: u32) -> Wall {
+  var wall = Wall()
+  Village(Valley(seed), seed).paint(edit wall, seed)
+  wall
+}
+
 // The marks of each hut. Nothing else in a village has a hut's span.
 pub fn huts_in(homes: Wall) -> List<List<Mark>> {
   hut_spans.map(span => find_all(homes.marks, mark => mark.brush.span == span))

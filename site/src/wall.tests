@@ -1,4 +1,5 @@
 import ./fading
+import ./patch { Patch }
 
 // The marks of one kind, such as `animal.is_coat`. A check that found none would pass whatever was
 // painted, so that fails.
@@ -10,6 +11,18 @@ pub fn find_all(marks: [Mark], is_of_kind: fn(Mark) -> Bool) -> List<Mark> {
 
 pub fn corners_of(wall: Wall, marks: [Mark]) -> List<Vec2> {
   marks.flat_map(mark => wall.corners[mark.first..mark.end].map(corner => corner.at))
+}
+
+// The least patch that holds these marks.
+pub fn extent_of(wall: Wall, marks: [Mark]) -> Patch {
+  var top_left = vec2(9, 9), bottom_right = vec2(-9, -9)
+  for mark in marks {
+    for corner in wall.corners[mark.first..mark.end] {
+      (top_left, bottom_right) = (top_left.min(corner.at), bottom_right.max(corner.at))
+    }
+  }
+
+  Patch { top_left, bottom_right }
 }
 
 // The middle of a dot or a dab.
