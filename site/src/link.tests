@@ -32,6 +32,13 @@ test "a link leads to its date with no press, and stays there until the next" {
   expect heading(tab) == ["The sea of grass", "15,000 years ago"]
 }
 
+test "the README's example stops at the goats' height after twenty seconds" {
+  set_time_limit(5m)
+  tab = enter_cave("/?valley=7&years=3000", is_drawn: false)
+  linger(tab, 20s)
+  expect heading(tab) == ["Goats and smoke", "3,000 years ago"] and controls(tab) == held
+}
+
 test "a link skips none of the wait, however long another valley has had" {
   set_time_limit(5m)
   earlier = enter_cave(is_drawn: false)
