@@ -24,8 +24,8 @@ These commands check it:
 
     stet prove            # proves the claims
     stet test --scripts   # runs the tests, many of them in Chromium
-    slow/legibility.py    # checks the words' contrast in more windows, in a few minutes
-    slow/flashes.py       # films the page with reduced motion, in about 40 minutes
+    slow/legibility.py    # checks the words' contrast in more windows, which takes over a minute
+    slow/flashes.py       # films the page with reduced motion, which takes about 40 minutes
 
 It has only been run on Chromium's software GPU, so its frame rate on a real one hasn't been measured.
 
@@ -65,10 +65,10 @@ This browser keeps each valley's wait every two seconds, at each press that chan
 If the browser won't keep a wait, it lasts until the page closes, and the list of valleys says so for as long as it isn't kept. It's kept after all if room turns up. Whatever is kept but unreadable or impossible counts as never visited.
 
 **Proved**
-- Neither time nor a change of light shortens your wait. Of two waits in a valley the deeper is remembered, and the page only shortens one if the browser has less than it had.
+- Neither time nor a change of light shortens your wait. Of two waits in a valley the deeper is remembered, and taking in the browser's waits only shortens one if the browser has less than it had.
 - A tab at rest takes up exactly what's remembered for its valley, and any other goes on with its own wait. A tab only records a wait that has gone deeper, and only for its own valley.
 - The page only removes a kept wait once it has written a deeper one in the same valley, or when that valley is forgotten, which only follows a "yes" to a question. Forgetting leaves every other valley as it was.
-- The list of valleys has each of its rows once, in order and with the right wait, and "A new valley" picks the right one.
+- The list of valleys has each of its rows once, in order and with the right wait, and a new valley's number is the next one up that isn't remembered.
 
 **Only tested:** Waits are written and read at the right times, and read back, even with two tabs in one valley or with storage that's full or spoiled. A tab at rest follows within five seconds what another has reached or forgotten. Forgetting removes all of a valley's waits, and the address and the question stand for the right valley.
 
